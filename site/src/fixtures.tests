@@ -1,0 +1,32 @@
+// Small halls and plain servers, for tests to vary.
+import ./floor { Rack, RackId, Slot, rack_count }
+import ./hall { Hall }
+import ./machine { Cable, Machine }
+import ./server { Server }
+
+pub const plain_rack = Rack {
+  depth: 900,
+  weight_limit: 500,
+  feed_a: 5000,
+  feed_b: 5000,
+  copper_ports: 4,
+  fiber_ports: 2,
+}
+
+// A hall that starts with these racks, from A1 on. Nothing fits in the rest.
+pub fn hall_of(racks: [Rack]) -> Hall {
+  unusable = Rack { depth: 0, weight_limit: 0, feed_a: 0, feed_b: 0 }
+  Hall(List.filled_by(rack_count, at => racks.get(at) else unusable))
+}
+
+pub fn plain(name: Str) -> Server {
+  Server { name, height: 2, depth: 700, weight: 20, draw: 400, copper: 0, fiber: 0, reach: 3 }
+}
+
+pub fn held(server: Server, rack: RackId, slot: Slot, cables: List<Cable> = []) -> Machine {
+  Machine { server, rack, slot, cables, kind: :held }
+}
+
+pub fn copper(switch: RackId) -> Cable { Cable { switch, medium: :copper } }
+
+pub fn fiber(switch: RackId) -> Cable { Cable { switch, medium: :fiber } }

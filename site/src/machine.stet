@@ -1,0 +1,21 @@
+// A server in an exact position, with each of its cables plugged in.
+import json { Json }
+import ./floor { RackId, Slot }
+import ./server { Medium, Server }
+
+// A cable takes one port. A switch is known by the rack that it's in.
+pub data Cable { switch: RackId, medium: Medium }
+pub Cable is Json
+
+pub type Kind = installed | switch | held
+pub Kind is Json
+
+// `slot` is the lowest of the slots that the machine fills.
+pub data Machine { server: Server, rack: RackId, slot: Slot, cables: List<Cable>, kind: Kind }
+pub Machine is Json
+
+pub fn Machine.top(self) -> Int { @slot + @server.height - 1 }
+
+pub fn Machine.uses_switch(self, switch: RackId) -> Bool {
+  @cables.any(cable => cable.switch == switch)
+}
