@@ -12,7 +12,8 @@ pub type RackId = Int where 0 <= it < rack_count
 // Slots are numbered from the bottom, as they are on a rack's rails.
 pub type Slot = Int where 1 <= it <= slot_count
 
-pub type Capacity = Int where 0 <= it <= 1_000_000
+pub type Capacity = Int where 0 <= it <= 100_000
+pub type PortCount = Int where 0 <= it <= 96
 
 pub data Rack {
   depth: Capacity,
@@ -20,13 +21,13 @@ pub data Rack {
   feed_a: Capacity,
   feed_b: Capacity,
   // These are the ports of the switch in the top slot. A rack without a switch has none.
-  copper_ports: Capacity = 0,
-  fiber_ports: Capacity = 0,
+  copper_ports: PortCount = 0,
+  fiber_ports: PortCount = 0,
 }
 
 pub type Racks = List<Rack> where it.size == rack_count
 
-pub fn Rack.ports(self, medium: Medium) -> Capacity {
+pub fn Rack.ports(self, medium: Medium) -> PortCount {
   match medium {
     :copper => @copper_ports
     :fiber => @fiber_ports

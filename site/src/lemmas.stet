@@ -45,3 +45,24 @@ pub proof fn any_fewer(racks: Racks, machines: [Machine], stays: fn(Machine) -> 
     prove rules.has_enough_ports(racks, machines, cable)
   }
 }
+
+// No port is taken more often than it's listed.
+pub spec fn is_drawn_from(taken: [Cable], ports: [Cable]) -> Bool {
+  every port: Cable {
+    taken.count(it => it == port) <= ports.count(it => it == port)
+  }
+}
+
+// What's drawn from a list can't have more ports of some sort than that list has.
+pub proof fn drawn_counts(taken: [Cable], ports: [Cable], is_of_sort: fn(Cable) -> Bool) {
+  require is_drawn_from(taken, ports)
+  claim taken.count(is_of_sort) <= ports.count(is_of_sort)
+
+  if taken.last() is some(last) {
+    prove taken.count(it => it == last) > 0
+    prove ports.count(it => it == last) > 0
+    at = ports.find(last) else return
+    prove ports == ports[..at] + [last] + ports[at + 1..]
+    drawn_counts(taken[..taken.size - 1], ports[..at] + ports[at + 1..], is_of_sort)
+  }
+}

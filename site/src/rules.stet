@@ -2,6 +2,7 @@
 // in the other files is proved against, so it mustn't be merged with that code.
 import ./floor { RackId, Racks, cable_length, slot_count }
 import ./machine { Cable, Machine }
+import ./server { Server }
 
 // A hall is sound if it keeps every rule. Holds count just as installed machines do.
 pub spec fn is_sound(racks: Racks, machines: [Machine]) -> Bool {
@@ -35,15 +36,15 @@ pub spec fn all_get_along(machines: [Machine]) -> Bool {
 pub spec fn get_along(a: Machine, b: Machine) -> Bool {
   a.server.name != b.server.name
     and not share_slot(a, b)
-    and (if must_be_apart(a, b) { a.rack != b.rack and not share_switch(a, b) })
+    and (if must_be_apart(a.server, b.server) { a.rack != b.rack and not share_switch(a, b) })
 }
 
 pub spec fn share_slot(a: Machine, b: Machine) -> Bool {
   a.rack == b.rack and a.slot < b.slot + b.server.height and b.slot < a.slot + a.server.height
 }
 
-pub spec fn must_be_apart(a: Machine, b: Machine) -> Bool {
-  a.server.apart_from.has(b.server.name) or b.server.apart_from.has(a.server.name)
+pub spec fn must_be_apart(a: Server, b: Server) -> Bool {
+  a.apart_from.has(b.name) or b.apart_from.has(a.name)
 }
 
 pub spec fn share_switch(a: Machine, b: Machine) -> Bool {
@@ -59,9 +60,13 @@ pub spec fn survives_either_feed(racks: Racks, machines: [Machine], rack: RackId
   load <= racks[rack].feed_a and load <= racks[rack].feed_b
 }
 
-// No more cables of this medium go to this switch than it has ports for.
-pub spec fn has_enough_ports(racks: Racks, machines: [Machine], cable: Cable) -> Bool {
+// How many ports of this cable's medium its switch has that no cable is in.
+pub spec fn ports_left(racks: Racks, machines: [Machine], cable: Cable) -> Int {
   host = racks[cable.switch]
   ports = if cable.medium == :copper { host.copper_ports } else { host.fiber_ports }
-  machines.sum(it => it.cables.count(other => other == cable)) <= ports
+  ports - machines.sum(it => it.cables.count(other => other == cable))
+}
+
+pub spec fn has_enough_ports(racks: Racks, machines: [Machine], cable: Cable) -> Bool {
+  ports_left(racks, machines, cable) >= 0
 }

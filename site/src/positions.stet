@@ -1,0 +1,126 @@
+// Finds every exact position in which a server could be held.
+import ./floor { RackId, Slot, rack_count, slot_count }
+import ./hall { Hall }
+import ./lemmas
+import ./machine { Cable, Machine }
+import ./rules { is_sound }
+import ./server { Server }
+import ./wiring { Reach }
+
+pub fn positions(hall: Hall, server: Server) -> List<Machine> {
+  // Each is a hold for this very server, and the hall would keep every rule with it.
+  claim every found in result { is_position(hall, server, found) }
+
+  // None is missed. If any way of cabling the server would work in a slot, that slot is listed.
+  claim every machine: Machine {
+    if is_position(hall, server, machine) { lists(result, machine) }
+  }
+
+  var found = List<Machine>()
+  if hall.has_name(server.name) { return found }
+  ports = wiring.open_ports(hall, server)
+  for rack in 0..rack_count {
+    invariant every it in found { is_position(hall, server, it) }
+    invariant every machine: Machine {
+      if machine.rack < rack and is_position(hall, server, machine) { lists(found, machine) }
+    }
+
+    if hall.suits(rack, server) { found.append(positions_in(hall, server, ports, rack)) }
+  }
+
+  found
+}
+
+pub spec fn is_position(hall: Hall, server: Server, machine: Machine) -> Bool {
+  machine.server == server
+    and machine.kind == :held
+    and is_sound(hall.racks, hall.machines + [machine])
+}
+
+pub spec fn lists(found: [Machine], machine: Machine) -> Bool {
+  any it in found { it.rack == machine.rack and it.slot == machine.slot }
+}
+
+fn positions_in(hall: Hall, server: Server, ports: [Cable], rack: RackId) -> List<Machine> {
+  proved require not hall.has_name(server.name) and hall.suits(rack, server)
+  proved require wiring.are_open(ports, hall, server)
+  claim every found in result { is_position(hall, server, found) }
+  claim every machine: Machine {
+    if machine.rack == rack and is_position(hall, server, machine) { lists(result, machine) }
+  }
+
+  var found = List<Machine>()
+  for slot in 1..slot_count + 1 {
+    invariant every it in found { is_position(hall, server, it) }
+    invariant every machine: Machine {
+      if machine.rack == rack and machine.slot < slot and is_position(hall, server, machine) {
+        lists(found, machine)
+      }
+    }
+
+    if position_at(hall, server, ports, rack, slot) is some(machine) { found.push(machine) }
+  }
+
+  found
+}
+
+fn position_at(hall: Hall, server: Server, ports: [Cable], rack: RackId, slot: Slot) -> Machine? {
+  proved require not hall.has_name(server.name) and hall.suits(rack, server)
+  proved require wiring.are_open(ports, hall, server)
+  claim if result is some(it) {
+    it.rack == rack and it.slot == slot and is_position(hall, server, it)
+  }
+
+  claim if result is none {
+    every it: Machine {
+      not (it.rack == rack and it.slot == slot and is_position(hall, server, it))
+    }
+  }
+
+  prove every it: Machine {
+    if it.server == server and it.rack == rack and it.slot == slot {
+      is_sound(hall.racks, hall.machines + [it])
+        == (hall.is_free(rack, slot, server.height)
+          and wiring.is_wiring(it.cables, ports, server, Reach(server, rack, slot)))
+    }
+  } by {
+    what_is_left_to_check(hall, ports, it)
+  }
+
+  if not hall.is_free(rack, slot, server.height) { return none }
+  cables = try wiring.wire(ports, server, Reach(server, rack, slot))
+  Machine { server, rack, slot, cables, kind: :held }
+}
+
+// In a rack that suits the server, the rules ask only for free slots and a wiring.
+proof fn what_is_left_to_check(hall: Hall, ports: [Cable], machine: Machine) {
+  spec server = machine.server
+
+  require not hall.has_name(server.name) and hall.suits(machine.rack, server)
+  require wiring.are_open(ports, hall, server)
+
+  claim is_sound(hall.racks, hall.machines + [machine])
+    == (hall.is_free(machine.rack, machine.slot, server.height)
+      and wiring.is_wiring(
+        machine.cables,
+        ports,
+        server,
+        Reach(server, machine.rack, machine.slot),
+      ))
+
+  spec joined = hall.machines + [machine]
+  lemmas.one_more(hall.racks, hall.machines, machine)
+  prove every cable in machine.cables { machine.cables.count(it => it == cable) > 0 }
+  prove if is_sound(hall.racks, joined) {
+    every cable: Cable {
+      machine.cables.count(it => it == cable) <= ports.count(it => it == cable)
+    }
+  } by {
+    prove every cable: Cable {
+      machine.cables.count(it => it == cable) <= ports.count(it => it == cable)
+    } by {
+      count_range(machine.cables, it => it == cable)
+      prove rules.has_enough_ports(hall.racks, joined, cable)
+    }
+  }
+}

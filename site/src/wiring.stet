@@ -1,0 +1,122 @@
+// Chooses the ports for a server's cables. A free port is written as the Cable that would take it,
+// so a switch with three free copper ports appears in a list of ports three times.
+import ./floor { RackId, Slot, cable_length, rack_count }
+import ./hall { Hall }
+import ./lemmas
+import ./machine { Cable }
+import ./rules
+import ./server { Medium, Server }
+
+// Every free port in the hall, apart from those on a switch that one of the server's rivals uses.
+pub fn open_ports(hall: Hall, server: Server) -> List<Cable> {
+  claim are_open(result, hall, server)
+
+  var ports = List<Cable>()
+  for switch in 0..rack_count {
+    invariant every cable: Cable {
+      ports.count(it => it == cable)
+        == if cable.switch < switch { usable(hall, server, cable) } else { 0 }
+    }
+
+    ports.append(ports_like(hall, server, Cable { switch, medium: :copper }))
+    ports.append(ports_like(hall, server, Cable { switch, medium: :fiber }))
+  }
+
+  ports
+}
+
+pub spec fn are_open(ports: [Cable], hall: Hall, server: Server) -> Bool {
+  every cable: Cable {
+    ports.count(it => it == cable) == usable(hall, server, cable)
+  }
+}
+
+spec fn usable(hall: Hall, server: Server, cable: Cable) -> Int {
+  is_barred = hall.machines.any(other => {
+    rules.must_be_apart(other.server, server) and other.cables.any(it => it.switch == cable.switch)
+  })
+
+  if is_barred { 0 } else { max(0, rules.ports_left(hall.racks, hall.machines, cable)) }
+}
+
+fn ports_like(hall: Hall, server: Server, port: Cable) -> List<Cable> {
+  claim every cable: Cable {
+    result.count(it => it == cable) == if cable == port { usable(hall, server, cable) } else { 0 }
+  }
+
+  free = hall.free_ports(port)
+  if free <= 0 or hall.has_rival_on(port.switch, server) { return [] }
+  List.filled(free, port)
+}
+
+// Where a server's cables start, and how many millimeters they can run.
+pub data Reach { rack: RackId, slot: Slot, length: Int }
+
+pub fn Reach.new(server: Server, rack: RackId, slot: Slot) -> Reach {
+  Reach { rack, slot, length: server.reach * 1000 }
+}
+
+pub fn Reach.covers(self, port: Cable) -> Bool {
+  cable_length(@rack, @slot, port.switch) <= @length
+}
+
+pub fn Reach.ports_among(self, ports: [Cable], medium: Medium) -> List<Cable> {
+  ports.filter(port => port.medium == medium and @covers(port))
+}
+
+// The nearest ports that will take all of a server's cables, if there are enough.
+pub fn wire(ports: [Cable], server: Server, reach: Reach) -> List<Cable>? {
+  claim if result is some(cables) { is_wiring(cables, ports, server, reach) }
+  claim if result is none {
+    every cables: List<Cable> { not is_wiring(cables, ports, server, reach) }
+  }
+
+  copper = try nearest(ports, :copper, server.copper, reach)
+  fiber = try nearest(ports, :fiber, server.fiber, reach)
+  prove copper.count(it => it.medium == :copper) == copper.size
+  prove fiber.count(it => it.medium == :fiber) == fiber.size
+  prove copper.count(it => it.medium == :fiber) == 0
+    and fiber.count(it => it.medium == :copper) == 0
+  prove every port: Cable {
+    copper.count(it => it == port) == 0 or fiber.count(it => it == port) == 0
+  }
+
+  copper + fiber
+}
+
+pub spec fn is_wiring(cables: [Cable], ports: [Cable], server: Server, reach: Reach) -> Bool {
+  cables.count(it => it.medium == :copper) == server.copper
+    and cables.count(it => it.medium == :fiber) == server.fiber
+    and cables.all(it => reach.covers(it))
+    and lemmas.is_drawn_from(cables, ports)
+}
+
+fn nearest(ports: [Cable], medium: Medium, wanted: Size, reach: Reach) -> List<Cable>? {
+  claim if result is some(cables) {
+    cables.size == wanted
+      and cables.all(it => it.medium == medium and reach.covers(it))
+      and lemmas.is_drawn_from(cables, ports)
+  }
+
+  claim if result is none {
+    every cables: List<Cable> {
+      if cables.all(it => reach.covers(it)) and lemmas.is_drawn_from(cables, ports) {
+        cables.count(it => it.medium == medium) < wanted
+      }
+    }
+  }
+
+  prove every cables: List<Cable> {
+    if lemmas.is_drawn_from(cables, ports) and cables.all(it => reach.covers(it)) {
+      cables.count(it => it.medium == medium) <= reach.ports_among(ports, medium).size
+    }
+  } by {
+    lemmas.drawn_counts(cables, ports, it => it.medium == medium and reach.covers(it))
+  }
+
+  var near = reach.ports_among(ports, medium)
+  if near.size < wanted { return none }
+  near.sort_by(port => cable_length(reach.rack, reach.slot, port.switch))
+  near.truncate(wanted)
+  near
+}
