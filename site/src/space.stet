@@ -1,0 +1,79 @@
+// Measures how much of a rack's free space could really be used, and how much is stranded.
+import ./floor { RackId, Slot, slot_count }
+import ./hall { Hall }
+import ./machine { Machine }
+
+// Nobody knows what will arrive next, so free space is judged by how many servers like this it
+// could still take.
+pub const typical_height = 2
+pub const typical_draw = 500
+pub const typical_weight = 25
+
+// A run of consecutive free slots, from `slot` upward.
+pub data Gap { slot: Int, size: Int }
+
+pub fn Gap.top(self) -> Int { @slot + @size - 1 }
+
+pub fn Gap.contains(self, slot: Slot) -> Bool { @slot <= slot <= @top() }
+
+// What a rack has left.
+pub data Room { gaps: List<Gap>, power: Int, weight: Int }
+
+pub fn Room.new(hall: Hall, rack: RackId) -> Room {
+  var gaps = List<Gap>(), next = 1
+  for machine in hall.machines_in(rack).sorted_by(it => it.slot) {
+    if machine.slot > next { gaps.push(Gap { slot: next, size: machine.slot - next }) }
+    next = machine.top() + 1
+  }
+
+  if next <= slot_count { gaps.push(Gap { slot: next, size: slot_count - next + 1 }) }
+  Room { gaps, power: hall.spare_power(rack), weight: hall.spare_weight(rack) }
+}
+
+// What would be left once this machine was in the rack.
+pub fn Room.after(self, machine: Machine) -> Room {
+  Room {
+    gaps: @gaps.flat_map(gap => gap.around(machine)),
+    power: @power - machine.server.draw,
+    weight: @weight - machine.server.weight,
+  }
+}
+
+// The parts of the gap that the machine leaves free.
+pub fn Gap.around(self, machine: Machine) -> List<Gap> {
+  if not @contains(machine.slot) { return [self] }
+  below = Gap { slot: @slot, size: machine.slot - @slot }
+  above = Gap { slot: machine.top() + 1, size: @top() - machine.top() }
+  [below, above].filter(part => part.size > 0)
+}
+
+pub fn Room.longest_gap(self) -> Int { @gaps.map(gap => gap.size).max() else 0 }
+
+// Each free slot is counted under just one of these.
+pub data Tally { usable: Int = 0, scattered: Int = 0, no_power: Int = 0, no_weight: Int = 0 }
+
+pub fn Room.tally(self) -> Tally {
+  free = @gaps.sum(gap => gap.size)
+  unbroken = @gaps.sum(gap => gap.size / typical_height) * typical_height
+  powered = min(unbroken, @power / typical_draw * typical_height)
+  usable = min(powered, @weight / typical_weight * typical_height)
+  Tally {
+    usable,
+    scattered: free - unbroken,
+    no_power: unbroken - powered,
+    no_weight: powered - usable,
+  }
+}
+
+pub fn Tally.stranded(self) -> Int { @scattered + @no_power + @no_weight }
+
+pub fn Tally.free(self) -> Int { @usable + @stranded() }
+
+pub fn total(tallies: [Tally]) -> Tally {
+  Tally {
+    usable: tallies.sum(it => it.usable),
+    scattered: tallies.sum(it => it.scattered),
+    no_power: tallies.sum(it => it.no_power),
+    no_weight: tallies.sum(it => it.no_weight),
+  }
+}
