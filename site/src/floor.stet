@@ -34,6 +34,8 @@ pub fn Rack.ports(self, medium: Medium) -> PortCount {
   }
 }
 
+pub fn Rack.has_switch(self) -> Bool { @copper_ports + @fiber_ports > 0 }
+
 pub fn row_of(rack: RackId) -> Int { rack / racks_per_row }
 
 pub fn column_of(rack: RackId) -> Int { rack % racks_per_row }
