@@ -1,0 +1,92 @@
+// What's been typed into the form, which may not describe a server yet.
+import ./hall { Hall }
+import ./server { Server, max_cables, max_depth, max_draw, max_height, max_reach, max_weight }
+
+const max_name_length = 20
+const name_letters = ascii_set_where(c => c is 'a'..='z' | '0'..='9' | '-' | '.' | '_')
+
+pub table Field | label: Str | unit: Str | least: Int | most: Int {
+  height        | "Height"   | "U"       | 1          | max_height
+  depth         | "Depth"    | "mm"      | 1          | max_depth
+  weight        | "Weight"   | "kg"      | 1          | max_weight
+  draw          | "Draw"     | "W"       | 0          | max_draw
+  copper        | "Copper"   | ""        | 0          | max_cables
+  fiber         | "Fiber"    | ""        | 0          | max_cables
+  reach         | "Reach"    | "m"       | 1          | max_reach
+}
+
+// `numbers` has the text of each Field, in order.
+pub data Draft { name: Text, numbers: [Text; 7], apart_from: List<Text> }
+
+pub fn Draft.new(server: Server) -> Draft {
+  Draft {
+    name: server.name,
+    numbers: [
+      "{server.height}", "{server.depth}", "{server.weight}", "{server.draw}",
+      "{server.copper}", "{server.fiber}", "{server.reach}",
+    ],
+    apart_from: server.apart_from,
+  }
+}
+
+// A comma is only read where it separates thousands, since "1,5" may have meant one and a half.
+pub fn Draft.number(self, field: Field) -> Int? {
+  claim if result is some(number) { field.least <= number <= field.most }
+
+  typed = @numbers[Int(field)].trim()
+  number = try typed.replace(",", "").to_int()
+  if typed.has(',') and typed != number.with_commas() { return none }
+  if field.least <= number <= field.most { number } else { none }
+}
+
+// Names are host names, so "DB-01" is the same machine as "db-01".
+fn Draft.host_name(self) -> Text { @name.trim().lower_ascii() }
+
+pub fn Draft.name_problem(self, hall: Hall) -> Text? {
+  name = @host_name()
+  if name.is_empty() { return "Give the server a name." }
+  if not name.bytes.all(c => name_letters.has(c)) {
+    return "Use only the letters a to z, digits, dots, hyphens and underscores."
+  }
+
+  if name.size > max_name_length { return "Use at most {max_name_length} characters." }
+  if hall.has_name(name) { return "There's already a machine called {name}." }
+  none
+}
+
+pub fn Draft.server(self, hall: Hall) -> Server? {
+  if @name_problem(hall) is not none { return none }
+  Server {
+    name: @host_name(),
+    height: try @number(:height),
+    depth: try @number(:depth),
+    weight: try @number(:weight),
+    draw: try @number(:draw),
+    copper: try @number(:copper),
+    fiber: try @number(:fiber),
+    reach: try @number(:reach),
+    apart_from: @apart_from,
+  }
+}
+
+// The name itself if nothing has it, and otherwise the next free one in its series.
+pub fn free_name(name: Str, hall: Hall) -> Text {
+  claim not hall.has_name(result)
+
+  if not hall.has_name(name) { return name }
+  (stem, digits) = split_number(name)
+  var number = digits.to_int() else 1
+  loop {
+    number += 1
+    ending = if digits.is_empty() { "-{number}" } else { number.zero_pad(digits.size) }
+    candidate = "{stem.first_bytes(max_name_length - ending.size)}{ending}"
+    if not hall.has_name(candidate) { return candidate }
+  }
+}
+
+// Only the last six digits are counted, so that a long serial number can't overflow.
+fn split_number(name: Str) -> (Str, Str) {
+  var at = name.size
+  while at > 0 and name.size - at < 6 and name[at - 1].is_digit() { at -= 1 }
+  (name[..at], name[at..])
+}

@@ -1,0 +1,41 @@
+import ./fixtures { hall_of, held, plain, plain_rack }
+
+fn hall_with(names: [Str]) -> Hall {
+  var hall = hall_of([plain_rack])
+  for at, name in names { hall.add(held(plain(name), 0, 1 + at * 2)) }
+  hall
+}
+
+fn read_draw(typed: Str) -> Int? {
+  var draft = Draft(plain("a"))
+  draft.numbers[Int(Field.draw)] = typed
+  draft.number(:draw)
+}
+
+test "a server reads back from its draft" (generated: Server) {
+  server = Server { ..generated, name: "new" }
+  expect Draft(server).server(hall_with([])) == server
+}
+
+test "a number has to be whole and in range" {
+  expect read_draw(" 1,200 ") == 1200 and read_draw("0") == 0 and read_draw("30000") == 30_000
+  expect read_draw(each("", "1,5", "1.5", "-1", "30001", "lots", "99999999999999999999")) is none
+}
+
+test "a name is checked without regard to case" {
+  hall = hall_with(["db-01"])
+  expect Draft(plain(" DB-02 ")).server(hall)?.name == "db-02"
+  expect Draft(plain("DB-01")).name_problem(hall) == "There's already a machine called db-01."
+  expect Draft(plain(each("", "  ", "db 2", "dé", "a".repeat(21)))).server(hall) is none
+}
+
+test "the next name carries on the series" {
+  long = "a".repeat(20)
+  hall = hall_with(["db-08", "db-09", "mail", "x99", long, "9".repeat(20)])
+  expect free_name("db-07", hall) == "db-07"
+  expect free_name("db-08", hall) == "db-10"
+  expect free_name("mail", hall) == "mail-2"
+  expect free_name("x99", hall) == "x100"
+  expect free_name(long, hall) == "{"a".repeat(18)}-2"
+  expect free_name("9".repeat(20), hall).size == 20
+}
