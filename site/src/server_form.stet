@@ -1,0 +1,120 @@
+// The form that describes a new server. The results follow it as it's typed.
+import text_search
+import widgets/combobox { MultiSelect, Option }
+import ./desk
+import ./draft { Draft, Field }
+import ./floor { rack_name }
+import ./presets { Preset }
+
+const most_suggestions = 40
+
+pub view ServerForm() {
+  <section class="server-form" aria-labelledby="form-title">
+    <h2 id="form-title">"New server"</h2>
+    <div class="segmented" role="group" aria-label="Start from">
+      for preset in Preset.all {
+        <button
+          class="small"
+          aria-pressed={desk.draft.numbers == Draft(preset.server()).numbers}
+          on.click={desk.start_from(preset)}
+        >
+          {preset.label}
+        </button>
+      }
+    </div>
+    <NameField/>
+    <div class="fields">
+      for field in [Field.height, :depth, :weight, :draw] { <NumberField field={field}/> }
+    </div>
+    <fieldset>
+      <legend>"Network cables"</legend>
+      <div class="fields three">
+        for field in [Field.copper, :fiber, :reach] { <NumberField field={field}/> }
+      </div>
+    </fieldset>
+    <ApartField/>
+  </section>
+}
+
+view NameField() {
+  live problem = desk.draft.name_problem(desk.hall)
+
+  <div class="field">
+    <label for="name">"Name"</label>
+    <input
+      id="name"
+      autocomplete="off"
+      autocapitalize="none"
+      spellcheck="false"
+      aria-invalid={@problem is not none}
+      aria-describedby="name-problem"
+      value={desk.draft.name}
+      on.input={desk.set_name(value)}
+    />
+    if @problem is some(message) { <small id="name-problem" class="problem">{message}</small> }
+  </div>
+}
+
+view NumberField(field: Field) {
+  live is_wrong = desk.draft.number(field) is none
+
+  <div class="field">
+    <label for="field-{field.name}">{field.label}</label>
+    <div class="input">
+      <input
+        id="field-{field.name}"
+        inputmode="numeric"
+        autocomplete="off"
+        aria-invalid={@is_wrong}
+        aria-describedby="unit-{field.name} problem-{field.name}"
+        value={desk.draft.numbers[Int(field)]}
+        on.input={desk.set_number(field, value)}
+      />
+      <span id="unit-{field.name}">{field.unit}</span>
+    </div>
+    if @is_wrong {
+      <small id="problem-{field.name}" class="problem">
+        "Use a whole number from {field.least} to {field.most.with_commas()}."
+      </small>
+    }
+  </div>
+}
+
+view ApartField() {
+  var query = ""
+
+  <div class="field">
+    <label for="apart">"Keep apart from"</label>
+    <MultiSelect
+      id="apart"
+      placeholder="Find a machine"
+      no_options="No machine has that name."
+      chosen={desk.draft.apart_from.map(name => option_for(name))}
+      options={suggestions(@query)}
+      on.search={@query = value}
+      on.change={desk.set_apart_from(value.map(option => option.value))}
+    >
+      view row(option) { <Located name={option.value}/> }
+      view chip(option) { <Located name={option.value}/> }
+    </MultiSelect>
+    <small class="muted">"They'll never share a rack or a switch."</small>
+  </div>
+}
+
+view Located(name: Str) {
+  machine = desk.hall.machines.first_where(it => it.server.name == name)
+  place = if machine is some(it) { "in {rack_name(it.rack)}" } else { "not in the hall" }
+
+  <span>"{name} " <small class="muted">{place}</small></span>
+}
+
+fn option_for(name: Str) -> Option { Option { value: name, label: name } }
+
+// Holds come first, since a new server is most often kept apart from one that was just placed.
+fn suggestions(query: Str) -> List<Option> {
+  candidates = desk.hall.holds() + desk.hall.machines.filter(it => it.kind == :installed)
+  var names = candidates.map(it => it.server.name)
+  names.retain(name => text_search.contains(name, query.trim()))
+  names.truncate(most_suggestions)
+  names.map(name => option_for(name))
+}

@@ -1,0 +1,35 @@
+import test_tabs { css, open_tab }
+
+with test_tabs
+
+test "a preset fills the whole form" {
+  tab = open_tab("/")
+  tab.click("GPU")
+  labels = ["Name", "Height", "Depth", "Weight", "Draw", "Copper", "Fiber", "Reach"]
+  expect labels.map(label => tab.value(label))
+    == ["gpu-43", "6", "950", "90", "5600", "1", "4", "5"]
+  expect tab.count(css(".chip")) == 0
+  expect tab.texts(css(".position")) == ["D7 U18–23", "D8 U9–14", "D2 U13–18"]
+}
+
+test "a half-filled form says what's wrong, and offers nothing" {
+  tab = open_tab("/")
+  tab.type("Draw", "")
+  tab.type("Name", "DB-01")
+  expect tab.texts(css(".problem"))
+    == ["There's already a machine called db-01.", "Use a whole number from 0 to 30,000."]
+  expect tab.texts(css(".headline")) == ["Finish describing the server"]
+  expect tab.count(css(".position")) == 0
+
+  tab.type("Draw", "900")
+  tab.type("Name", "Ledger")
+  expect tab.count(css(".problem")) == 0
+  expect tab.texts(css(".headline")) == ["ledger fits in 63 positions, in 7 racks"]
+}
+
+test "naming a machine to keep apart from takes its rack and its switch away" {
+  tab = open_tab("/")
+  tab.type("Keep apart from", "db-47")
+  tab.click(css("[role=option]", text: "db-47 in D7"))
+  expect tab.texts(css(".position")) == ["B6 U36–38", "D2 U37–39", "B3 U25–27"]
+}
