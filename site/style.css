@@ -15,11 +15,11 @@
   --good: light-dark(#0a7059, #4fe0b4);
   --bad: light-dark(#b9253a, #ff8d98);
   --cabinet: #111821;
-  --steel: #3a4757;
+  --track: light-dark(#e1e6ec, #27303b);
   --ground: light-dark(#f1f4f7, #0b0f14);
 }
 
-body { background: var(--ground); }
+html, body { background: var(--ground); }
 
 .page {
   display: grid;
@@ -45,6 +45,22 @@ body { background: var(--ground); }
 .page > aside { align-self: start; position: sticky; top: 1rem; max-height: calc(100dvh - 2rem); overflow-y: auto; }
 .page > main { display: grid; grid-template-columns: minmax(0, 1fr); gap: 1rem; align-content: start; }
 .headline { margin: 0; font-size: 1.4rem; }
+
+.rank {
+  display: grid;
+  flex: none;
+  place-items: center;
+  width: 1.9em;
+  height: 1.9em;
+  border-radius: 50%;
+  background: var(--new);
+  color: #06281e;
+  font-weight: 700;
+}
+
+.facts { display: grid; gap: 0.85rem; align-content: start; margin: 0; font-size: 0.85rem; }
+.facts dt { color: var(--muted-foreground); font-size: 0.75rem; font-weight: 400; }
+.facts dd { margin: 0; font-weight: 500; font-variant-numeric: tabular-nums; overflow-wrap: anywhere; }
 
 @media (max-width: 52rem) {
   .page { grid-template-columns: minmax(0, 1fr); padding-inline: 0.75rem; }

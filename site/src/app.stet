@@ -1,7 +1,8 @@
 import icons { Icon }
+import widgets/tooltips { Tooltips }
 import ./desk
+import ./finalists { Finalists }
 import ./server_form { ServerForm }
-import ./wording
 
 view Page() {
   <div class="page">
@@ -14,12 +15,9 @@ view Page() {
     <aside><ServerForm/></aside>
     <main>
       <h2 class="headline" role="status">{headline()}</h2>
-      <ol>
-        for offer in desk.finalists key offer.machine.rack {
-          <li class="position">{wording.position_of(offer.machine)}</li>
-        }
-      </ol>
+      <Finalists/>
     </main>
+    <Tooltips/>
   </div>
 }
 

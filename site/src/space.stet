@@ -65,6 +65,24 @@ pub fn Room.tally(self) -> Tally {
   }
 }
 
+// The free slots, cut into usable and stranded runs as typical servers would fill them from below.
+pub data Run { gap: Gap, is_stranded: Bool }
+
+pub fn Room.runs(self) -> List<Run> {
+  var runs = List<Run>(), usable_left = @tally().usable
+  for gap in @gaps {
+    usable = min(usable_left, gap.size / typical_height * typical_height)
+    usable_left -= usable
+    runs.push(Run { gap: Gap { slot: gap.slot, size: usable }, is_stranded: false })
+    runs.push(Run {
+      gap: Gap { slot: gap.slot + usable, size: gap.size - usable },
+      is_stranded: true,
+    })
+  }
+
+  runs.filter(run => run.gap.size > 0)
+}
+
 pub fn Tally.stranded(self) -> Int { @scattered + @no_power + @no_weight }
 
 pub fn Tally.free(self) -> Int { @usable + @stranded() }

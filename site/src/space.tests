@@ -40,6 +40,8 @@ test "usable space is what typical servers can really fill" (arrivals: List<Arri
   }
 
   tally = Room(hall, 0).tally()
+  expect Room(hall, 0).runs().sum(run => if run.is_stranded { run.gap.size } else { 0 })
+    == tally.stranded()
   for slot in 1..=42 {
     typical = held(Server { ..plain("typical{slot}"), draw: 500, weight: 25 }, 0, slot)
     if hall.allows(typical) { hall.add(typical) }

@@ -1,0 +1,50 @@
+// The best position in each of the best racks, drawn with the figures that back it up.
+import ./desk
+import ./elevation { Elevation }
+import ./gauges { Gauges }
+import ./ranking { Offer }
+import ./wording
+
+pub view Finalists() {
+  <ol class="cards" aria-label="Finalists">
+    for at, offer in desk.finalists key at { <Finalist rank={at + 1} offer={offer}/> }
+  </ol>
+}
+
+view Finalist(rank: Int, offer: Offer) {
+  machine = offer.machine
+
+  <li class="panel finalist" class.best={rank == 1}>
+    <header>
+      <span class="rank">"{rank}"</span>
+      <hgroup>
+        <h3 class="position">{wording.position_of(machine)}</h3>
+        <p class="cost" class.loses={offer.strands > 0}>{wording.stranding(offer.strands)}</p>
+      </hgroup>
+    </header>
+    <Elevation rack={machine.rack} proposed={machine}/>
+    <OfferFacts offer={offer}/>
+  </li>
+}
+
+view OfferFacts(offer: Offer) {
+  machine = offer.machine
+  depth = desk.hall.racks[machine.rack].depth
+  rivals = desk.hall.rivals_of(machine.server).map(it => it.server.name)
+
+  <dl class="facts">
+    <div><dt>"Space"</dt><dd>{wording.fit_of(offer)}</dd></div>
+    <Gauges rack={machine.rack} added={machine.server}/>
+    <div>
+      <dt>"Depth"</dt><dd>"{machine.server.depth.with_commas()} of {depth.with_commas()} mm"</dd>
+    </div>
+    <div>
+      <dt>"Cables"</dt>
+      for line in wording.cable_runs(machine) { <dd class="cable-run">{line}</dd> }
+      if machine.cables.is_empty() { <dd>"None needed"</dd> }
+    </div>
+    if not rivals.is_empty() {
+      <div><dt>"Kept apart from"</dt><dd>{rivals.join(", ")}</dd></div>
+    }
+  </dl>
+}
