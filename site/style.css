@@ -35,14 +35,14 @@ html, body { background: var(--ground); }
 .masthead h1 svg { box-sizing: content-box; padding: 0.4rem; border-radius: 8px; background: var(--cabinet); color: var(--new); }
 .masthead p { margin: 0; color: var(--muted-foreground); }
 
-.panel, .page > aside {
+.panel, .page > aside > section {
   padding: 1.1rem;
   border: 1px solid var(--border);
   border-radius: 12px;
   background: var(--card);
 }
 
-.page > aside { align-self: start; position: sticky; top: 1rem; max-height: calc(100dvh - 2rem); overflow-y: auto; }
+.page > aside { display: grid; gap: 1rem; align-self: start; position: sticky; top: 1rem; max-height: calc(100dvh - 2rem); overflow-y: auto; }
 .page > main { display: grid; grid-template-columns: minmax(0, 1fr); gap: 1rem; align-content: start; }
 .headline { margin: 0; font-size: 1.4rem; }
 

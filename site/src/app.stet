@@ -1,7 +1,9 @@
 import icons { Icon }
+import widgets/toasts { ToastList }
 import widgets/tooltips { Tooltips }
 import ./desk
 import ./finalists { Finalists }
+import ./hold_list { HoldList }
 import ./server_form { ServerForm }
 
 view Page() {
@@ -12,12 +14,16 @@ view Page() {
         "Find where a server really fits: space, depth, weight, ports, and power with one feed down."
       </p>
     </header>
-    <aside><ServerForm/></aside>
-    <main>
+    <aside>
+      <ServerForm/>
+      <HoldList/>
+    </aside>
+    <main id="results">
       <h2 class="headline" role="status">{headline()}</h2>
       <Finalists/>
     </main>
     <Tooltips/>
+    <ToastList/>
   </div>
 }
 

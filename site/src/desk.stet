@@ -1,15 +1,23 @@
 // The server that's being placed, and what the search makes of it.
+import widgets/toasts
 import ./draft { Draft, Field, free_name }
+import ./holds
+import ./machine { Machine }
 import ./presets { Preset, first_example }
 import ./ranking
-import ./sample_hall { sample_hall }
+import ./server { Server }
+import ./wording
 
-pub live hall = sample_hall
+pub var draft = draft_like(first_example)
 
-pub var draft = Draft(first_example)
+pub live server = @draft.server(holds.hall)
 
-pub live server = @draft.server(@hall)
-pub live offers = if @server is some(wanted) { ranking.ranked_offers(@hall, wanted) } else { [] }
+pub live offers = if @server is some(wanted) {
+  ranking.ranked_offers(holds.hall, wanted)
+} else {
+  []
+}
+
 pub live finalists = ranking.finalists(@offers)
 
 pub fn set_name(name: Str) { @draft.name = name }
@@ -18,7 +26,22 @@ pub fn set_number(field: Field, typed: Str) { @draft.numbers[Int(field)] = typed
 
 pub fn set_apart_from(names: List<Text>) { @draft.apart_from = names }
 
-pub fn start_from(preset: Preset) {
-  @draft = Draft(preset.server())
-  @draft.name = free_name(@draft.name, @hall)
+pub fn start_from(preset: Preset) { @draft = draft_like(preset.server()) }
+
+// A twin is kept apart from the original, and from all that the original is kept apart from.
+pub fn start_twin_of(original: Server) {
+  rivals = holds.hall.rivals_of(original).map(it => it.server.name)
+  names = Set.of(original.apart_from + rivals + [original.name])
+  @draft = draft_like(Server { ..original, apart_from: names.keys() })
+}
+
+// The form keeps its figures and moves on to the next name, ready for another of the same.
+pub fn hold(machine: Machine) {
+  if not holds.add(machine) { return }
+  toasts.show("Holding {wording.position_of(machine)} for {machine.server.name}.", kind: :success)
+  @draft.name = free_name(machine.server.name, holds.hall)
+}
+
+fn draft_like(model: Server) -> Draft {
+  Draft(Server { ..model, name: free_name(model.name, holds.hall) })
 }

@@ -1,5 +1,6 @@
 // A rack drawn from the front, with its machines, its free slots and perhaps a proposed server.
 import ./desk
+import ./holds
 import ./floor { RackId, rack_name, slot_count }
 import ./machine { Machine }
 import ./server { Medium }
@@ -7,9 +8,9 @@ import ./space { Room, Run }
 
 pub view Elevation(rack: RackId, proposed: Machine? = none) {
   live room = if proposed is some(it) {
-    Room(desk.hall, rack).after(it)
+    Room(holds.hall, rack).after(it)
   } else {
-    Room(desk.hall, rack)
+    Room(holds.hall, rack)
   }
 
   <div class="elevation" role="group" aria-label="Rack {rack_name(rack)} from the front">
@@ -24,7 +25,7 @@ pub view Elevation(rack: RackId, proposed: Machine? = none) {
         "{slot}"
       </span>
     }
-    for machine in desk.hall.machines_in(rack) key machine.slot {
+    for machine in holds.hall.machines_in(rack) key machine.slot {
       <Unit machine={machine} look={look_of(machine)}/>
     }
     for run in @room.runs() key run.gap.slot { <FreeRun run={run}/> }

@@ -1,7 +1,9 @@
 // The best position in each of the best racks, drawn with the figures that back it up.
 import ./desk
+import ./holds
 import ./elevation { Elevation }
 import ./gauges { Gauges }
+import ./hold_button { HoldButton }
 import ./ranking { Offer }
 import ./wording
 
@@ -21,6 +23,7 @@ view Finalist(rank: Int, offer: Offer) {
         <h3 class="position">{wording.position_of(machine)}</h3>
         <p class="cost" class.loses={offer.strands > 0}>{wording.stranding(offer.strands)}</p>
       </hgroup>
+      <HoldButton machine={machine} class.primary={rank == 1}/>
     </header>
     <Elevation rack={machine.rack} proposed={machine}/>
     <OfferFacts offer={offer}/>
@@ -29,8 +32,8 @@ view Finalist(rank: Int, offer: Offer) {
 
 view OfferFacts(offer: Offer) {
   machine = offer.machine
-  depth = desk.hall.racks[machine.rack].depth
-  rivals = desk.hall.rivals_of(machine.server).map(it => it.server.name)
+  depth = holds.hall.racks[machine.rack].depth
+  rivals = holds.hall.rivals_of(machine.server).map(it => it.server.name)
 
   <dl class="facts">
     <div><dt>"Space"</dt><dd>{wording.fit_of(offer)}</dd></div>

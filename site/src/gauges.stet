@@ -1,21 +1,21 @@
 // A rack's load against each of its feeds, and its weight against its limit.
-import ./desk
+import ./holds
 import ./floor { RackId }
 import ./server { Server }
 
 // `added` is a server that isn't in the rack yet, and is counted as if it were.
 pub view Gauges(rack: RackId, added: Server?) {
-  limits = desk.hall.racks[rack]
-  holds = desk.hall.holds().filter(it => it.rack == rack)
+  limits = holds.hall.racks[rack]
+  held = holds.all.filter(it => it.rack == rack)
   power = Amounts {
-    present: desk.hall.load(rack),
-    held: holds.sum(it => it.server.draw),
+    present: holds.hall.load(rack),
+    held: held.sum(it => it.server.draw),
     added: added?.draw else 0,
   }
 
   weight = Amounts {
-    present: desk.hall.weight(rack),
-    held: holds.sum(it => it.server.weight),
+    present: holds.hall.weight(rack),
+    held: held.sum(it => it.server.weight),
     added: added?.weight else 0,
   }
 

@@ -2,6 +2,7 @@
 import text_search
 import widgets/combobox { MultiSelect, Option }
 import ./desk
+import ./holds
 import ./draft { Draft, Field }
 import ./floor { rack_name }
 import ./presets { Preset }
@@ -37,7 +38,7 @@ pub view ServerForm() {
 }
 
 view NameField() {
-  live problem = desk.draft.name_problem(desk.hall)
+  live problem = desk.draft.name_problem(holds.hall)
 
   <div class="field">
     <label for="name">"Name"</label>
@@ -102,7 +103,7 @@ view ApartField() {
 }
 
 view Located(name: Str) {
-  machine = desk.hall.machines.first_where(it => it.server.name == name)
+  machine = holds.hall.machines.first_where(it => it.server.name == name)
   place = if machine is some(it) { "in {rack_name(it.rack)}" } else { "not in the hall" }
 
   <span>"{name} " <small class="muted">{place}</small></span>
@@ -112,7 +113,7 @@ fn option_for(name: Str) -> Option { Option { value: name, label: name } }
 
 // Holds come first, since a new server is most often kept apart from one that was just placed.
 fn suggestions(query: Str) -> List<Option> {
-  candidates = desk.hall.holds() + desk.hall.machines.filter(it => it.kind == :installed)
+  candidates = holds.all + holds.hall.machines.filter(it => it.kind == :installed)
   var names = candidates.map(it => it.server.name)
   names.retain(name => text_search.contains(name, query.trim()))
   names.truncate(most_suggestions)

@@ -1,0 +1,8 @@
+.hold-list { display: grid; gap: 0.5rem; outline: 0; }
+header { display: flex; align-items: center; justify-content: space-between; }
+h2 { margin: 0; font-size: 1.15rem; }
+p { margin: 0; font-size: 0.85rem; }
+ul { display: grid; gap: 0.5rem; margin: 0; padding: 0; list-style: none; }
+
+.hold { display: flex; align-items: center; margin: 0; padding-left: 0.6rem; border-left: 4px solid var(--held); }
+.hold > div { display: grid; flex: 1; min-width: 0; line-height: 1.3; overflow-wrap: anywhere; }

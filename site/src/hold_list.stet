@@ -1,0 +1,68 @@
+// The holds so far, each of which can be released or given a twin.
+import icons { Icon }
+import ./desk
+import ./holds
+import ./machine { Machine }
+import ./wording
+
+pub view HoldList() {
+  <section class="hold-list" aria-labelledby="holds-title" tabindex="-1">
+    <header>
+      <h2 id="holds-title">"Holds"</h2>
+      if holds.all.size > 1 {
+        <button class="ghost small" on.click={holds.release(holds.all.map(it => it.server.name))}>
+          "Release all"
+        </button>
+      }
+    </header>
+    if holds.has_lost_some {
+      <p class="alert warning" role="alert">
+        "Some saved holds were damaged or don't fit this hall, so they've been left out."
+      </p>
+    }
+    if holds.all.is_empty() {
+      <p class="muted">
+        "Hold a position, and the next search counts its slots, weight, power and ports as taken."
+      </p>
+    } else {
+      <ul>
+        for hold in holds.all key hold.server.name { <HoldRow hold={hold}/> }
+      </ul>
+    }
+  </section>
+}
+
+view HoldRow(hold: Machine) {
+  name = hold.server.name
+
+  <li class="hold">
+    <div>
+      <strong>{name}</strong>
+      <small class="muted">
+        "{wording.position_of(hold)} · {hold.server.draw.with_commas()} W"
+      </small>
+      if not hold.server.apart_from.is_empty() {
+        <small class="muted">"Apart from {hold.server.apart_from.join(", ")}"</small>
+      }
+    </div>
+    <button
+      class="ghost icon small"
+      aria-label="Place a twin of {name}"
+      data-tip="Place a twin, kept apart from this one"
+      on.click={
+        desk.start_twin_of(hold.server)
+        Window.scroll_into_view("results")
+      }
+    >
+      <Icon name={icons.copy_plus}/>
+    </button>
+    <button
+      class="ghost icon small"
+      aria-label="Release {name}"
+      data-tip="Release"
+      on.click={holds.release([name])}
+    >
+      <Icon name={icons.x}/>
+    </button>
+  </li>
+}

@@ -1,0 +1,100 @@
+import test_tabs { css, open_tab }
+
+with test_tabs
+
+test "a hold takes its slots and ports from the next server, and outlasts a reload" {
+  tab = open_tab("/")
+  tab.click("Hold D7 U39–41")
+  expect tab.texts(css(".hold small")) == ["D7 U39–41 · 900 W", "Apart from db-15"]
+  expect tab.texts(css(".position")) == ["B6 U36–38", "D2 U37–39", "B3 U25–27"]
+  tab.reload()
+  expect tab.texts(css(".hold strong")) == ["db-49"]
+  expect tab.texts(css(".headline")) == ["db-50 fits in 62 positions, in 7 racks"]
+}
+
+test "a hold's draw counts against the feeds" {
+  tab = open_tab("/")
+  tab.click("GPU")
+  tab.click("Hold D8 U9–14")
+  expect tab.texts(css(".position"))[2] == "D8 U15–20"
+  expect tab.texts(css(".finalist:nth-child(3) .reading"))
+    == ["15,200 of 17,300 W", "15,200 of 17,300 W", "276 of 900 kg"]
+  expect tab.texts(css(".unit[data-look=held]")) == ["gpu-43"]
+  tab.click("Hold D8 U15–20")
+  expect tab.texts(css(".position")) == ["D7 U18–23", "D2 U13–18"]
+}
+
+test "a double click holds one server, and releases one" {
+  tab = open_tab("/")
+  tab.double_click("Hold D7 U39–41")
+  expect tab.texts(css(".hold strong")) == ["db-49"]
+  tab.click("Hold B6 U36–38")
+  tab.double_click("Release db-49")
+  expect tab.texts(css(".hold strong")) == ["db-50"]
+}
+
+test "a twin is kept off its original's rack and switch" {
+  tab = open_tab("/")
+  tab.click("GPU")
+  tab.click("Hold D8 U9–14")
+  tab.click("Place a twin of gpu-43")
+
+  // gpu-43 is plugged into D7's switch, so in D7 the twin has to sit high enough to reach others.
+  expect tab.value("Name") == "gpu-44"
+  expect tab.texts(css(".position")) == ["D7 U24–29", "D2 U13–18"]
+  expect tab.texts(css(".best .cable-run")) == ["1 copper to D5, 3.2 m", "4 fiber to C6, 5.0 m"]
+}
+
+test "the rule holds for a machine that an earlier hold named" {
+  tab = open_tab("/")
+  tab.click("GPU")
+  tab.click("Hold D2 U13–18")
+  tab.click("Place a twin of gpu-43")
+  tab.click("Hold D8 U9–14")
+  tab.click("Release gpu-43")
+  tab.click("GPU")
+  expect tab.value("Name") == "gpu-43" and tab.count(css(".chip")) == 0
+  expect tab.texts(css(".position")) == ["D7 U24–29", "D2 U13–18"]
+  expect tab.texts(css(".finalist dd")).last() == "gpu-44"
+}
+
+test "releasing gives the positions back, and can be undone" {
+  tab = open_tab("/")
+  tab.click("Hold D7 U39–41")
+  tab.click("Hold B6 U36–38")
+  tab.click("Release all")
+  expect tab.texts(css(".headline")) == ["db-51 fits in 63 positions, in 7 racks"]
+  tab.click("Undo")
+  expect tab.texts(css(".hold strong")) == ["db-49", "db-50"]
+}
+
+test "Undo is refused if the position has been taken since" {
+  tab = open_tab("/")
+  tab.click("Hold D7 U39–41")
+  tab.click("Release db-49")
+  tab.click("Hold D7 U39–41")
+  tab.click("Undo")
+  expect tab.texts(css(".hold strong")) == ["db-50"]
+  expect tab.is_visible("db-49 can't be held at D7 U39–41, because the hall has changed.")
+}
+
+test "two tabs take turns at one hall" {
+  (first, second) = (open_tab("/"), open_tab("/"))
+  second.type("Name", "other")
+  first.click("Hold D7 U39–41")
+  expect second.texts(css(".position"))[0] == "B6 U36–38"
+  second.click("Hold B6 U36–38")
+  first.click("Release db-49")
+  expect first.texts(css(".hold strong")) == ["other"]
+  expect second.texts(css(".hold strong")) == ["other"]
+}
+
+test "saved holds that have been tampered with are left out, and the page says so" {
+  tab = open_tab("/")
+  tab.click("Hold D7 U39–41")
+  expect tab.count(css(".hold-list .alert")) == 0
+  text = tab.stored(:local, "holds") else panic("the hold was saved")
+  tab.store(:local, "holds", each(text.replace(`"draw":900`, `"draw":9251`), "nonsense"))
+  tab.reload()
+  expect tab.count(css(".hold")) == 0 and tab.count(css(".hold-list .alert")) == 1
+}

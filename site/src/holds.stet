@@ -1,0 +1,41 @@
+// The tentative holds, which are kept in the browser and shared by its tabs.
+import storage
+import widgets/toasts
+import ./machine { Machine }
+import ./sample_hall { sample_hall }
+import ./saved { Saved }
+import ./wording
+
+live store = storage.slot("holds", Saved {})
+
+pub live hall = @store.value.placed_in(sample_hall)
+pub live all = @hall.holds()
+pub live has_lost_some = @store.is_unreadable or @all.size < @store.value.holds.size
+
+// Returns false, and says so, if the position has gone.
+pub fn add(machine: Machine) -> ignorable Bool {
+  @store.change(saved => saved.hold(sample_hall, machine)) catch _ {
+    toasts.show(
+      "{machine.server.name} can't be held at {wording.position_of(machine)}, because the hall has changed.",
+      kind: :error,
+    )
+    return false
+  }
+
+  true
+}
+
+pub action release(names: List<Text>) {
+  overlap if running
+
+  released = @store.change(saved => saved.release(sample_hall, names))
+  what = match released {
+    [] => return
+    [only] => only.server.name
+    else => "{released.size} holds"
+  }
+
+  if await toasts.show_with_button("Released {what}.", "Undo") {
+    for machine in released { add(machine) }
+  }
+}
