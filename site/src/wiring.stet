@@ -7,6 +7,18 @@ import ./machine { Cable }
 import ./rules
 import ./server { Medium, Server }
 
+pub fn free_ports(hall: Hall) -> List<Cable> {
+  var ports = List<Cable>()
+  for switch in 0..rack_count {
+    for medium in Medium.all {
+      port = Cable { switch, medium }
+      ports.append(List.filled(hall.free_ports(port), port))
+    }
+  }
+
+  ports
+}
+
 // Every free port in the hall, apart from those on a switch that one of the server's rivals uses.
 pub fn open_ports(hall: Hall, server: Server) -> List<Cable> {
   claim are_open(result, hall, server)

@@ -1,0 +1,148 @@
+// Explains why a rack can or can't take a server. It only informs: `positions` decides.
+import ./floor { RackId, rack_count, slot_count }
+import ./hall { Hall }
+import ./machine { Cable }
+import ./server { Server }
+import ./space { Room }
+import ./wiring { Reach }
+
+// The checks, in the order in which they narrow the hall down.
+pub table Check | label: Str       | failure: Str {
+  space         | "Room on paper"  | "Full"
+  unbroken      | "Unbroken slots" | "Scattered"
+  depth         | "Deep enough"    | "Shallow"
+  weight        | "Bears weight"   | "Weight"
+  power         | "Either feed"    | "Power"
+  ports         | "Ports in reach" | "No ports"
+  apart         | "Kept apart"     | "Apart"
+}
+
+// The free ports that a server's cables could reach.
+pub data Ports { copper: Int, fiber: Int }
+
+fn Ports.new(free: [Cable], reach: Reach) -> Ports {
+  Ports {
+    copper: reach.ports_among(free, :copper).size,
+    fiber: reach.ports_among(free, :fiber).size,
+  }
+}
+
+fn Ports.are_enough_for(self, server: Server) -> Bool {
+  @copper >= server.copper and @fiber >= server.fiber
+}
+
+pub data Diagnosis {
+  rack: RackId,
+  server: Server,
+  room: Room,
+  depth: Int,
+  ports: Ports,
+  // The same, without the ports of any switch that a rival uses.
+  open_ports: Ports,
+  rivals_inside: List<Text>,
+  rivals_on_switches: List<Text>,
+}
+
+// Each rack's diagnosis, in the racks' order.
+pub fn diagnose(hall: Hall, server: Server) -> List<Diagnosis> {
+  free = wiring.free_ports(hall)
+  open = wiring.open_ports(hall, server)
+  rivals = hall.rivals_of(server)
+  List.filled_by(rack_count, rack => {
+    room = Room(hall, rack)
+    reach = Reach(server, rack, highest_slot(room, server))
+    nearby = rivals.filter(rival => rival.cables.any(cable => reach.covers(cable)))
+    Diagnosis {
+      rack,
+      server,
+      room,
+      depth: hall.racks[rack].depth,
+      ports: Ports(free, reach),
+      open_ports: Ports(open, reach),
+      rivals_inside: rivals.filter(it => it.rack == rack).map(it => it.server.name),
+      rivals_on_switches: nearby.map(it => it.server.name),
+    }
+  })
+}
+
+// Cables reach farthest from the highest position. A rack with no gap is judged from its top.
+fn highest_slot(room: Room, server: Server) -> Int {
+  top = room.gaps.last_where(gap => gap.size >= server.height)?.top() else slot_count
+  top - server.height + 1
+}
+
+pub fn Diagnosis.passes(self, check: Check) -> Bool {
+  match check {
+    :space => @room.tally().free() >= @server.height
+    :unbroken => @room.longest_gap() >= @server.height
+    :depth => @depth >= @server.depth
+    :weight => @room.weight >= @server.weight
+    :power => @room.power >= @server.draw
+    :ports => @ports.are_enough_for(@server)
+    :apart => @rivals_inside.is_empty() and not @needs_rivals_switch()
+  }
+}
+
+fn Diagnosis.needs_rivals_switch(self) -> Bool {
+  @ports.are_enough_for(@server) and not @open_ports.are_enough_for(@server)
+}
+
+pub fn Diagnosis.failures(self) -> List<Check> { Check.all.filter(check => not @passes(check)) }
+
+pub fn Diagnosis.first_failure(self) -> Check? {
+  Check.all.first_where(check => not @passes(check))
+}
+
+// How many racks pass a check and all those before it, and how many that check rules out.
+pub data Stage { key check: Check, left: Int, lost: Int }
+
+pub fn funnel(racks: [Diagnosis]) -> List<Stage> {
+  var stages = List<Stage>(), left: Int = racks.size
+  for check in Check.all {
+    lost = racks.count(rack => rack.first_failure() == check)
+    left -= lost
+    stages.push(Stage { check, left, lost })
+  }
+
+  stages
+}
+
+// The racks that fail the fewest checks. Of those, one that fails later in the order is nearer,
+// since a longer cable is easier to find than a deeper rack.
+pub fn nearest_misses(racks: [Diagnosis], most: Size) -> List<Diagnosis> {
+  var misses = racks.filter(rack => rack.first_failure() is not none)
+  misses.sort_by(rack => (rack.failures().size, -Int(rack.failures()[0]), -rack.room.power))
+  misses.truncate(most)
+  misses
+}
+
+pub fn Diagnosis.explain(self, check: Check) -> Text {
+  match check {
+    :space => "{@room.tally().free()}U is free in all, and it needs {@server.height}U."
+    :unbroken => "The longest gap is {@room.longest_gap()}U, and it needs {@server.height}U."
+    :depth =>
+      "The rack takes {@depth.with_commas()} mm, and it needs {@server.depth.with_commas()} mm."
+    :weight =>
+      "The rack can bear {@room.weight} kg more, and it weighs {@server.weight.with_commas()} kg."
+    :power => "With a feed down, {@room.power.with_commas()} W is spare, and it draws {@server.draw.with_commas()} W."
+    :ports => @explain_ports()
+    :apart => @explain_apart()
+  }
+}
+
+fn Diagnosis.explain_ports(self) -> Text {
+  found = "{@ports.copper} copper and {@ports.fiber} fiber ports are free within {@server.reach} m"
+  "{found}, and it needs {@server.copper} and {@server.fiber}."
+}
+
+fn Diagnosis.explain_apart(self) -> Text {
+  if not @rivals_inside.is_empty() {
+    return "It would share this rack with {@rivals_inside.join(" and ")}."
+  }
+
+  if @needs_rivals_switch() {
+    return "It would share a switch with {@rivals_on_switches.join(" or ")}."
+  }
+
+  "Nothing that it's kept apart from is in the way."
+}
