@@ -44,7 +44,6 @@ html, body { background: var(--ground); }
 
 .page > aside { display: grid; gap: 1rem; align-self: start; position: sticky; top: 1rem; max-height: calc(100dvh - 2rem); overflow-y: auto; }
 .page > main { display: grid; grid-template-columns: minmax(0, 1fr); gap: 1rem; align-content: start; }
-.headline { margin: 0; font-size: 1.4rem; }
 
 .rank {
   display: grid;
@@ -57,6 +56,9 @@ html, body { background: var(--ground); }
   color: #06281e;
   font-weight: 700;
 }
+
+.bar { display: flex; height: 7px; overflow: hidden; border-radius: 4px; background: var(--track); }
+:where(.bar) i { background: #76869a; transition: width 0.25s; }
 
 .facts { display: grid; gap: 0.85rem; align-content: start; margin: 0; font-size: 0.85rem; }
 .facts dt { color: var(--muted-foreground); font-size: 0.75rem; font-weight: 400; }

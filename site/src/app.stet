@@ -1,9 +1,8 @@
 import icons { Icon }
 import widgets/toasts { ToastList }
 import widgets/tooltips { Tooltips }
-import ./desk
-import ./finalists { Finalists }
 import ./hold_list { HoldList }
+import ./results { Results }
 import ./server_form { ServerForm }
 
 view Page() {
@@ -18,18 +17,10 @@ view Page() {
       <ServerForm/>
       <HoldList/>
     </aside>
-    <main id="results">
-      <h2 class="headline" role="status">{headline()}</h2>
-      <Finalists/>
+    <main>
+      <Results/>
     </main>
     <Tooltips/>
     <ToastList/>
   </div>
-}
-
-fn headline() -> Text {
-  server = desk.server else return "Finish describing the server"
-  if desk.offers.is_empty() { return "There's no room for {server.name}" }
-  racks = Set.of(desk.offers.map(offer => offer.machine.rack)).size
-  "{server.name} fits in {desk.offers.size.with_noun("position", "positions")}, in {racks.with_noun("rack", "racks")}"
 }

@@ -1,5 +1,6 @@
 // The server that's being placed, and what the search makes of it.
 import widgets/toasts
+import ./diagnosis { diagnose }
 import ./draft { Draft, Field, free_name }
 import ./holds
 import ./machine { Machine }
@@ -19,6 +20,9 @@ pub live offers = if @server is some(wanted) {
 }
 
 pub live finalists = ranking.finalists(@offers)
+
+// This has an entry for each rack, or none at all while the form is unfinished.
+pub live diagnoses = if @server is some(wanted) { diagnose(holds.hall, wanted) } else { [] }
 
 pub fn set_name(name: Str) { @draft.name = name }
 

@@ -1,0 +1,25 @@
+.results { display: grid; grid-template-columns: minmax(0, 1fr); gap: 0.9rem; scroll-margin: 1rem; }
+.headline { margin: 0; font-size: 1.4rem; overflow-wrap: anywhere; }
+p { margin: 0; }
+.waiting { padding-block: 4rem; text-align: center; color: var(--muted-foreground); }
+
+.funnel {
+  display: grid;
+  grid-template-columns: repeat(auto-fit, minmax(6.6rem, 1fr));
+  gap: 0.8rem 1rem;
+  margin: 0;
+  padding-block: 0.8rem;
+  list-style: none;
+}
+
+.funnel li { display: grid; gap: 0.15rem; margin: 0; font-size: 0.78rem; }
+.label { display: flex; align-items: center; gap: 0.3rem; white-space: nowrap; }
+.figures { display: flex; align-items: baseline; gap: 0.3rem; }
+.left { font-size: 1.35rem; line-height: 1.15; font-variant-numeric: tabular-nums; }
+.lost { margin-left: auto; color: var(--bad); font-weight: 600; }
+.bar .gone { background: var(--rival); }
+.funnel li:last-child .bar i:first-child { background: var(--new); }
+
+.misses { display: grid; grid-template-columns: repeat(auto-fit, minmax(15rem, 1fr)); gap: 1rem; margin: 0; padding: 0; list-style: none; }
+.miss { display: grid; gap: 0.6rem; align-content: start; margin: 0; }
+h3 { margin: 0; font-size: 1.1rem; }

@@ -1,0 +1,61 @@
+// The answer to the search: how the hall was narrowed down, and what was left.
+import icons { Icon }
+import ./check_list { CheckList, icon_for }
+import ./desk
+import ./diagnosis { Stage, funnel, nearest_misses }
+import ./finalists { Finalists }
+import ./floor { rack_count, rack_name }
+import ./ranking { finalist_count }
+
+pub view Results() {
+  <section id="results" class="results" aria-label="Results">
+    <h2 class="headline" role="status">{headline()}</h2>
+    if desk.server is none {
+      <p class="panel waiting">
+        "Mend the fields that are marked, and the search will run by itself."
+      </p>
+    } else {
+      <ol class="funnel panel" aria-label="Racks left after each check">
+        for stage in funnel(desk.diagnoses) { <FunnelStage stage={stage}/> }
+      </ol>
+      if desk.offers.is_empty() { <NearestMisses/> } else { <Finalists/> }
+    }
+  </section>
+}
+
+fn headline() -> Text {
+  server = desk.server else return "Finish describing the server"
+  if desk.offers.is_empty() { return "There's no room for {server.name}" }
+  positions = desk.offers.size.with_noun("position", "positions")
+  racks = Set.of(desk.offers.map(offer => offer.machine.rack)).size.with_noun("rack", "racks")
+  "{server.name} fits in {positions}, in {racks}"
+}
+
+view FunnelStage(stage: Stage) {
+  <li>
+    <span class="label"><Icon name={icon_for(stage.check)}/>{stage.check.label}</span>
+    <span class="figures">
+      <strong class="left">"{stage.left}"</strong>
+      <span class="muted">
+        if stage.left == 1 { "rack" } else { "racks" }
+      </span>
+      if stage.lost > 0 { <span class="lost">"−{stage.lost}"</span> }
+    </span>
+    <span class="bar" aria-hidden="true">
+      <i style.width="{F64(stage.left) * 100.0 / F64(rack_count)}%"></i>
+      <i class="gone" style.width="{F64(stage.lost) * 100.0 / F64(rack_count)}%"></i>
+    </span>
+  </li>
+}
+
+view NearestMisses() {
+  <p class="muted">"These racks came closest."</p>
+  <ul class="misses">
+    for miss in nearest_misses(desk.diagnoses, finalist_count) key miss.rack {
+      <li class="panel miss">
+        <h3>"Rack {rack_name(miss.rack)}"</h3>
+        <CheckList found={miss} checks={miss.failures()}/>
+      </li>
+    }
+  </ul>
+}
