@@ -2,6 +2,7 @@ import icons { Icon }
 import widgets/toasts { ToastList }
 import widgets/tooltips { Tooltips }
 import ./hold_list { HoldList }
+import ./rack_dialog { RackDialog }
 import ./results { Results }
 import ./server_form { ServerForm }
 
@@ -20,6 +21,7 @@ view Page() {
     <main>
       <Results/>
     </main>
+    <RackDialog/>
     <Tooltips/>
     <ToastList/>
   </div>

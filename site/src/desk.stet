@@ -40,10 +40,11 @@ pub fn start_twin_of(original: Server) {
 }
 
 // The form keeps its figures and moves on to the next name, ready for another of the same.
-pub fn hold(machine: Machine) {
-  if not holds.add(machine) { return }
+pub fn hold(machine: Machine) -> Bool {
+  if not holds.add(machine) { return false }
   toasts.show("Holding {wording.position_of(machine)} for {machine.server.name}.", kind: :success)
   @draft.name = free_name(machine.server.name, holds.hall)
+  true
 }
 
 fn draft_like(model: Server) -> Draft {

@@ -27,3 +27,4 @@ hgroup { flex: 1; min-width: 0; margin: 0; }
 h3 { margin: 0; font-size: 1.1rem; line-height: 1.2; }
 .cost { margin: 0; font-size: 0.85rem; font-weight: 600; color: var(--good); }
 .cost.loses { color: light-dark(#6a43cf, var(--stranded)); }
+.side { display: grid; gap: 0.85rem; align-content: space-between; }

@@ -2,8 +2,10 @@
 import ./desk
 import ./holds
 import ./elevation { Elevation }
+import ./floor { rack_name }
 import ./gauges { Gauges }
 import ./hold_button { HoldButton }
+import ./rack_dialog { inspect }
 import ./ranking { Offer }
 import ./wording
 
@@ -23,10 +25,19 @@ view Finalist(rank: Int, offer: Offer) {
         <h3 class="position">{wording.position_of(machine)}</h3>
         <p class="cost" class.loses={offer.strands > 0}>{wording.stranding(offer.strands)}</p>
       </hgroup>
-      <HoldButton machine={machine} class.primary={rank == 1}/>
+      <HoldButton
+        machine={machine}
+        aria-label="Hold {wording.position_of(machine)}"
+        class.primary={rank == 1}
+      />
     </header>
     <Elevation rack={machine.rack} proposed={machine}/>
-    <OfferFacts offer={offer}/>
+    <div class="side">
+      <OfferFacts offer={offer}/>
+      <button class="small" on.click={inspect(machine.rack)}>
+        "Inspect {rack_name(machine.rack)}"
+      </button>
+    </div>
   </li>
 }
 

@@ -21,5 +21,5 @@ p { margin: 0; }
 .funnel li:last-child .bar i:first-child { background: var(--new); }
 
 .misses { display: grid; grid-template-columns: repeat(auto-fit, minmax(15rem, 1fr)); gap: 1rem; margin: 0; padding: 0; list-style: none; }
-.miss { display: grid; gap: 0.6rem; align-content: start; margin: 0; }
+.miss { display: grid; grid-template-rows: auto 1fr auto; align-items: start; justify-items: start; gap: 0.6rem; margin: 0; }
 h3 { margin: 0; font-size: 1.1rem; }

@@ -5,6 +5,7 @@ import ./desk
 import ./diagnosis { Stage, funnel, nearest_misses }
 import ./finalists { Finalists }
 import ./floor { rack_count, rack_name }
+import ./rack_dialog { inspect }
 import ./ranking { finalist_count }
 
 pub view Results() {
@@ -55,6 +56,9 @@ view NearestMisses() {
       <li class="panel miss">
         <h3>"Rack {rack_name(miss.rack)}"</h3>
         <CheckList found={miss} checks={miss.failures()}/>
+        <button class="small" on.click={inspect(miss.rack)}>
+          "Inspect {rack_name(miss.rack)}"
+        </button>
       </li>
     }
   </ul>
