@@ -1,6 +1,7 @@
 import icons { Icon }
 import widgets/toasts { ToastList }
 import widgets/tooltips { Tooltips }
+import ./floor_plan { FloorPlan }
 import ./hold_list { HoldList }
 import ./rack_dialog { RackDialog }
 import ./results { Results }
@@ -20,6 +21,7 @@ view Page() {
     </aside>
     <main>
       <Results/>
+      <FloorPlan/>
     </main>
     <RackDialog/>
     <Tooltips/>

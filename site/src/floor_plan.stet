@@ -1,0 +1,82 @@
+// The whole hall from above. A lens chooses what's written beside each rack.
+import icons { Icon }
+import ./check_list { icon_for }
+import ./desk
+import ./floor { RackId, column_of, rack_count, row_of }
+import ./holds
+import ./machine { Machine }
+import ./rack_tile { RackTile }
+
+pub view FloorPlan() {
+  <section class="floor-plan panel" aria-labelledby="hall-title">
+    <header>
+      <h2 id="hall-title">"The hall"</h2>
+    </header>
+    <p class="summary">
+      "Each rack shows the first check that it fails. Choose one to look inside."
+    </p>
+    <div class="scroller">
+      <div class="floor">
+        for rack in 0..rack_count { <FitTile rack={rack}/> }
+        <CableTrays/>
+      </div>
+    </div>
+    <Legend/>
+  </section>
+}
+
+view FitTile(rack: RackId) {
+  failure = desk.diagnoses.get(rack)?.first_failure()
+  count = desk.offers.count(it => it.machine.rack == rack)
+
+  <RackTile rack={rack} is_dimmed={failure is not none}>
+    if desk.finalists.find_where(it => it.machine.rack == rack) is some(at) {
+      <span class="rank">"{at + 1}"</span>
+    }
+    if count > 0 {
+      <span class="fits">{count.with_noun("position", "positions")}</span>
+    }
+    if failure is some(check) {
+      <Icon name={icon_for(check)}/>
+      <span class="failure">{check.failure}</span>
+    }
+  </RackTile>
+}
+
+// Only the cables of holds and finalists are drawn, and only where they leave their rack.
+view CableTrays() {
+  <svg class="trays" viewBox="0 0 800 400" preserveAspectRatio="none" aria-hidden="true">
+    for hold in holds.all key hold.server.name { <Routes machine={hold} is_held={true}/> }
+    for offer in desk.finalists key offer.machine.rack {
+      <Routes machine={offer.machine} is_held={false}/>
+    }
+  </svg>
+}
+
+view Routes(machine: Machine, is_held: Bool) {
+  for switch in Set.of(machine.cables.map(cable => cable.switch)) {
+    if switch != machine.rack {
+      <path class.held={is_held} d={route(machine.rack, switch, is_held)}/>
+    }
+  }
+}
+
+// Each rack has a cell of 100 by 100, with its tray along the top. Holds have a lane of their own.
+fn route(from: RackId, to: RackId, is_held: Bool) -> Text {
+  lane = if is_held { 4 } else { 0 }
+  (from_x, from_y) = (column_of(from) * 100 + 17 + lane, row_of(from) * 100)
+  (to_x, to_y) = (column_of(to) * 100 + 17 + lane, row_of(to) * 100)
+  crossing = if from_y == to_y { "" } else { " H{column_of(to) * 100 + 1} V{to_y + 5 + lane}" }
+  "M{from_x} {from_y + 18} V{from_y + 5 + lane}{crossing} H{to_x} V{to_y + 18}"
+}
+
+view Legend() {
+  <ul class="legend">
+    <li style.--swatch="var(--new)">"Best position"</li>
+    <li style.--swatch="var(--held)">"Held"</li>
+    <li style.--swatch="var(--rival)">"Kept apart"</li>
+    <li style.--swatch="var(--fiber)">"Switch"</li>
+    <li style.--swatch="#55667d">"Installed"</li>
+    <li class="line">"Cables to another rack's switch"</li>
+  </ul>
+}
