@@ -6,6 +6,7 @@
 :root {
   --radius: 8px;
   --font-mono: ui-monospace, "SF Mono", Menlo, Consolas, "DejaVu Sans Mono", monospace;
+  --installed: #55667d;
   --new: #2fd6a3;
   --held: #f7b93e;
   --rival: #ff6f7d;

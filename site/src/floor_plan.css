@@ -1,13 +1,11 @@
 .floor-plan { display: grid; grid-template-columns: minmax(0, 1fr); gap: 0.75rem; }
 header { display: flex; flex-wrap: wrap; align-items: center; justify-content: space-between; gap: 0.5rem 1.5rem; }
 h2 { margin: 0; font-size: 1.15rem; }
-.summary { margin: 0; color: var(--muted-foreground); }
+.lens { display: grid; grid-template-columns: minmax(0, 1fr); gap: 0.75rem; margin: 0; padding: 0; }
+.lens[data-lens=stranded] { --stranded-opacity: 1; }
 
 .scroller { overflow-x: auto; padding: 0.2rem 0.5rem 0.6rem; border-radius: 9px; background: #0c1118; print-color-adjust: exact; }
 .floor { --track: #2b3746; position: relative; display: grid; grid-template-columns: repeat(8, minmax(0, 1fr)); min-width: 54rem; }
-
-.rank { font-size: 0.8rem; }
-.fits { color: var(--new); font-weight: 600; }
 
 .trays { position: absolute; inset: 0; width: 100%; height: 100%; pointer-events: none; }
 .trays path { fill: none; stroke: var(--new); stroke-width: 2; stroke-linejoin: round; vector-effect: non-scaling-stroke; }

@@ -1,46 +1,38 @@
 // The whole hall from above. A lens chooses what's written beside each rack.
-import icons { Icon }
-import ./check_list { icon_for }
+import widgets/tabs { Panel, Tabs }
 import ./desk
 import ./floor { RackId, column_of, rack_count, row_of }
 import ./holds
+import ./lenses { Lens, LensSummary, LensTile }
 import ./machine { Machine }
-import ./rack_tile { RackTile }
 
 pub view FloorPlan() {
+  var lens = Lens.fit
+
   <section class="floor-plan panel" aria-labelledby="hall-title">
     <header>
       <h2 id="hall-title">"The hall"</h2>
+      <Tabs
+        id="lenses"
+        aria-label="Show"
+        items={Lens.all}
+        selected={@lens}
+        on.select={@lens = value}
+      >
+        view label(choice) { {choice.label} }
+      </Tabs>
     </header>
-    <p class="summary">
-      "Each rack shows the first check that it fails. Choose one to look inside."
-    </p>
-    <div class="scroller">
-      <div class="floor">
-        for rack in 0..rack_count { <FitTile rack={rack}/> }
-        <CableTrays/>
+    <Panel id="lenses" class="lens" data-lens={@lens}>
+      <LensSummary lens={@lens}/>
+      <div class="scroller">
+        <div class="floor">
+          for rack in 0..rack_count { <LensTile lens={@lens} rack={rack}/> }
+          if @lens == :fit { <CableTrays/> }
+        </div>
       </div>
-    </div>
-    <Legend/>
+      <Legend lens={@lens}/>
+    </Panel>
   </section>
-}
-
-view FitTile(rack: RackId) {
-  failure = desk.diagnoses.get(rack)?.first_failure()
-  count = desk.offers.count(it => it.machine.rack == rack)
-
-  <RackTile rack={rack} is_dimmed={failure is not none}>
-    if desk.finalists.find_where(it => it.machine.rack == rack) is some(at) {
-      <span class="rank">"{at + 1}"</span>
-    }
-    if count > 0 {
-      <span class="fits">{count.with_noun("position", "positions")}</span>
-    }
-    if failure is some(check) {
-      <Icon name={icon_for(check)}/>
-      <span class="failure">{check.failure}</span>
-    }
-  </RackTile>
 }
 
 // Only the cables of holds and finalists are drawn, and only where they leave their rack.
@@ -70,13 +62,16 @@ fn route(from: RackId, to: RackId, is_held: Bool) -> Text {
   "M{from_x} {from_y + 18} V{from_y + 5 + lane}{crossing} H{to_x} V{to_y + 18}"
 }
 
-view Legend() {
+view Legend(lens: Lens) {
   <ul class="legend">
-    <li style.--swatch="var(--new)">"Best position"</li>
+    <li style.--swatch="var(--installed)">"Installed"</li>
+    <li style.--swatch="var(--fiber)">"Switch"</li>
     <li style.--swatch="var(--held)">"Held"</li>
     <li style.--swatch="var(--rival)">"Kept apart"</li>
-    <li style.--swatch="var(--fiber)">"Switch"</li>
-    <li style.--swatch="#55667d">"Installed"</li>
-    <li class="line">"Cables to another rack's switch"</li>
+    if lens == :stranded { <li style.--swatch="var(--stranded)">"Stranded"</li> }
+    if lens == :fit {
+      <li style.--swatch="var(--new)">"Best position"</li>
+      <li class="line">"Cables to another rack's switch"</li>
+    }
   </ul>
 }

@@ -17,7 +17,7 @@
 .tile.dimmed:hover { background: #1c2633; }
 
 .mini { flex: none; box-sizing: border-box; width: 2rem; height: 100%; padding: 2px; border: 1px solid #3a4757; border-radius: 3px; background: #080b10; }
-rect { fill: #55667d; }
+rect { fill: var(--installed); }
 .dimmed rect[data-look=installed] { fill: #354253; }
 rect[data-look=switch] { fill: var(--fiber); }
 rect[data-look=held] { fill: var(--held); }

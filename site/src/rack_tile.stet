@@ -6,9 +6,14 @@ import ./holds
 import ./rack_dialog { inspect }
 import ./space { Room }
 
-pub view RackTile(rack: RackId, is_dimmed: Bool = false, children: view()) {
+pub view RackTile(
+  rack: RackId,
+  is_dimmed: Bool = false,
+  shows_proposal: Bool = true,
+  children: view(),
+) {
   <button id="rack-{rack}" class="plain tile" class.dimmed={is_dimmed} on.click={inspect(rack)}>
-    <MiniRack rack={rack}/>
+    <MiniRack rack={rack} shows_proposal={shows_proposal}/>
     <span class="words">
       <strong class="name">{rack_name(rack)}</strong>
       <span class="reading">children()</span>
@@ -16,7 +21,7 @@ pub view RackTile(rack: RackId, is_dimmed: Bool = false, children: view()) {
   </button>
 }
 
-view MiniRack(rack: RackId) {
+view MiniRack(rack: RackId, shows_proposal: Bool) {
   <svg class="mini" viewBox="0 0 10 {slot_count}" preserveAspectRatio="none" aria-hidden="true">
     for machine in holds.hall.machines_in(rack) key machine.slot {
       <Band slot={machine.slot} height={machine.server.height} data-look={look_of(machine)}/>
@@ -26,7 +31,7 @@ view MiniRack(rack: RackId) {
         <Band slot={run.gap.slot} height={run.gap.size} class="stranded"/>
       }
     }
-    if desk.offers.first_where(it => it.machine.rack == rack) is some(best) {
+    if shows_proposal and desk.offers.first_where(it => it.machine.rack == rack) is some(best) {
       <Band slot={best.machine.slot} height={best.machine.server.height} data-look="proposed"/>
     }
   </svg>

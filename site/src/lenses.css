@@ -1,0 +1,12 @@
+.summary { margin: 0; color: var(--muted-foreground); }
+.summary strong { color: var(--foreground); }
+
+.rank { font-size: 0.8rem; }
+.fits { color: var(--new); font-weight: 600; }
+.wasted { color: #c9b6ff; }
+.usable, .wasted { white-space: normal; }
+
+.percent { font-size: 1.05rem; font-weight: 700; }
+.percent.tight { color: var(--copper); }
+.bar.tight i { background: var(--copper); }
+.limit { color: #93a2b6; }
