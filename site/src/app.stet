@@ -3,6 +3,7 @@ import widgets/toasts { ToastList }
 import widgets/tooltips { Tooltips }
 import ./floor_plan { FloorPlan }
 import ./hold_list { HoldList }
+import ./offer_table { OfferTable }
 import ./rack_dialog { RackDialog }
 import ./results { Results }
 import ./server_form { ServerForm }
@@ -22,6 +23,7 @@ view Page() {
     <main>
       <Results/>
       <FloorPlan/>
+      <OfferTable/>
     </main>
     <RackDialog/>
     <Tooltips/>
