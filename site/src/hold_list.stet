@@ -1,9 +1,11 @@
 // The holds so far, each of which can be released or given a twin.
+import browser
 import icons { Icon }
 import ./desk
 import ./holds
 import ./machine { Machine }
 import ./wording
+import ./work_order { work_order }
 
 pub view HoldList() {
   <section class="hold-list" aria-labelledby="holds-title" tabindex="-1">
@@ -28,6 +30,12 @@ pub view HoldList() {
       <ul>
         for hold in holds.all key hold.server.name { <HoldRow hold={hold}/> }
       </ul>
+      <button
+        class="small"
+        on.click={Files.download(File([work_order(holds.all)], "work-order.csv"))}
+      >
+        <Icon name={icons.download}/>"Download work order"
+      </button>
     }
   </section>
 }

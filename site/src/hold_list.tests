@@ -1,3 +1,4 @@
+import csv
 import test_tabs { css, open_tab }
 
 with test_tabs
@@ -97,4 +98,16 @@ test "saved holds that have been tampered with are left out, and the page says s
   tab.store(:local, "holds", each(text.replace(`"draw":900`, `"draw":9251`), "nonsense"))
   tab.reload()
   expect tab.count(css(".hold")) == 0 and tab.count(css(".hold-list .alert")) == 1
+}
+
+test "the work order lists the holds in walking order" {
+  tab = open_tab("/")
+  tab.click("Hold D7 U39–41")
+  tab.click("Hold B6 U36–38")
+  tab.click("Download work order")
+  rows = csv.rows(tab.downloads()[0].text(), ',').map(row => row.join("|"))
+  expect rows[1..] == [
+    "db-50|B6|36|3|800|36|900|1 copper to B8, 2.6 m; 2 fiber to B8, 2.6 m|db-15",
+    "db-49|D7|39|3|800|36|900|1 copper to D7, 0.7 m; 2 fiber to D7, 0.7 m|db-15",
+  ]
 }
