@@ -36,6 +36,8 @@ pub data Diagnosis {
   server: Server,
   room: Room,
   depth: Int,
+  // Ports are counted from this slot.
+  highest_slot: Int,
   ports: Ports,
   // The same, without the ports of any switch that a rival uses.
   open_ports: Ports,
@@ -57,6 +59,7 @@ pub fn diagnose(hall: Hall, server: Server) -> List<Diagnosis> {
       server,
       room,
       depth: hall.racks[rack].depth,
+      highest_slot: reach.slot,
       ports: Ports(free, reach),
       open_ports: Ports(open, reach),
       rivals_inside: rivals.filter(it => it.rack == rack).map(it => it.server.name),
@@ -131,8 +134,9 @@ pub fn Diagnosis.explain(self, check: Check) -> Text {
 }
 
 fn Diagnosis.explain_ports(self) -> Text {
-  found = "{@ports.copper} copper and {@ports.fiber} fiber ports are free within {@server.reach} m"
-  "{found}, and it needs {@server.copper} and {@server.fiber}."
+  free = "{@ports.copper} copper and {@ports.fiber} fiber"
+  needed = "{@server.copper} and {@server.fiber}"
+  "{free} ports are free within {@server.reach} m of U{@highest_slot}, and it needs {needed}."
 }
 
 fn Diagnosis.explain_apart(self) -> Text {

@@ -1,6 +1,7 @@
 .results { display: grid; grid-template-columns: minmax(0, 1fr); gap: 0.9rem; scroll-margin: 1rem; }
 .headline { margin: 0; font-size: 1.4rem; overflow-wrap: anywhere; }
 p { margin: 0; }
+header p { font-size: 0.85rem; }
 .waiting { padding-block: 4rem; text-align: center; color: var(--muted-foreground); }
 
 .funnel {

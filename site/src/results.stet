@@ -7,10 +7,17 @@ import ./finalists { Finalists }
 import ./floor { rack_count, rack_name }
 import ./rack_dialog { inspect }
 import ./ranking { finalist_count }
+import ./space { typical_draw, typical_height, typical_weight }
 
 pub view Results() {
   <section id="results" class="results" aria-label="Results">
-    <h2 class="headline" role="status">{headline()}</h2>
+    <header>
+      <div role="status"><h2 class="headline">{headline()}</h2></div>
+      <p class="muted">
+        "Positions are ranked by how little they strand: free slots that a typical server "
+        "({typical_height}U, {typical_draw} W, {typical_weight} kg) couldn't use."
+      </p>
+    </header>
     if desk.server is none {
       <p class="panel waiting">
         "Mend the fields that are marked, and the search will run by itself."
