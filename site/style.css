@@ -24,7 +24,7 @@ html, body { background: var(--ground); }
 
 .page {
   display: grid;
-  grid-template-columns: 19rem minmax(0, 1fr);
+  grid-template-columns: 17.75rem minmax(0, 1fr);
   gap: 1.25rem 1.5rem;
   max-width: 96rem;
   margin-inline: auto;
@@ -67,5 +67,9 @@ html, body { background: var(--ground); }
 
 @media (max-width: 52rem) {
   .page { grid-template-columns: minmax(0, 1fr); padding-inline: 0.75rem; }
-  .page > aside { position: static; max-height: none; }
+
+  /* The holds go under the results, which would otherwise move down with each new one. */
+  .page > aside, .page > main { display: contents; }
+  .hold-list { order: 1; }
+  .floor-plan, .offer-table { order: 2; }
 }

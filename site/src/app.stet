@@ -1,6 +1,7 @@
 import icons { Icon }
 import widgets/toasts { ToastList }
 import widgets/tooltips { Tooltips }
+import ./desk
 import ./floor_plan { FloorPlan }
 import ./hold_list { HoldList }
 import ./offer_table { OfferTable }
@@ -23,7 +24,7 @@ view Page() {
     <main>
       <Results/>
       <FloorPlan/>
-      <OfferTable/>
+      if not desk.offers.is_empty() { <OfferTable/> }
     </main>
     <RackDialog/>
     <Tooltips/>

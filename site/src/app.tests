@@ -7,3 +7,17 @@ test "the first visit already shows a search" {
   expect tab.texts(css(".headline")) == ["db-49 fits in 63 positions, in 7 racks"]
   expect tab.texts(css(".position")) == ["D7 U39–41", "B6 U36–38", "D2 U37–39"]
 }
+
+test "the page and a rack's dialog fit a phone, a tablet and a laptop" {
+  tab = open_tab("/")
+  width = each(360, 800, 1280)
+  tab.resize(width, 800)
+  expect not tab.overflows_horizontally(css("html"))
+  tab.click("Inspect D7")
+  expect not tab.overflows_horizontally(css("dialog"))
+}
+
+test "random clicking and typing breaks nothing" {
+  set_time_limit(120s)
+  open_tab("/").run_random_steps(60)
+}

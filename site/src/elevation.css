@@ -31,7 +31,8 @@
 .unit::before { content: ""; flex: none; width: 3px; height: 3px; border-radius: 50%; background: #7fe3a6; }
 .unit::after {
   content: "";
-  flex: 0 100 36%;
+  flex: 1 1 0;
+  max-width: 36%;
   height: 56%;
   margin-left: auto;
   background: repeating-linear-gradient(90deg, #0005 0 2px, transparent 2px 4px);

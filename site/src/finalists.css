@@ -1,20 +1,21 @@
 .cards {
   display: grid;
-  grid-template-columns: repeat(3, minmax(18.5rem, 1fr));
+  grid-template-columns: repeat(auto-fill, minmax(max(17.9rem, 30%), 1fr));
   gap: 1rem;
   margin: 0;
   padding: 0;
   list-style: none;
-  overflow-x: auto;
-  scroll-snap-type: x proximity;
 }
 
-.cards:empty { display: none; }
+/* On a phone the finalists are swiped through, and the next one shows at the edge. */
+@media (max-width: 40rem) {
+  .cards { grid-template-columns: none; grid-auto-flow: column; grid-auto-columns: max(17.9rem, 88%); overflow-x: auto; scroll-snap-type: x proximity; }
+}
 
 .finalist {
   display: grid;
-  grid-template-columns: minmax(0, 1fr) minmax(0, 1fr);
-  gap: 0.9rem;
+  grid-template-columns: minmax(0, 1fr) minmax(8.9rem, 0.9fr);
+  gap: 0.9rem 0.7rem;
   align-content: start;
   margin: 0;
   padding: 0.9rem;

@@ -72,7 +72,7 @@ view SpaceTile(rack: RackId, tally: Tally) {
 }
 
 view DrillSummary(failed: Feed) {
-  tightest = strains(holds.hall, failed).min_by(it => (-it.percent(), it.spare())) else return
+  tightest = strains(holds.hall, failed).min_by(it => (it.spare(), -it.percent())) else return
 
   <p class="summary">
     "With feed {failed.label} down, every rack stays up on feed {failed.other().label}, holds included. "

@@ -18,6 +18,9 @@ test "a drill puts each rack's load on the feed that's left" {
   tab = open_tab("/")
   tab.click("Feed A fails")
   expect tab.texts(css("#rack-26 :is(.percent, .limit)")) == ["95%", "of 11,000 W"]
+
+  // D6's feed is fuller, at 98%, but it has 300 W left and A3's has 100 W.
+  expect tab.texts(css(".summary strong")) == ["100 W"]
   tab.click("Feed B fails")
   expect tab.texts(css("#rack-26 :is(.percent, .limit)")) == ["60%", "of 17,300 W"]
   expect tab.texts(css(".summary")) == [

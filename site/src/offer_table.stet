@@ -17,7 +17,7 @@ data Row {
   strands: Int,
   gap: Int,
   spare_power: Int,
-  cables: Text,
+  cables: List<Text>,
 }
 
 Row is fields.Fields
@@ -33,7 +33,7 @@ fn Row.new(rank: Int, offer: Offer) -> Row {
     strands: offer.strands,
     gap: offer.gap_size,
     spare_power: holds.hall.spare_power(machine.rack) - machine.server.draw,
-    cables: wording.cable_runs(machine).join(" · "),
+    cables: wording.cable_runs(machine),
   }
 }
 
@@ -47,7 +47,7 @@ pub view OfferTable() {
     data_table.column("strands", "Stranding"),
     data_table.column("gap", "Gap"),
     data_table.column("spare_power", "Power left"),
-    data_table.column("cables", "Cables", sortable: false, cell_class: "wrap"),
+    data_table.column("cables", "Cables", has_data: false),
     data_table.actions_column("Inspect", width: 96),
   ]
   live table = data_table.table(
@@ -64,12 +64,7 @@ pub view OfferTable() {
       <h2 id="table-title">"Every position"</h2>
       <data_table.Filter table={@table} field="rack"/>
     </header>
-    <data_table.Table
-      table={@table}
-      label="Every position"
-      class="in-pane"
-      empty="There are no positions to show."
-    >
+    <data_table.Table table={@table} label="Every position" class="in-pane">
       view cell(row, field) { <Cell row={row} field={field}/> }
     </data_table.Table>
     <data_table.Footer table={@table}/>
@@ -84,7 +79,7 @@ view Cell(row: Row, field: Str) {
     "strands" => "{wording.stranding(row.strands)}"
     "gap" => "{row.gap}U"
     "spare_power" => "{row.spare_power.with_commas()} W"
-    "cables" => "{row.cables}"
+    "cables" => for line in row.cables { <div>{line}</div> }
     else => <button
       class="small ghost"
       aria-label="Inspect {row.rack} {row.slots}"

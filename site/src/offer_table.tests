@@ -11,7 +11,7 @@ test "the table lists positions by rank" {
     "Wins back 1U",
     "3U",
     "950 W",
-    "1 copper to B8, 2.6 m · 2 fiber to B8, 2.6 m",
+    "1 copper to B8, 2.6 m 2 fiber to B8, 2.6 m",
     "Inspect",
   ]
 }
@@ -22,8 +22,9 @@ test "a row opens its own position, and not the rack's best" {
   expect tab.texts(css("dialog .rail.lit")) == ["39", "40", "41"]
 }
 
-test "with no positions, the table says so" {
+test "with no positions, there's no table" {
   tab = open_tab("/")
+  expect tab.is_visible("Every position")
   tab.type("Height", "42")
-  expect tab.is_visible("There are no positions to show.")
+  expect not tab.is_visible("Every position")
 }

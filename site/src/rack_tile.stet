@@ -13,11 +13,9 @@ pub view RackTile(
   children: view(),
 ) {
   <button id="rack-{rack}" class="plain tile" class.dimmed={is_dimmed} on.click={inspect(rack)}>
+    <strong class="name">{rack_name(rack)}</strong>
     <MiniRack rack={rack} shows_proposal={shows_proposal}/>
-    <span class="words">
-      <strong class="name">{rack_name(rack)}</strong>
-      <span class="reading">children()</span>
-    </span>
+    <span class="reading">children()</span>
   </button>
 }
 

@@ -20,7 +20,7 @@ pub view Results() {
     </header>
     if desk.server is none {
       <p class="panel waiting">
-        "Mend the fields that are marked, and the search will run by itself."
+        "Fix the fields that are marked, and the search will run by itself."
       </p>
     } else {
       <ol class="funnel panel" aria-label="Racks left after each check">
