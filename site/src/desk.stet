@@ -11,7 +11,10 @@ import ./wording
 
 pub var draft = draft_like(first_example)
 
-pub live server = @draft.server(holds.hall)
+// What's in the "Keep apart from" field, and hasn't been picked from its list.
+pub var rival_query = ""
+
+pub live server = @draft.with_typed_rival(@rival_query, holds.hall).server(holds.hall)
 
 pub live offers = if @server is some(wanted) {
   ranking.ranked_offers(holds.hall, wanted)
@@ -29,6 +32,8 @@ pub fn set_name(name: Str) { @draft.name = name }
 pub fn set_number(field: Field, typed: Str) { @draft.numbers[Int(field)] = typed }
 
 pub fn set_apart_from(names: List<Text>) { @draft.apart_from = names }
+
+pub fn set_rival_query(typed: Str) { @rival_query = typed }
 
 pub fn start_from(preset: Preset) { @draft = draft_like(preset.server()) }
 

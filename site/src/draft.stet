@@ -40,10 +40,22 @@ pub fn Draft.number(self, field: Field) -> Int? {
 }
 
 // Names are host names, so "DB-01" is the same machine as "db-01".
-fn Draft.host_name(self) -> Text { @name.trim().lower_ascii() }
+fn host_name(typed: Str) -> Text { typed.trim().lower_ascii() }
+
+// The machine that's been named in full, if there is one.
+pub fn typed_rival(typed: Str, hall: Hall) -> Text? {
+  name = host_name(typed)
+  if hall.has_name(name) { name } else { none }
+}
+
+// Someone who has typed a machine's whole name takes it to be marked, even without picking it.
+pub fn Draft.with_typed_rival(self, typed: Str, hall: Hall) -> Draft {
+  name = typed_rival(typed, hall) else return self
+  if @apart_from.has(name) { self } else { Draft { ..self, apart_from: @apart_from + [name] } }
+}
 
 pub fn Draft.name_problem(self, hall: Hall) -> Text? {
-  name = @host_name()
+  name = host_name(@name)
   if name.is_empty() { return "Give the server a name." }
   if not name.bytes.all(c => name_letters.has(c)) {
     return "Use only the letters a to z, digits, dots, hyphens and underscores."
@@ -57,7 +69,7 @@ pub fn Draft.name_problem(self, hall: Hall) -> Text? {
 pub fn Draft.server(self, hall: Hall) -> Server? {
   if @name_problem(hall) is not none { return none }
   Server {
-    name: @host_name(),
+    name: host_name(@name),
     height: try @number(:height),
     depth: try @number(:depth),
     weight: try @number(:weight),

@@ -12,3 +12,6 @@ h2 { font-size: 1.15rem; margin: 0; }
 fieldset { border: 0; margin: 0; padding: 0; min-width: 0; }
 legend { padding: 0; margin-bottom: 0.4rem; font-weight: 600; }
 fieldset label { font-weight: 400; }
+
+.unmatched { overflow-wrap: anywhere; color: var(--muted-foreground); }
+.field:not(:focus-within) .unmatched { color: var(--bad); }

@@ -3,7 +3,7 @@ import text_search
 import widgets/combobox { MultiSelect, Option }
 import ./desk
 import ./holds
-import ./draft { Draft, Field }
+import ./draft { Draft, Field, typed_rival }
 import ./floor { rack_name }
 import ./presets { Preset }
 
@@ -82,7 +82,8 @@ view NumberField(field: Field) {
 }
 
 view ApartField() {
-  var query = ""
+  live is_unmatched =
+    not desk.rival_query.is_blank() and typed_rival(desk.rival_query, holds.hall) is none
 
   <div class="field">
     <label for="apart">"Keep apart from"</label>
@@ -91,22 +92,31 @@ view ApartField() {
       placeholder="Find a machine"
       no_options="No machine has that name."
       chosen={desk.draft.apart_from.map(name => option_for(name))}
-      options={suggestions(@query)}
-      on.search={@query = value}
+      options={suggestions(desk.rival_query)}
+      on.search={desk.set_rival_query(value)}
       on.change={desk.set_apart_from(value.map(option => option.value))}
     >
       view row(option) { <Located name={option.value}/> }
       view chip(option) { <Located name={option.value}/> }
     </MultiSelect>
-    <small class="muted">"They'll never share a rack or a switch."</small>
+    if @is_unmatched {
+      <small class="unmatched">
+        "“{desk.rival_query.trim()}” doesn't count until you pick a machine."
+      </small>
+    } else {
+      <small class="muted">"They'll never share a rack or a switch."</small>
+    }
   </div>
 }
 
 view Located(name: Str) {
-  machine = holds.hall.machines.first_where(it => it.server.name == name)
-  place = if machine is some(it) { "in {rack_name(it.rack)}" } else { "not in the hall" }
+  <span>"{name} " <small class="muted">{whereabouts(name)}</small></span>
+}
 
-  <span>"{name} " <small class="muted">{place}</small></span>
+fn whereabouts(name: Str) -> Text {
+  machine =
+    holds.hall.machines.first_where(it => it.server.name == name) else return "not in the hall"
+  "in {rack_name(machine.rack)}"
 }
 
 fn option_for(name: Str) -> Option { Option { value: name, label: name } }

@@ -33,3 +33,31 @@ test "naming a machine to keep apart from takes its rack and its switch away" {
   tab.click(css("[role=option]", text: "db-47 in D7"))
   expect tab.texts(css(".position")) == ["B6 U36–38", "D2 U37–39", "B3 U25–27"]
 }
+
+test "a machine's name counts once it's typed in full, even if it isn't picked" {
+  tab = open_tab("/")
+  tab.type("Keep apart from", "db-4")
+  tab.click("Name")
+  expect tab.texts(css(".unmatched")) == ["“db-4” doesn't count until you pick a machine."]
+  tab.type("Keep apart from", "DB-47")
+  tab.click("Name")
+  expect tab.count(css(".unmatched")) == 0
+  tab.click("Hold B6 U36–38")
+  expect tab.texts(css(".hold small"))[1] == "Apart from db-15, db-47"
+}
+
+test "removing a chip gives its rack back" {
+  tab = open_tab("/")
+  tab.type("Keep apart from", "db-47")
+  tab.press("enter")
+  expect tab.texts(css(".position"))[0] == "B6 U36–38"
+  tab.click("Remove: db-47")
+  expect tab.texts(css(".position"))[0] == "D7 U39–41"
+}
+
+test "the search goes by what's left in the field after Escape" {
+  tab = open_tab("/")
+  tab.type("Keep apart from", "db-47")
+  for _ in 0..each(1, 2) { tab.press("escape") }
+  expect (tab.value("Keep apart from") == "") == (tab.texts(css(".position"))[0] == "D7 U39–41")
+}
