@@ -31,7 +31,7 @@ view Finalist(rank: Int, offer: Offer) {
         class.primary={rank == 1}
       />
     </header>
-    <Elevation rack={machine.rack} proposed={machine}/>
+    <Elevation rack={machine.rack} proposed={copy machine}/>
     <div class="side">
       <OfferFacts offer={offer}/>
       <button class="small" on.click={inspect(machine.rack)}>
@@ -48,7 +48,7 @@ view OfferFacts(offer: Offer) {
 
   <dl class="facts">
     <div><dt>"Space"</dt><dd>{wording.fit_of(offer)}</dd></div>
-    <Gauges rack={machine.rack} added={machine.server}/>
+    <Gauges rack={machine.rack} added={copy machine.server}/>
     <div>
       <dt>"Depth"</dt><dd>"{machine.server.depth.with_commas()} of {depth.with_commas()} mm"</dd>
     </div>

@@ -51,3 +51,20 @@ test "the drawing has each machine and each gap in its own slots" {
   // D8 has no switch, so only its leads leave the rack.
   expect tab.count(css(".lead.leaves")) == 2 and tab.count(css(".lead.turns-in")) == 4
 }
+
+test "a gauge's bar is split into what's installed, what's held and the new server" {
+  tab = open_tab("/")
+  tab.click("GPU")
+  tab.type("Draw", "1730")
+  tab.click(css("#rack-31"))
+  tab.click("Hold here")
+  tab.type("Draw", "3460")
+  tab.click(css("#rack-31"))
+  widths = [1, 2, 3].map(part => {
+    tab.attribute(css("dialog .gauge:first-child i:nth-child({part})"), "style") else ""
+  })
+
+  // D8's feeds carry 17,300 W each, and 4,000 W is installed.
+  expect widths[0].starts_with("width: 23.12")
+  expect widths[1..] == ["width: 10%;", "width: 20%;"]
+}

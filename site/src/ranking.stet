@@ -51,6 +51,9 @@ fn Offer.cables_leaving(self) -> Int { @machine.cables.count(it => it.switch != 
 pub fn finalists(ranked: [Offer]) -> List<Offer> {
   claim every offer in result { ranked.has(offer) }
   claim result.first() == ranked.first()
+  claim every later in 0..result.size {
+    every earlier in 0..later { result[earlier].machine.rack != result[later].machine.rack }
+  }
 
   var chosen = List<Offer>()
   for offer in ranked {

@@ -10,7 +10,7 @@ pub Saved is Json
 // the saved text was edited or came from a page with a different hall.
 pub fn Saved.placed_in(self, take hall: Hall) -> Hall {
   for hold in @holds {
-    hall.add(Machine { ..hold, kind: :held }) catch _ { continue }
+    hall.add(Machine { ..copy hold, kind: :held }) catch _ { continue }
   }
 
   hall
