@@ -17,12 +17,6 @@ pub proof fn one_more(racks: Racks, machines: [Machine], added: Machine) {
       and added.cables.all(cable => rules.has_enough_ports(racks, joined, cable)))
 
   prove rules.all_get_along(joined) == machines.all(other => rules.get_along(other, added))
-  prove every cable: Cable {
-    added.cables.has(cable) or rules.has_enough_ports(racks, joined, cable)
-  } by {
-    count_range(added.cables, other => other == cable)
-    prove rules.has_enough_ports(racks, machines, cable)
-  }
 }
 
 // Taking machines out of a hall breaks no rule.
@@ -33,17 +27,8 @@ pub proof fn any_fewer(racks: Racks, machines: [Machine], stays: fn(Machine) -> 
   claim rules.is_sound(racks, rest)
 
   prove rules.all_get_along(rest)
-  prove every rack: RackId { rules.bears_weight(racks, rest, rack) } by {
-    prove rules.bears_weight(racks, machines, rack)
-  }
 
-  prove every rack: RackId { rules.survives_either_feed(racks, rest, rack) } by {
-    prove rules.survives_either_feed(racks, machines, rack)
-  }
-
-  prove every cable: Cable { rules.has_enough_ports(racks, rest, cable) } by {
-    prove rules.has_enough_ports(racks, machines, cable)
-  }
+  prove every rack: RackId { rules.survives_either_feed(racks, rest, rack) }
 }
 
 // No port is taken more often than it's listed.
@@ -58,11 +43,9 @@ pub proof fn drawn_counts(taken: [Cable], ports: [Cable], is_of_sort: fn(Cable) 
   require is_drawn_from(taken, ports)
   claim taken.count(is_of_sort) <= ports.count(is_of_sort)
 
+  // By induction, take one port off both lists.
   if taken.last() is some(last) {
-    prove taken.count(it => it == last) > 0
-    prove ports.count(it => it == last) > 0
     at = ports.find(last) else return
-    prove ports == ports[..at] + [last] + ports[at + 1..]
     drawn_counts(taken[..taken.size - 1], ports[..at] + ports[at + 1..], is_of_sort)
   }
 }

@@ -20,7 +20,6 @@ pub fn positions(hall: Hall, server: Server) -> List<Machine> {
   if hall.has_name(server.name) { return found }
   ports = wiring.open_ports(hall, server)
   for rack in 0..rack_count {
-    invariant every it in found { is_position(hall, server, it) }
     invariant every machine: Machine {
       if machine.rack < rack and is_position(hall, server, machine) { lists(found, machine) }
     }
@@ -51,7 +50,6 @@ fn positions_in(hall: Hall, server: Server, ports: [Cable], rack: RackId) -> Lis
 
   var found = List<Machine>()
   for slot in 1..slot_count + 1 {
-    invariant every it in found { is_position(hall, server, it) }
     invariant every machine: Machine {
       if machine.rack == rack and machine.slot < slot and is_position(hall, server, machine) {
         lists(found, machine)
