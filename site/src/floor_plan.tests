@@ -18,6 +18,7 @@ test "each rack shows its positions, or the first check that it fails" {
 test "a small drawing has the position and the rival at their heights" {
   tab = open_tab("/")
   expect tab.attribute(css("#rack-13 [data-look=proposed]"), "y") == "4"
+  expect tab.attribute(css("#rack-25 [data-look=proposed]"), "y") == "3"
   expect tab.attribute(css("#rack-12 [data-look=rival]"), "y") == "40"
 }
 
@@ -26,6 +27,16 @@ test "cables to another rack are drawn, and stay once they're held" {
   expect tab.attribute(css(".trays path"), "d") == "M517 118 V105 H717 V118"
   tab.click("Hold B6 U36–38")
   expect tab.attribute(css(".trays .held"), "d") == "M521 118 V109 H721 V118"
+}
+
+test "a cable to another row crosses the aisle" {
+  tab = open_tab("/")
+  tab.click("GPU")
+  tab.click("Hold D8 U9–14")
+  tab.click("Place a twin of gpu-43")
+
+  // The twin is in D7, and its second route is to C6.
+  expect tab.attribute(css(".trays path:last-of-type"), "d") == "M617 318 V305 H501 V205 H517 V218"
 }
 
 test "a rack that's ruled out can be opened to see why" {

@@ -46,6 +46,19 @@ test "a twin is kept off its original's rack and switch" {
   expect tab.texts(css(".best .cable-run")) == ["1 copper to D5, 3.2 m", "4 fiber to C6, 5.0 m"]
 }
 
+test "a twin is kept apart from all that its original is, whichever named the other" {
+  tab = open_tab("/")
+  tab.click("Hold D7 U39–41")
+  tab.click("Place a twin of db-49")
+  tab.click("Hold B6 U36–38")
+  tab.click("Place a twin of db-49")
+  expect tab.texts(css(".chip small")) == ["in B5", "in B6", "in D7"]
+
+  tab.click("Release db-49")
+  tab.click("Place a twin of db-50")
+  expect tab.texts(css(".chip small")) == ["in B5", "not in the hall", "in B6"]
+}
+
 test "the rule holds for a machine that an earlier hold named" {
   tab = open_tab("/")
   tab.click("GPU")
