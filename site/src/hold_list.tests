@@ -124,3 +124,41 @@ test "the work order lists the holds in walking order" {
     "db-49|D7|39|3|800|36|900|1 copper to D7, 0.7 m; 2 fiber to D7, 0.7 m|db-15",
   ]
 }
+
+test "a hold that can't be saved still counts, the page says so, and the next save keeps it" {
+  tab = open_tab("/")
+  tab.set_storage_full(true)
+  tab.click("Hold D7 U39–41")
+  expect tab.has_text(css("body"), "Your changes couldn't be saved on this device.")
+  expect tab.texts(css(".position"))[0] == "B6 U36–38"
+  tab.set_storage_full(false)
+  tab.click("Hold B6 U36–38")
+  tab.reload()
+  expect tab.texts(css(".hold strong")) == ["db-49", "db-50"]
+}
+
+test "a saved hold that breaks a rule takes no other with it, then or at the next save" {
+  tab = open_tab("/")
+  tab.click("Hold D7 U39–41")
+  tab.click("Hold B6 U36–38")
+  text = tab.stored(:local, "holds") else panic("the holds were saved")
+  tab.store(:local, "holds", text.replace(`"slot":39`, `"slot":1`))
+  tab.reload()
+  expect tab.texts(css(".hold strong")) == ["db-50"] and tab.count(css(".hold-list .alert")) == 1
+  tab.click("Hold D7 U39–41")
+  tab.reload()
+  expect tab.texts(css(".hold strong")) == ["db-50", "db-49"]
+}
+
+test "saved text that can't be read is set aside whole, and the next save doesn't erase it" {
+  tab = open_tab("/")
+  tab.click("Hold D7 U39–41")
+  tab.click("Hold B6 U36–38")
+  text = tab.stored(:local, "holds") else panic("the holds were saved")
+  damaged = text.replace(`"slot":39`, `"slot":43`)
+  tab.store(:local, "holds", damaged)
+  tab.reload()
+  expect tab.count(css(".hold")) == 0 and tab.count(css(".hold-list .alert")) == 1
+  tab.click("Hold D7 U39–41")
+  expect tab.stored(:local, "holds.unread") == damaged
+}

@@ -19,6 +19,12 @@ pub proof fn one_more(racks: Racks, machines: [Machine], added: Machine) {
   prove rules.all_get_along(joined) == machines.all(other => rules.get_along(other, added))
 }
 
+// A sound hall was sound before its last machine came.
+pub proof fn one_fewer(racks: Racks, machines: [Machine], last: Machine) {
+  require rules.is_sound(racks, machines + [last])
+  claim rules.is_sound(racks, machines)
+}
+
 // Taking machines out of a hall breaks no rule.
 pub proof fn any_fewer(racks: Racks, machines: [Machine], stays: fn(Machine) -> Bool) {
   require rules.is_sound(racks, machines)
@@ -48,4 +54,12 @@ pub proof fn drawn_counts(taken: [Cable], ports: [Cable], is_of_sort: fn(Cable) 
     at = ports.find(last) else return
     drawn_counts(taken[..taken.size - 1], ports[..at] + ports[at + 1..], is_of_sort)
   }
+}
+
+pub proof fn filter_twice(
+  machines: [Machine],
+  first: fn(Machine) -> Bool,
+  second: fn(Machine) -> Bool,
+) {
+  claim machines.filter(first).filter(second) == machines.filter(it => first(it) and second(it))
 }

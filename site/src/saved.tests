@@ -16,3 +16,11 @@ test "a position can't be held twice" {
   expect saved.hold(base, held(plain("b"), 0, 1)) fails _
   expect saved.holds.size == 1
 }
+
+test "a saved machine is a hold, whatever kind its text says it is" {
+  base = hall_of([plain_rack])
+  hold = held(plain("a"), 0, 1)
+  var saved = Saved { holds: [Machine { ..hold, kind: each(:installed, :switch) }] }
+  expect saved.placed_in(base).holds() == [hold]
+  expect saved.release(base, ["a"]) == [hold]
+}

@@ -1,0 +1,51 @@
+part of saved
+
+// Holds that keep the rules together are all read back.
+proof fn sound_holds_stand(holds: [Machine], base: Hall) {
+  require is_sound(base.racks, base.machines + holds), holds.all(it => it.kind == :held)
+  claim standing(holds, base) == holds
+
+  // By induction, leave off the last hold.
+  if holds.last() is some(last) {
+    earlier = holds[..holds.size - 1]
+    prove base.machines + holds == base.machines + earlier + [last]
+    lemmas.one_fewer(base.racks, base.machines + earlier, last)
+    sound_holds_stand(earlier, base)
+  }
+}
+
+// The holds that were added to a hall can be picked out of it, and would all go back in.
+proof fn holds_come_back(hall: Hall, base: Hall, holds: [Machine]) {
+  require base.machines.all(it => it.kind != :held), holds.all(it => it.kind == :held)
+  require hall.racks == base.racks, hall.machines == base.machines + holds
+  claim hall.machines.filter(it => it.kind == :held) == holds
+  claim standing(holds, base) == holds
+
+  filter_join(base.machines, holds, it => it.kind == :held)
+  filter_none(base.machines, it => it.kind == :held)
+  filter_all(holds, it => it.kind == :held)
+  sound_holds_stand(holds, base)
+}
+
+spec fn without(holds: [Machine], names: [Text]) -> [Machine] {
+  holds.filter(it => not names.has(it.server.name))
+}
+
+spec fn outlasts(machine: Machine, released: Text) -> Bool {
+  machine.kind != :held or machine.server.name != released
+}
+
+proof fn one_more_released(base: Hall, holds: [Machine], names: [Text], name: Text) {
+  require base.machines.all(it => it.kind != :held), holds.all(it => it.kind == :held)
+  claim (base.machines + without(holds, names)).filter(it => outlasts(it, name))
+    == base.machines + without(holds, names + [name])
+
+  filter_join(base.machines, without(holds, names), it => outlasts(it, name))
+  filter_all(base.machines, it => outlasts(it, name))
+  lemmas.filter_twice(holds, it => not names.has(it.server.name), it => outlasts(it, name))
+  filter_same(
+    holds,
+    it => not names.has(it.server.name) and outlasts(it, name),
+    it => not (names + [name]).has(it.server.name),
+  )
+}
