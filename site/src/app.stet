@@ -4,10 +4,14 @@ import widgets/tooltips { Tooltips }
 import ./desk
 import ./floor_plan { FloorPlan }
 import ./hold_list { HoldList }
+import ./holds
 import ./offer_table { OfferTable }
 import ./rack_dialog { RackDialog }
 import ./results { Results }
 import ./server_form { ServerForm }
+
+// Whatever a handler does, the saved holds change only by holding or releasing.
+claim never uses Storage.set except [holds.add, holds.release]
 
 view Page() {
   <div class="page">
