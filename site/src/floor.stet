@@ -1,4 +1,5 @@
 // The hall's floor: where the racks stand, what each can take, and how far a cable has to run.
+import ./rules
 import ./server { Medium }
 
 pub const row_count = 4
@@ -53,6 +54,8 @@ const row_pitch_mm = 2400
 // The millimeters of cable from a slot to the switch at the top of a rack. A cable to another rack
 // climbs to the overhead trays, follows them along the row and across the aisles, and drops again.
 pub fn cable_length(from: RackId, slot: Slot, switch: RackId) -> Int {
+  claim result == rules.cable_needed(from, slot, switch)
+
   inside = (slot_count - slot) * slot_mm + slack_mm
   if from == switch { return inside }
   along = (column_of(from) - column_of(switch)).abs() * rack_pitch_mm
@@ -61,6 +64,24 @@ pub fn cable_length(from: RackId, slot: Slot, switch: RackId) -> Int {
 }
 
 expect [0, 7, 8, 31].map(rack => rack_name(rack)) == ["A1", "A8", "B1", "D8"]
+
+// Rack names are all that an operator has to go by, so lengths have to agree with them.
+test "a cable is as long as the walk between the racks that its ends are named for" {
+  for from in 0..rack_count {
+    for switch in 0..rack_count {
+      var at = rack_name(from).into_bytes(), walked = 0
+      goal = rack_name(switch)
+      for part, pitch in [2400, 600] {
+        while at[part] != goal[part] {
+          at[part] = if at[part] < goal[part] { at[part] + 1 } else { at[part] - 1 }
+          walked += pitch
+        }
+      }
+
+      expect cable_length(from, 42, switch) == if walked == 0 { 500 } else { 1100 + walked }
+    }
+  }
+}
 
 test "a cable runs up its rack, and then by the trays" {
   expect cable_length(0, 41, 0) == 545

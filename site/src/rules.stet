@@ -1,6 +1,6 @@
 // The rules of the hall, written as plainly as they can be. None of this runs. It's what the code
 // in the other files is proved against, so it mustn't be merged with that code.
-import ./floor { RackId, Racks, cable_length, slot_count }
+import ./floor { RackId, Racks, Slot }
 import ./machine { Cable, Machine }
 import ./server { Server }
 
@@ -14,7 +14,7 @@ pub spec fn is_sound(racks: Racks, machines: [Machine]) -> Bool {
 }
 
 pub spec fn fits_frame(racks: Racks, machine: Machine) -> Bool {
-  machine.slot + machine.server.height - 1 <= slot_count
+  machine.slot + machine.server.height - 1 <= 42
     and machine.server.depth <= racks[machine.rack].depth
 }
 
@@ -23,9 +23,18 @@ pub spec fn is_cabled(machine: Machine) -> Bool {
   machine.cables.count(cable => cable.medium == :copper) == machine.server.copper
     and machine.cables.count(cable => cable.medium == :fiber) == machine.server.fiber
     and machine.cables.all(cable => {
-      cable_length(machine.rack, machine.slot, cable.switch) <= machine.server.reach * 1000
+      cable_needed(machine.rack, machine.slot, cable.switch) <= machine.server.reach * 1000
     })
 }
+
+// In millimeters: 45 a slot up to slot 42, and 500 of slack. To another rack it's 600 more, and 600
+// for each rack along and 2400 for each row across. There are eight racks in a row.
+pub spec fn cable_needed(from: RackId, slot: Slot, switch: RackId) -> Int {
+  by_trays = 600 + 600 * steps(from % 8, switch % 8) + 2400 * steps(from / 8, switch / 8)
+  45 * (42 - slot) + 500 + if from == switch { 0 } else { by_trays }
+}
+
+spec fn steps(from: Int, to: Int) -> Int { max(from, to) - min(from, to) }
 
 pub spec fn all_get_along(machines: [Machine]) -> Bool {
   every later in 0..machines.size {
