@@ -16,10 +16,14 @@ pub fn positions(hall: Hall, server: Server) -> List<Machine> {
     if is_position(hall, server, machine) { lists(result, machine) }
   }
 
+  // No slot is listed twice.
+  claim is_in_walking_order(result)
+
   var found = List<Machine>()
   if hall.has_name(server.name) { return found }
   ports = wiring.open_ports(hall, server)
   for rack in 0..rack_count {
+    invariant is_in_walking_order(found) and found.all(it => it.rack < rack)
     invariant every machine: Machine {
       if machine.rack < rack and is_position(hall, server, machine) { lists(found, machine) }
     }
@@ -40,6 +44,16 @@ pub spec fn lists(found: [Machine], machine: Machine) -> Bool {
   any it in found { it.rack == machine.rack and it.slot == machine.slot }
 }
 
+pub spec fn comes_before(a: Machine, b: Machine) -> Bool {
+  a.rack < b.rack or (a.rack == b.rack and a.slot < b.slot)
+}
+
+pub spec fn is_in_walking_order(found: [Machine]) -> Bool {
+  every later in 0..found.size {
+    every earlier in 0..later { comes_before(found[earlier], found[later]) }
+  }
+}
+
 fn positions_in(hall: Hall, server: Server, ports: [Cable], rack: RackId) -> List<Machine> {
   proved require not hall.has_name(server.name) and hall.suits(rack, server)
   proved require wiring.are_open(ports, hall, server)
@@ -48,8 +62,11 @@ fn positions_in(hall: Hall, server: Server, ports: [Cable], rack: RackId) -> Lis
     if machine.rack == rack and is_position(hall, server, machine) { lists(result, machine) }
   }
 
+  claim is_in_walking_order(result) and result.all(it => it.rack == rack)
+
   var found = List<Machine>()
   for slot in 1..slot_count + 1 {
+    invariant is_in_walking_order(found) and found.all(it => it.rack == rack and it.slot < slot)
     invariant every machine: Machine {
       if machine.rack == rack and machine.slot < slot and is_position(hall, server, machine) {
         lists(found, machine)

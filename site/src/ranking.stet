@@ -2,7 +2,7 @@
 import ./floor { rack_count }
 import ./hall { Hall }
 import ./machine { Machine }
-import ./positions { is_position, lists, positions }
+import ./positions { comes_before, is_position, lists, positions }
 import ./server { Server }
 import ./space { Room }
 
@@ -17,6 +17,24 @@ pub data Offer {
   splits_gap: Bool,
 }
 
+// Less stranding wins. Ties go to the tightest gap, an end of that gap, the fewest cables leaving
+// the rack, and then the first rack and the lowest slot.
+pub spec fn beats(a: Offer, b: Offer) -> Bool {
+  if a.strands != b.strands { return a.strands < b.strands }
+  if a.gap_size != b.gap_size { return a.gap_size < b.gap_size }
+  if a.splits_gap != b.splits_gap { return b.splits_gap }
+  if leaving(a.machine) != leaving(b.machine) { return leaving(a.machine) < leaving(b.machine) }
+  comes_before(a.machine, b.machine)
+}
+
+spec fn leaving(machine: Machine) -> Int { machine.cables.count(it => it.switch != machine.rack) }
+
+pub spec fn is_ranked(offers: [Offer]) -> Bool {
+  every later in 0..offers.size {
+    every earlier in 0..later { beats(offers[earlier], offers[later]) }
+  }
+}
+
 pub fn ranked_offers(hall: Hall, server: Server) -> List<Offer> {
   claim every offer in result { is_position(hall, server, offer.machine) }
   claim every machine: Machine {
@@ -24,14 +42,30 @@ pub fn ranked_offers(hall: Hall, server: Server) -> List<Offer> {
   }
 
   claim every at in 1..result.size { result[at - 1].strands <= result[at].strands }
+  claim is_ranked(result)
+
+  // No position is listed twice.
+  claim result.all_distinct(offer => (offer.machine.rack, offer.machine.slot))
 
   rooms = List.filled_by(rack_count, rack => Room(hall, rack))
   var offers = positions(hall, server).map(machine => Offer(machine, rooms[machine.rack]))
-
-  // Ties go to the tightest gap, then to an end of that gap, and then to the fewest cables that
-  // leave the rack. The sort is stable, so after that the first rack and the lowest slot win.
-  offers.sort_by(it => (it.strands, it.gap_size, it.splits_gap, it.cables_leaving()))
+  rank(edit offers)
   offers
+}
+
+fn rank(edit offers: List<Offer>) {
+  proved require every later in 0..offers.size {
+    every earlier in 0..later { comes_before(offers[earlier].machine, offers[later].machine) }
+  }
+
+  claim is_permutation(offers, old offers)
+  claim is_ranked(offers)
+  claim offers.all_distinct(offer => (offer.machine.rack, offer.machine.slot))
+
+  prove offers.all_distinct(offer => (offer.machine.rack, offer.machine.slot))
+
+  // The sort is stable, so the first rack and the lowest slot win the last ties.
+  offers.sort_by(it => (it.strands, it.gap_size, it.splits_gap, it.cables_leaving()))
 }
 
 fn Offer.new(machine: Machine, room: Room) -> Offer {
@@ -55,11 +89,33 @@ pub fn finalists(ranked: [Offer]) -> List<Offer> {
     every earlier in 0..later { result[earlier].machine.rack != result[later].machine.rack }
   }
 
+  // There are three, unless fewer racks have a position. An offer is left out only for a better one
+  // in its own rack, or for three better ones.
+  claim result.size <= 3
+  claim if is_ranked(ranked) {
+    is_ranked(result) and every offer in ranked { result.has(offer) or is_outdone(offer, result) }
+  }
+
   var chosen = List<Offer>()
-  for offer in ranked {
+  for at, offer in ranked {
+    invariant every best in chosen { ranked[..at].has(best) }
+    invariant if is_ranked(ranked) {
+      is_ranked(chosen)
+        and every seen in ranked[..at] { chosen.has(seen) or is_outdone(seen, chosen) }
+    }
+
+    prove if is_ranked(ranked) {
+      every best in chosen { beats(best, offer) }
+    }
+
     is_new_rack = chosen.all(other => other.machine.rack != offer.machine.rack)
     if is_new_rack and chosen.size < finalist_count { chosen.push(offer) }
   }
 
   chosen
+}
+
+pub spec fn is_outdone(offer: Offer, chosen: [Offer]) -> Bool {
+  chosen.any(it => it.machine.rack == offer.machine.rack and beats(it, offer))
+    or (chosen.size == 3 and chosen.all(it => beats(it, offer)))
 }
