@@ -1,7 +1,10 @@
 // Measures how much of a rack's free space could really be used, and how much is stranded.
-import ./floor { RackId, Slot, slot_count }
+import ./floor { RackId, Racks, Slot, slot_count }
 import ./hall { Hall }
 import ./machine { Machine }
+import ./stranding { is_gap, is_vacant, pairs, vacancies }
+
+part proofs/space
 
 // Nobody knows what will arrive next, so free space is judged by how many servers like this it
 // could still take.
@@ -19,15 +22,47 @@ pub fn Gap.contains(self, slot: Slot) -> Bool { @slot <= slot <= @top() }
 // What a rack has left.
 pub data Room { gaps: List<Gap>, power: Int, weight: Int }
 
+pub spec fn Room.is_of(self, racks: Racks, machines: [Machine], rack: RackId) -> Bool {
+  are_gaps(@gaps, machines, rack, 42)
+    and @power == stranding.watts_left(racks, machines, rack)
+    and @weight == stranding.kilograms_left(racks, machines, rack)
+}
+
+// These are just the rack's gaps up to `top`, from the lowest to the highest.
+pub spec fn are_gaps(gaps: [Gap], machines: [Machine], rack: RackId, top: Int) -> Bool {
+  gaps.all(it => is_gap(machines, rack, it.slot, it.size) and it.slot + it.size - 1 <= top)
+    and (every higher in 0..gaps.size {
+      every lower in 0..higher { gaps[lower].slot + gaps[lower].size < gaps[higher].slot }
+    })
+    and (every slot in 1..top + 1 {
+      if is_vacant(machines, rack, slot) { gaps.any(it => it.slot <= slot < it.slot + it.size) }
+    })
+}
+
 pub fn Room.new(hall: Hall, rack: RackId) -> Room {
+  claim result.is_of(hall.racks, hall.machines, rack)
+
   var gaps = List<Gap>(), next = 1
-  for machine in hall.machines_in(rack).sorted_by(it => it.slot) {
+  stack = stack_in(hall, rack)
+  for at, machine in stack {
+    invariant next == if at == 0 { 1 } else { stack[at - 1].slot + stack[at - 1].server.height }
+    invariant are_gaps(gaps, hall.machines, rack, next - 1)
+
+    proof next_gap(gaps, stack, hall.machines, rack, at, next, machine.slot)
     if machine.slot > next { gaps.push(Gap { slot: next, size: machine.slot - next }) }
     next = machine.top() + 1
   }
 
+  proof next_gap(gaps, stack, hall.machines, rack, stack.size, next, 43)
   if next <= slot_count { gaps.push(Gap { slot: next, size: slot_count - next + 1 }) }
   Room { gaps, power: hall.spare_power(rack), weight: hall.spare_weight(rack) }
+}
+
+// The rack's machines, from the bottom up.
+fn stack_in(hall: Hall, rack: RackId) -> List<Machine> {
+  claim is_stack(result, hall.machines, rack)
+
+  hall.machines_in(rack).sorted_by(it => it.slot)
 }
 
 // What would be left once this machine was in the rack.
