@@ -5,6 +5,7 @@ import ./machine { Machine }
 import ./positions { comes_before, is_position, lists, positions }
 import ./server { Server }
 import ./space { Room }
+import ./stranding { is_gap, is_vacant, stranded }
 
 pub const finalist_count = 3
 
@@ -15,6 +16,20 @@ pub data Offer {
   strands: Int,
   gap_size: Int,
   splits_gap: Bool,
+}
+
+// The offer's figures are true of the hall.
+pub spec fn Offer.is_true_of(self, hall: Hall) -> Bool {
+  (rack, slot, height) = (@machine.rack, @machine.slot, @machine.server.height)
+  before = stranded(hall.racks, hall.machines, rack)
+  after = stranded(hall.racks, hall.machines + [@machine], rack)
+  has_room_below = is_vacant(hall.machines, rack, slot - 1)
+  has_room_above = is_vacant(hall.machines, rack, slot + height)
+  @strands == after - before
+    and @splits_gap == (has_room_below and has_room_above)
+    and any lowest in 1..slot + 1 {
+      is_gap(hall.machines, rack, lowest, @gap_size) and slot + height <= lowest + @gap_size
+    }
 }
 
 // Less stranding wins. Ties go to the tightest gap, an end of that gap, the fewest cables leaving
@@ -41,6 +56,7 @@ pub fn ranked_offers(hall: Hall, server: Server) -> List<Offer> {
     if is_position(hall, server, machine) { lists(result.map(offer => offer.machine), machine) }
   }
 
+  claim every offer in result { offer.is_true_of(hall) }
   claim every at in 1..result.size { result[at - 1].strands <= result[at].strands }
   claim is_ranked(result)
 
@@ -48,7 +64,7 @@ pub fn ranked_offers(hall: Hall, server: Server) -> List<Offer> {
   claim result.all_distinct(offer => (offer.machine.rack, offer.machine.slot))
 
   rooms = List.filled_by(rack_count, rack => Room(hall, rack))
-  var offers = positions(hall, server).map(machine => Offer(machine, rooms[machine.rack]))
+  var offers = positions(hall, server).map(machine => Offer(machine, rooms[machine.rack], hall))
   rank(edit offers)
   offers
 }
@@ -68,8 +84,24 @@ fn rank(edit offers: List<Offer>) {
   offers.sort_by(it => (it.strands, it.gap_size, it.splits_gap, it.cables_leaving()))
 }
 
-fn Offer.new(machine: Machine, room: Room) -> Offer {
+fn Offer.new(machine: Machine, room: Room, hall: Hall) -> Offer {
+  proved require room.is_of(hall.racks, hall.machines, machine.rack)
+  proved require is_position(hall, machine.server, machine)
+  claim result.machine == machine and result.is_true_of(hall)
+
+  proof space.goes_into_vacant_slots(hall, machine)
+  proof space.gaps_add_up(room.gaps, hall.machines, machine.rack, 42)
+  proof space.gaps_after(room.gaps, hall.machines, machine, 42)
+  proof space.gaps_add_up(
+    room.gaps.flat_map(it => space.parts_left(it, machine)),
+    hall.machines + [machine],
+    machine.rack,
+    42,
+  )
   gap = room.gaps.first_where(it => it.contains(machine.slot)) else panic("the slot isn't free")
+  prove is_gap(hall.machines, machine.rack, gap.slot, gap.size)
+  prove machine.slot + machine.server.height <= gap.slot + gap.size
+  prove is_vacant(hall.machines, machine.rack, gap.slot)
   Offer {
     machine,
     strands: room.after(machine).tally().stranded() - room.tally().stranded(),

@@ -2,6 +2,8 @@
 import ./floor { RackId, Racks, Slot, slot_count }
 import ./hall { Hall }
 import ./machine { Machine }
+import ./lemmas
+import ./rules
 import ./stranding { is_gap, is_vacant, pairs, vacancies }
 
 part proofs/space
@@ -67,6 +69,10 @@ fn stack_in(hall: Hall, rack: RackId) -> List<Machine> {
 
 // What would be left once this machine was in the rack.
 pub fn Room.after(self, machine: Machine) -> Room {
+  claim result.gaps == @gaps.flat_map(gap => parts_left(gap, machine))
+  claim result.power == @power - machine.server.draw
+  claim result.weight == @weight - machine.server.weight
+
   Room {
     gaps: @gaps.flat_map(gap => gap.around(machine)),
     power: @power - machine.server.draw,
@@ -76,6 +82,8 @@ pub fn Room.after(self, machine: Machine) -> Room {
 
 // The parts of the gap that the machine leaves free.
 pub fn Gap.around(self, machine: Machine) -> List<Gap> {
+  claim result == parts_left(self, machine)
+
   if not @contains(machine.slot) { return [self] }
   below = Gap { slot: @slot, size: machine.slot - @slot }
   above = Gap { slot: machine.top() + 1, size: @top() - machine.top() }
@@ -88,6 +96,10 @@ pub fn Room.longest_gap(self) -> Int { @gaps.map(gap => gap.size).max() else 0 }
 pub data Tally { usable: Int = 0, scattered: Int = 0, no_power: Int = 0, no_weight: Int = 0 }
 
 pub fn Room.tally(self) -> Tally {
+  claim result.usable == 2 * min(@gaps.sum(it => it.size / 2), min(@power / 500, @weight / 25))
+  claim result.scattered + result.no_power + result.no_weight
+    == @gaps.sum(it => it.size) - result.usable
+
   free = @gaps.sum(gap => gap.size)
   unbroken = @gaps.sum(gap => gap.size / typical_height) * typical_height
   powered = min(unbroken, @power / typical_draw * typical_height)

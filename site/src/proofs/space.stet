@@ -82,3 +82,96 @@ pub proof fn gaps_add_up(gaps: [Gap], machines: [Machine], rack: RackId, top: In
     across_machines(machines, rack, 0, top)
   }
 }
+
+pub spec fn parts_left(gap: Gap, machine: Machine) -> List<Gap> {
+  (start, end) = (machine.slot, machine.slot + machine.server.height)
+  if not (gap.slot <= start < gap.slot + gap.size) { return [gap] }
+  below: List<Gap> = if gap.slot < start {
+    [Gap { slot: gap.slot, size: start - gap.slot }]
+  } else {
+    []
+  }
+
+  above: List<Gap> = if end < gap.slot + gap.size {
+    [Gap { slot: end, size: gap.slot + gap.size - end }]
+  } else {
+    []
+  }
+
+  below + above
+}
+
+// A machine cuts the gap that it goes into, and leaves the others as they were.
+pub proof fn gaps_after(gaps: [Gap], machines: [Machine], added: Machine, top: Int) {
+  spec rack = added.rack
+
+  require 0 <= top, are_gaps(gaps, machines, rack, top)
+  require every slot in added.slot..added.slot + added.server.height {
+    is_vacant(machines, rack, slot)
+  }
+
+  claim are_gaps(gaps.flat_map(gap => parts_left(gap, added)), machines + [added], rack, top)
+
+  spec joined = machines + [added]
+  prove every slot: Int {
+    is_vacant(joined, rack, slot)
+      == (is_vacant(machines, rack, slot)
+        and not (added.slot <= slot < added.slot + added.server.height))
+  }
+
+  if gaps.last() is some(last) {
+    lower = gaps[..gaps.size - 1]
+    prove is_vacant(machines, rack, last.slot)
+    prove gaps == lower + [last]
+    prove lower.all(it => it.slot + it.size < last.slot)
+    prove are_gaps(lower, machines, rack, last.slot - 1)
+    gaps_after(lower, machines, added, last.slot - 1)
+    flat_map_join(lower, [last], gap => parts_left(gap, added))
+    spec cut = lower.flat_map(gap => parts_left(gap, added))
+    prove gaps.flat_map(gap => parts_left(gap, added)) == cut + parts_left(last, added)
+    prove every slot in last.slot + last.size..top + 1 { not is_vacant(machines, rack, slot) }
+    cut_one_gap(cut, last, machines, added, top)
+  }
+}
+
+proof fn cut_one_gap(lower: [Gap], gap: Gap, machines: [Machine], added: Machine, top: Int) {
+  spec rack = added.rack
+  spec joined = machines + [added]
+  spec end = added.slot + added.server.height
+
+  require are_gaps(lower, joined, rack, gap.slot - 1)
+  require is_gap(machines, rack, gap.slot, gap.size), gap.slot + gap.size - 1 <= top
+  require every slot in gap.slot + gap.size..top + 1 { not is_vacant(machines, rack, slot) }
+  require every slot in added.slot..end { is_vacant(machines, rack, slot) }
+
+  claim are_gaps(lower + parts_left(gap, added), joined, rack, top)
+
+  prove every slot: Int {
+    is_vacant(joined, rack, slot)
+      == (is_vacant(machines, rack, slot) and not (added.slot <= slot < end))
+  }
+
+  prove not (added.slot <= gap.slot - 1 < end)
+  prove not (added.slot <= gap.slot + gap.size < end)
+  prove is_vacant(machines, rack, gap.slot)
+  prove lower.all(it => it.slot + it.size < gap.slot)
+  prove parts_left(gap, added).all(
+    it => is_gap(joined, rack, it.slot, it.size)
+      and gap.slot <= it.slot
+      and it.slot + it.size <= gap.slot + gap.size
+  )
+  prove every slot in gap.slot..top + 1 {
+    if is_vacant(joined, rack, slot) {
+      parts_left(gap, added).any(it => it.slot <= slot < it.slot + it.size)
+    }
+  }
+}
+
+pub proof fn goes_into_vacant_slots(hall: Hall, added: Machine) {
+  require rules.is_sound(hall.racks, hall.machines + [added])
+  claim every slot in added.slot..added.slot + added.server.height {
+    is_vacant(hall.machines, added.rack, slot)
+  }
+
+  lemmas.one_more(hall.racks, hall.machines, added)
+}
