@@ -89,7 +89,7 @@ fn Offer.new(machine: Machine, room: Room, hall: Hall) -> Offer {
   proved require is_position(hall, machine.server, machine)
   claim result.machine == machine and result.is_true_of(hall)
 
-  proof space.goes_into_vacant_slots(hall, machine)
+  proof stranding.goes_into_vacant_slots(hall.racks, hall.machines, machine)
   proof space.gaps_add_up(room.gaps, hall.machines, machine.rack, 42)
   proof space.gaps_after(room.gaps, hall.machines, machine, 42)
   proof space.gaps_add_up(

@@ -2,8 +2,6 @@
 import ./floor { RackId, Racks, Slot, slot_count }
 import ./hall { Hall }
 import ./machine { Machine }
-import ./lemmas
-import ./rules
 import ./stranding { is_gap, is_vacant, pairs, vacancies }
 
 part proofs/space

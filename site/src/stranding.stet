@@ -1,7 +1,13 @@
 // What stranded space is, slot by slot. None of this runs. It's what space.stet is proved against,
 // so it mustn't be merged with that code, and it has its own figures for a typical server.
-import ./floor { RackId, Racks }
+import ./floor { RackId, Racks, Slot }
+import ./hall { Hall }
+import ./lemmas
 import ./machine { Machine }
+import ./rules { is_sound }
+import ./server { Server }
+
+part proofs/stranding
 
 // The free slots that typical servers (2U, 500 W, 25 kg) couldn't fill.
 pub spec fn stranded(racks: Racks, machines: [Machine], rack: RackId) -> Int {
@@ -56,4 +62,51 @@ pub spec fn is_gap(machines: [Machine], rack: RackId, lowest: Int, size: Int) ->
     and (every slot in lowest..lowest + size { is_vacant(machines, rack, slot) })
     and not is_vacant(machines, rack, lowest - 1)
     and not is_vacant(machines, rack, lowest + size)
+}
+
+spec fn is_typical(server: Server) -> Bool {
+  server.height == 2 and server.draw == 500 and server.weight == 25
+}
+
+// Space that's called stranded can't be used. However typical servers are arranged in a rack, the
+// rules let in no more than `most_typical` of them.
+pub proof fn no_more_would_fit(hall: Hall, rack: RackId, arrivals: [Machine]) {
+  require arrivals.all(it => it.rack == rack and is_typical(it.server))
+  require is_sound(hall.racks, hall.machines + arrivals)
+  claim arrivals.size <= most_typical(hall.racks, hall.machines, rack)
+
+  each_uses_up_a_place(hall, rack, arrivals)
+  prove rules.survives_either_feed(hall.racks, hall.machines + arrivals, rack)
+  prove rules.bears_weight(hall.racks, hall.machines + arrivals, rack)
+}
+
+// Space that isn't called stranded can be used. While `most_typical` is above zero, the rules let
+// in one more typical server, and leave room for all the rest. Ports and depth aren't counted.
+pub proof fn one_more_would_fit(hall: Hall, rack: RackId, server: Server) {
+  spec most = most_typical(hall.racks, hall.machines, rack)
+
+  require most > 0, is_typical(server)
+  require server.copper == 0, server.fiber == 0, server.depth <= hall.racks[rack].depth
+  require hall.machines.all(
+    it => it.server.name != server.name and not rules.must_be_apart(it.server, server)
+  )
+
+  claim any slot: Slot {
+    joined = hall.machines + [Machine { server, rack, slot, cables: [], kind: :held }]
+    is_sound(hall.racks, joined) and most_typical(hall.racks, joined, rack) == most - 1
+  }
+
+  spec added = Machine {
+    server,
+    rack,
+    slot: highest_pair(hall.machines, rack, 42),
+    cables: [],
+    kind: :held,
+  }
+
+  highest_pair_costs_one(hall.machines, added, 42)
+  lemmas.one_more(hall.racks, hall.machines, added)
+  prove hall.machines.all(it => not rules.share_slot(it, added))
+  prove is_sound(hall.racks, hall.machines + [added])
+  prove most_typical(hall.racks, hall.machines + [added], rack) == most - 1
 }

@@ -166,12 +166,3 @@ proof fn cut_one_gap(lower: [Gap], gap: Gap, machines: [Machine], added: Machine
     }
   }
 }
-
-pub proof fn goes_into_vacant_slots(hall: Hall, added: Machine) {
-  require rules.is_sound(hall.racks, hall.machines + [added])
-  claim every slot in added.slot..added.slot + added.server.height {
-    is_vacant(hall.machines, added.rack, slot)
-  }
-
-  lemmas.one_more(hall.racks, hall.machines, added)
-}
