@@ -16,6 +16,8 @@ pub fn positions(hall: Hall, server: Server) -> List<Machine> {
     if is_position(hall, server, machine) { lists(result, machine) }
   }
 
+  claim every found in result { wiring.has_nearest_ports(hall, found) }
+
   // No slot is listed twice.
   claim is_in_walking_order(result)
 
@@ -62,6 +64,7 @@ fn positions_in(hall: Hall, server: Server, ports: [Cable], rack: RackId) -> Lis
     if machine.rack == rack and is_position(hall, server, machine) { lists(result, machine) }
   }
 
+  claim every found in result { wiring.has_nearest_ports(hall, found) }
   claim is_in_walking_order(result) and result.all(it => it.rack == rack)
 
   var found = List<Machine>()
@@ -86,6 +89,7 @@ fn position_at(hall: Hall, server: Server, ports: [Cable], rack: RackId, slot: S
     it.rack == rack and it.slot == slot and is_position(hall, server, it)
   }
 
+  claim if result is some(it) { wiring.has_nearest_ports(hall, it) }
   claim if result is none {
     every it: Machine {
       not (it.rack == rack and it.slot == slot and is_position(hall, server, it))

@@ -6,6 +6,7 @@ import ./positions { comes_before, is_position, lists, positions }
 import ./server { Server }
 import ./space { Room }
 import ./stranding { is_gap, is_vacant, stranded }
+import ./wiring
 
 pub const finalist_count = 3
 
@@ -56,6 +57,7 @@ pub fn ranked_offers(hall: Hall, server: Server) -> List<Offer> {
     if is_position(hall, server, machine) { lists(result.map(offer => offer.machine), machine) }
   }
 
+  claim every offer in result { wiring.has_nearest_ports(hall, offer.machine) }
   claim every offer in result { offer.is_true_of(hall) }
   claim every at in 1..result.size { result[at - 1].strands <= result[at].strands }
   claim is_ranked(result)

@@ -3,7 +3,7 @@
 import ./floor { RackId, Slot, cable_length, rack_count }
 import ./hall { Hall }
 import ./lemmas
-import ./machine { Cable }
+import ./machine { Cable, Machine }
 import ./rules
 import ./server { Medium, Server }
 
@@ -79,6 +79,7 @@ pub fn Reach.ports_among(self, ports: [Cable], medium: Medium) -> List<Cable> {
 // The nearest ports that will take all of a server's cables, if there are enough.
 pub fn wire(ports: [Cable], server: Server, reach: Reach) -> List<Cable>? {
   claim if result is some(cables) { is_wiring(cables, ports, server, reach) }
+  claim if result is some(cables) { are_nearest(cables, ports, reach) }
   claim if result is none {
     every cables: List<Cable> { not is_wiring(cables, ports, server, reach) }
   }
@@ -97,11 +98,38 @@ pub spec fn is_wiring(cables: [Cable], ports: [Cable], server: Server, reach: Re
     and lemmas.is_drawn_from(cables, ports)
 }
 
+// No cable goes past a port of its medium that's left free.
+pub spec fn are_nearest(cables: [Cable], ports: [Cable], reach: Reach) -> Bool {
+  every cable in cables {
+    every port: Cable {
+      if port.medium == cable.medium and is_nearer(port, cable, reach.rack, reach.slot) {
+        cables.count(it => it == port) >= ports.count(it => it == port)
+      }
+    }
+  }
+}
+
+// The same, of the ports in the hall that this machine may use.
+pub spec fn has_nearest_ports(hall: Hall, machine: Machine) -> Bool {
+  every cable in machine.cables {
+    every port: Cable {
+      if port.medium == cable.medium and is_nearer(port, cable, machine.rack, machine.slot) {
+        machine.cables.count(it => it == port) >= usable(hall, machine.server, port)
+      }
+    }
+  }
+}
+
+spec fn is_nearer(one: Cable, other: Cable, rack: RackId, slot: Slot) -> Bool {
+  rules.cable_needed(rack, slot, one.switch) < rules.cable_needed(rack, slot, other.switch)
+}
+
 fn nearest(ports: [Cable], medium: Medium, wanted: Size, reach: Reach) -> List<Cable>? {
   claim if result is some(cables) {
     cables.size == wanted
       and cables.all(it => it.medium == medium and reach.covers(it))
       and lemmas.is_drawn_from(cables, ports)
+      and are_nearest(cables, ports, reach)
   }
 
   claim if result is none {
@@ -124,6 +152,18 @@ fn nearest(ports: [Cable], medium: Medium, wanted: Size, reach: Reach) -> List<C
   var near = reach.ports_among(ports, medium)
   if near.size < wanted { return none }
   near.sort_by(port => cable_length(reach.rack, reach.slot, port.switch))
+  prove every port: Cable {
+    if port.medium == medium and reach.covers(port) {
+      near.count(it => it == port) == ports.count(it => it == port)
+    }
+  }
+
+  prove every cable in near[..wanted] {
+    every port in near[wanted..] { not is_nearer(port, cable, reach.rack, reach.slot) }
+  }
+
+  prove near == near[..wanted] + near[wanted..]
+  prove are_nearest(near[..wanted], ports, reach)
   near.truncate(wanted)
   near
 }
