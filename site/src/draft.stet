@@ -50,6 +50,10 @@ pub fn typed_rival(typed: Str, hall: Hall) -> Text? {
 
 // Someone who has typed a machine's whole name takes it to be marked, even without picking it.
 pub fn Draft.with_typed_rival(self, typed: Str, hall: Hall) -> Draft {
+  claim result.name == @name and result.numbers == @numbers
+  claim every name in @apart_from { result.apart_from.has(name) }
+  claim if hall.has_name(host_name(typed)) { result.apart_from.has(host_name(typed)) }
+
   name = typed_rival(typed, hall) else return self
   if @apart_from.has(name) { self } else { Draft { ..self, apart_from: @apart_from + [name] } }
 }
@@ -67,6 +71,22 @@ pub fn Draft.name_problem(self, hall: Hall) -> Text? {
 }
 
 pub fn Draft.server(self, hall: Hall) -> Server? {
+  // The search is given each figure from its own field, and every machine that's been marked.
+  claim if result is some(it) {
+    @number(:height) == it.height
+      and @number(:depth) == it.depth
+      and @number(:weight) == it.weight
+      and @number(:draw) == it.draw
+      and @number(:copper) == it.copper
+      and @number(:fiber) == it.fiber
+      and @number(:reach) == it.reach
+      and it.apart_from == @apart_from
+  }
+
+  claim if result is some(it) {
+    not hall.has_name(it.name) and it.name.bytes.all(c => c is not 'A'..='Z')
+  }
+
   if @name_problem(hall) is not none { return none }
   Server {
     name: host_name(@name),
