@@ -52,6 +52,8 @@ pub spec fn is_ranked(offers: [Offer]) -> Bool {
 }
 
 pub fn ranked_offers(hall: Hall, server: Server) -> List<Offer> {
+  claim never panics
+  claim terminates
   claim every offer in result { is_position(hall, server, offer.machine) }
   claim every machine: Machine {
     if is_position(hall, server, machine) { lists(result.map(offer => offer.machine), machine) }
@@ -89,6 +91,7 @@ fn rank(edit offers: List<Offer>) {
 fn Offer.new(machine: Machine, room: Room, hall: Hall) -> Offer {
   proved require room.is_of(hall.racks, hall.machines, machine.rack)
   proved require is_position(hall, machine.server, machine)
+  claim never panics
   claim result.machine == machine and result.is_true_of(hall)
 
   proof stranding.goes_into_vacant_slots(hall.racks, hall.machines, machine)
@@ -100,6 +103,8 @@ fn Offer.new(machine: Machine, room: Room, hall: Hall) -> Offer {
     machine.rack,
     42,
   )
+  prove is_vacant(hall.machines, machine.rack, machine.slot)
+  prove room.gaps.any(it => it.slot <= machine.slot < it.slot + it.size)
   gap = room.gaps.first_where(it => it.contains(machine.slot)) else panic("the slot isn't free")
   prove is_gap(hall.machines, machine.rack, gap.slot, gap.size)
   prove machine.slot + machine.server.height <= gap.slot + gap.size
@@ -117,6 +122,7 @@ fn Offer.cables_leaving(self) -> Int { @machine.cables.count(it => it.switch != 
 // The best offer from each of the best racks. The top few offers often differ only by a slot, and
 // those wouldn't be much of a choice.
 pub fn finalists(ranked: [Offer]) -> List<Offer> {
+  claim never panics
   claim every offer in result { ranked.has(offer) }
   claim result.first() == ranked.first()
   claim every later in 0..result.size {

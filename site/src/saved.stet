@@ -26,6 +26,7 @@ pub spec fn Saved.is_intact(self, base: Hall) -> Bool { standing(@holds, base) =
 // The hall with the saved holds in it. One that breaks a rule is left out, which only happens if
 // the saved text was edited or came from a page with a different hall.
 pub fn Saved.placed_in(self, base: Hall) -> Hall {
+  claim never panics
   claim result.racks == base.racks
   claim result.machines == base.machines + standing(@holds, base)
 

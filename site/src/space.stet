@@ -14,6 +14,7 @@ pub const typical_weight = 25
 
 // A run of consecutive free slots, from `slot` upward.
 pub data Gap { slot: Int, size: Int }
+  where 1 <= slot <= slot_count + 1 and 0 <= size <= slot_count + 1 - slot
 
 pub fn Gap.top(self) -> Int { @slot + @size - 1 }
 
@@ -83,9 +84,13 @@ pub fn Gap.around(self, machine: Machine) -> List<Gap> {
   claim result == parts_left(self, machine)
 
   if not @contains(machine.slot) { return [self] }
-  below = Gap { slot: @slot, size: machine.slot - @slot }
-  above = Gap { slot: machine.top() + 1, size: @top() - machine.top() }
-  [below, above].filter(part => part.size > 0)
+  var parts = List<Gap>()
+  if @slot < machine.slot { parts.push(Gap { slot: @slot, size: machine.slot - @slot }) }
+  if machine.top() < @top() {
+    parts.push(Gap { slot: machine.top() + 1, size: @top() - machine.top() })
+  }
+
+  parts
 }
 
 pub fn Room.longest_gap(self) -> Int { @gaps.map(gap => gap.size).max() else 0 }
