@@ -1,0 +1,83 @@
+import random
+import test_tabs { BrowserTab, css, open_tab, wait }
+
+with test_tabs
+
+fn hold_rows(tab: BrowserTab) -> List<Text> {
+  tab.texts(css(".hold strong, .hold strong + small")).chunks(2).map(row => row.join(" at "))
+}
+
+// A tab that still shows an empty hall, though another has saved a hold for "other" at D7 U39–41.
+fn tab_that_missed_a_hold() -> BrowserTab {
+  elsewhere = open_tab("/", browser: "elsewhere")
+  elsewhere.type("Name", "other")
+  elsewhere.click("Hold D7 U39–41")
+  tab = open_tab("/")
+  tab.store(:local, "holds", elsewhere.stored(:local, "holds"), is_heard: false)
+  tab
+}
+
+test "when two tabs go for one position at the same time, the second is refused" {
+  tab = tab_that_missed_a_hold()
+  tab.click("Hold D7 U39–41")
+  expect tab.is_visible("db-49 can't be held at D7 U39–41, because the hall has changed.")
+  expect not tab.is_visible("Holding D7 U39–41 for db-49.")
+  expect tab.value("Name") == "db-49"
+  expect hold_rows(tab) == ["other at D7 U39–41 · 900 W"]
+  expect tab.texts(css(".position"))[0] == "B6 U36–38"
+}
+
+test "when two tabs go for different positions at the same time, both are kept" {
+  tab = tab_that_missed_a_hold()
+  tab.click("Hold B6 U36–38")
+  expect tab.is_visible("Holding B6 U36–38 for db-49.")
+  tab.reload()
+  expect hold_rows(tab) == ["other at D7 U39–41 · 900 W", "db-49 at B6 U36–38 · 900 W"]
+}
+
+test "Release all leaves a hold that the tab hasn't shown yet" {
+  tab = open_tab("/")
+  tab.click("Hold D7 U39–41")
+  tab.click("Hold B6 U36–38")
+  text = tab.stored(:local, "holds") else panic("the holds were saved")
+  tab.store(:local, "holds", text.replace("db-50", "other"), is_heard: false)
+  tab.click("Release all")
+  expect hold_rows(tab) == ["other at B6 U36–38 · 900 W"]
+}
+
+type Deed = hold | release | release_and_undo | reload
+data Row { name: Text, position: Text }
+
+// Opening tabs is slow, so this has a few long sessions in place of many generated ones.
+test "two tabs agree with a plain list of holds, whatever is done in either" {
+  set_time_limit(120s)
+  var dice = random.new(each(1, 2, 3)), model = List<Row>()
+  tabs = [open_tab("/"), open_tab("/")]
+  for number in 0..25 {
+    tab = tabs[dice.below(2)]
+    match if model.size < 2 { Deed.hold } else { Deed.all[dice.below(Deed.all.size)] } {
+      :hold => {
+        tab.type("Name", "new-{number}")
+        finalists = tab.texts(css(".position"))
+        position = finalists[dice.below(finalists.size)]
+        tab.click("Hold {position}")
+        model.push(Row { name: "new-{number}", position })
+      }
+      :release => tab.click("Release {model.remove(dice.below(model.size)).name}")
+      :release_and_undo => {
+        row = model.remove(dice.below(model.size))
+        tab.reload()  // This clears the Undo buttons of earlier releases.
+        tab.click("Release {row.name}")
+        tab.click("Undo")
+        model.push(row)
+      }
+      :reload => tab.reload()
+    }
+
+    wait(1s)  // A press that came sooner might be taken for half of a double click.
+    for shown in tabs {
+      expect hold_rows(shown) == model.map(row => "{row.name} at {row.position} · 900 W")
+      expect not shown.texts(css(".position")).any(it => model.any(row => row.position == it))
+    }
+  }
+}
