@@ -65,3 +65,40 @@ test "sharing a rack and sharing a switch are told apart" {
   expect racks[1].failures() == [Check.apart]
   expect racks[1].explain(:apart) == "It would share a switch with a."
 }
+
+type Small {
+  name: Int where 0 <= it <= 5,
+  rival: Int where 0 <= it <= 5,
+  height: Int where 1 <= it <= 20,
+  weight: Int where 1 <= it <= 300,
+  draw: Int where 0 <= it <= 3000,
+  copper: Int where 0 <= it <= 3,
+  fiber: Int where 0 <= it <= 2,
+  reach: Int where 1 <= it <= 4,
+  choice: u8,
+}
+
+// Three racks fill up quickly, so here it's the holds that rule racks out.
+test "the checks and the search still agree as holds use up a hall" (arrivals: List<Small>) {
+  bare = Rack { ..plain_rack, feed_b: 4000, copper_ports: 0, fiber_ports: 0 }
+  var hall = hall_of([plain_rack, bare, Rack { ..plain_rack, feed_a: 3000 }])
+  for it in arrivals {
+    server = Server {
+      name: "m{it.name}",
+      height: it.height,
+      depth: 700,
+      weight: it.weight,
+      draw: it.draw,
+      copper: it.copper,
+      fiber: it.fiber,
+      reach: it.reach,
+      apart_from: ["m{it.rival}"],
+    }
+
+    hall.release(server.name)
+    found = positions(hall, server)
+    passing = diagnose(hall, server).filter(rack => rack.failures().is_empty())
+    expect passing.map(rack => rack.rack) == Set.of(found.map(machine => machine.rack)).keys()
+    if not found.is_empty() { hall.add(found[Int(it.choice) % found.size]) }
+  }
+}
