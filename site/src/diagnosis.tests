@@ -102,3 +102,11 @@ test "the checks and the search still agree as holds use up a hall" (arrivals: L
     if not found.is_empty() { hall.add(found[Int(it.choice) % found.size]) }
   }
 }
+
+test "only a rival whose switch is in reach is blamed" {
+  var hall = hall_of([plain_rack, Rack { ..plain_rack, copper_ports: 0 }, plain_rack, plain_rack])
+  hall.add(held(Server { ..plain("near"), copper: 1 }, 0, 1, cables: [copper(0)]))
+  hall.add(held(Server { ..plain("far"), copper: 1 }, 3, 1, cables: [copper(3)]))
+  server = Server { ..plain("new"), copper: 5, reach: 2, apart_from: ["near", "far"] }
+  expect diagnose(hall, server)[1].explain(:apart) == "It would share a switch with near."
+}

@@ -17,6 +17,11 @@ pub fn strain_on(hall: Hall, rack: RackId, failed: Feed) -> Strain {
   // No rack ever goes dark in a drill.
   claim result.load <= result.limit
 
+  // The feed that's left carries all of the rack's load.
+  claim result.load == hall.machines.filter(it => it.rack == rack).sum(it => it.server.draw)
+  claim if failed == :a { result.limit == hall.racks[rack].feed_b }
+  claim if failed == :b { result.limit == hall.racks[rack].feed_a }
+
   limit = if failed == :a { hall.racks[rack].feed_b } else { hall.racks[rack].feed_a }
   Strain { rack, load: hall.load(rack), limit }
 }
@@ -31,3 +36,5 @@ pub fn Strain.spare(self) -> Int { @limit - @load }
 pub fn Strain.percent(self) -> Int { @load * 100 / max(1, @limit) }
 
 pub fn Strain.is_tight(self) -> Bool { @percent() >= 90 }
+
+expect [899, 900].map(load => Strain { rack: 0, load, limit: 1000 }.is_tight()) == [false, true]

@@ -45,6 +45,7 @@ test "the drawing has each machine and each gap in its own slots" {
   expect rows == ["grid-row: 39 / span 4;", "grid-row: 35 / span 4;", "grid-row: 29 / span 6;"]
   expect tab.texts(css(".finalist:nth-child(2) .rail.lit")) == ["9", "10", "11", "12", "13", "14"]
   expect tab.texts(css(".finalist:nth-child(2) .free")) == ["28U free"]
+  expect tab.attribute(css(".finalist:nth-child(2) .free"), "style") == "grid-row: 1 / span 28;"
   expect tab.texts(css(".finalist:nth-child(3) .free"))
     == ["2U stranded", "1U stranded", "1U stranded", "5U stranded"]
 
@@ -67,4 +68,7 @@ test "a gauge's bar is split into what's installed, what's held and the new serv
   // D8's feeds carry 17,300 W each, and 4,000 W is installed.
   expect widths[0].starts_with("width: 23.12")
   expect widths[1..] == ["width: 10%;", "width: 20%;"]
+
+  // The hold weighs 90 kg, and D8 bears 900 kg.
+  expect tab.attribute(css("dialog .gauge:last-child i.held"), "style") == "width: 10%;"
 }

@@ -1,4 +1,7 @@
 import test_tabs { css, open_tab }
+import ./presets { first_example }
+import ./ranking
+import ./sample_hall { sample_hall }
 
 with test_tabs
 
@@ -27,4 +30,17 @@ test "with no positions, there's no table" {
   expect tab.is_visible("Every position")
   tab.type("Height", "42")
   expect not tab.is_visible("Every position")
+}
+
+test "the table's pages have every position that the search found, each with its own figures" {
+  offers = ranking.ranked_offers(sample_hall, first_example)
+  expect offers.size == 63
+  tab = open_tab("/")
+  for number, page in offers.chunks(10).list() {
+    if number > 0 { tab.click("Next page") }
+    rows = tab.texts(css("tbody td")).chunks(8).map(cells => cells[1..5].join(" "))
+    expect rows == page.map(it => {
+      "{wording.position_of(it.machine)} {wording.stranding(it.strands)} {it.gap_size}U"
+    })
+  }
 }

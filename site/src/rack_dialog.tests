@@ -43,3 +43,22 @@ test "the dialog follows a hold that another tab makes while it's open" {
   expect second.texts(css("dialog .failed strong")) == ["Scattered"]
   expect second.texts(css("dialog h3")) == ["Why other can't go here", "Load now"]
 }
+
+test "a rack opens at its best position, even after another was looked at" {
+  tab = open_tab("/")
+  tab.click("Inspect D2 U39–41")
+  tab.click("Close")
+  tab.click("Inspect D2")
+  expect tab.texts(css("dialog .rail.lit")) == ["37", "38", "39"]
+}
+
+test "a hold is drawn as a rival of the server that it named" {
+  tab = open_tab("/")
+  tab.click("Hold D7 U39–41")
+  tab.click("Place a twin of db-49")
+  tab.click("Hold B6 U36–38")
+  tab.click("Release db-49")
+  tab.click("Database")
+  tab.click(css("#rack-13"))
+  expect tab.texts(css("dialog [data-look=rival]")) == ["db-50"]
+}

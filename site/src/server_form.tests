@@ -61,3 +61,26 @@ test "the search goes by what's left in the field after Escape" {
   for _ in 0..each(1, 2) { tab.press("escape") }
   expect (tab.value("Keep apart from") == "") == (tab.texts(css(".position"))[0] == "D7 U39–41")
 }
+
+test "every machine that's marked is kept away from, however many there are" {
+  tab = open_tab("/")
+  for name in ["db-47", "db-18", "db-42"] {
+    tab.type("Keep apart from", name)
+    tab.press("enter")
+  }
+
+  // With db-15, they're in D7, B6, D2 and B5.
+  expect tab.texts(css(".best dd")).last() == "db-15, db-18, db-42, db-47"
+  for rack in [30, 13, 25, 12] { expect tab.texts(css("#rack-{rack} .failure")) == ["Apart"] }
+}
+
+test "a hold can be picked to keep apart from, and counts once if it's typed again" {
+  tab = open_tab("/")
+  tab.click("Hold D7 U39–41")
+  tab.type("Keep apart from", "db-49")
+  tab.click(css("[role=option]", text: "db-49 in D7"))
+  tab.type("Keep apart from", "db-49")
+  tab.click("Name")
+  tab.click("Hold B6 U36–38")
+  expect tab.texts(css(".hold small")).last() == "Apart from db-15, db-49"
+}

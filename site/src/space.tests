@@ -21,6 +21,23 @@ test "each free slot is counted under the first thing that strands it" {
   expect room.tally() == Tally { usable: 2, scattered: 2, no_power: 4, no_weight: 4 }
 }
 
+test "typical servers fill the gaps from below, and what's above them is stranded" {
+  room = Room {
+    gaps: [Gap { slot: 1, size: 3 }, Gap { slot: 5, size: 1 }, Gap { slot: 36, size: 7 }],
+    power: 1500,
+    weight: 500,
+  }
+
+  expect room.runs().map(run => (run.gap.slot, run.gap.top(), run.is_stranded))
+    == [(1, 2, false), (3, 3, true), (5, 5, true), (36, 39, false), (40, 42, true)]
+}
+
+test "a full rack has no gap" {
+  var hall = hall_of([plain_rack])
+  hall.add(held(Server { ..plain("a"), height: 42 }, 0, 1))
+  expect Room(hall, 0).longest_gap() == 0 and Room(hall, 0).tally() == Tally {}
+}
+
 type Arrival {
   slot: Slot,
   height: Int where 1 <= it <= 5,
