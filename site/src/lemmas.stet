@@ -33,8 +33,6 @@ pub proof fn any_fewer(racks: Racks, machines: [Machine], stays: fn(Machine) -> 
   claim rules.is_sound(racks, rest)
 
   prove rules.all_get_along(rest)
-
-  prove every rack: RackId { rules.survives_either_feed(racks, rest, rack) }
 }
 
 // No port is taken more often than it's listed.

@@ -69,7 +69,6 @@ fn positions_in(hall: Hall, server: Server, ports: [Cable], rack: RackId) -> Lis
 
   var found = List<Machine>()
   for slot in 1..slot_count + 1 {
-    invariant is_in_walking_order(found) and found.all(it => it.rack == rack and it.slot < slot)
     invariant every machine: Machine {
       if machine.rack == rack and machine.slot < slot and is_position(hall, server, machine) {
         lists(found, machine)

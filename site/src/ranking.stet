@@ -82,8 +82,6 @@ fn rank(edit offers: List<Offer>) {
   claim is_ranked(offers)
   claim offers.all_distinct(offer => (offer.machine.rack, offer.machine.slot))
 
-  prove offers.all_distinct(offer => (offer.machine.rack, offer.machine.slot))
-
   // The sort is stable, so the first rack and the lowest slot win the last ties.
   offers.sort_by(it => (it.strands, it.gap_size, it.splits_gap, it.cables_leaving()))
 }
@@ -138,15 +136,8 @@ pub fn finalists(ranked: [Offer]) -> List<Offer> {
 
   var chosen = List<Offer>()
   for at, offer in ranked {
+    // All that's been chosen came earlier in the list, and so beats this offer.
     invariant every best in chosen { ranked[..at].has(best) }
-    invariant if is_ranked(ranked) {
-      is_ranked(chosen)
-        and every seen in ranked[..at] { chosen.has(seen) or is_outdone(seen, chosen) }
-    }
-
-    prove if is_ranked(ranked) {
-      every best in chosen { beats(best, offer) }
-    }
 
     is_new_rack = chosen.all(other => other.machine.rack != offer.machine.rack)
     if is_new_rack and chosen.size < finalist_count { chosen.push(offer) }

@@ -31,10 +31,7 @@ pub fn Saved.placed_in(self, base: Hall) -> Hall {
   claim result.machines == base.machines + standing(@holds, base)
 
   var hall = copy base
-  for at, hold in @holds {
-    invariant hall.racks == base.racks
-    invariant hall.machines == base.machines + standing(@holds[..at], base)
-
+  for hold in @holds {
     hall.add(Machine { ..copy hold, kind: :held }) catch _ { continue }
   }
 

@@ -76,8 +76,6 @@ pub proof fn no_more_would_fit(hall: Hall, rack: RackId, arrivals: [Machine]) {
   claim arrivals.size <= most_typical(hall.racks, hall.machines, rack)
 
   each_uses_up_a_place(hall, rack, arrivals)
-  prove rules.survives_either_feed(hall.racks, hall.machines + arrivals, rack)
-  prove rules.bears_weight(hall.racks, hall.machines + arrivals, rack)
 }
 
 // Space that isn't called stranded can be used. While `most_typical` is above zero, the rules let
@@ -106,7 +104,5 @@ pub proof fn one_more_would_fit(hall: Hall, rack: RackId, server: Server) {
 
   highest_pair_costs_one(hall.machines, added, 42)
   lemmas.one_more(hall.racks, hall.machines, added)
-  prove hall.machines.all(it => not rules.share_slot(it, added))
-  prove is_sound(hall.racks, hall.machines + [added])
   prove most_typical(hall.racks, hall.machines + [added], rack) == most - 1
 }

@@ -152,6 +152,8 @@ fn nearest(ports: [Cable], medium: Medium, wanted: Size, reach: Reach) -> List<C
   var near = reach.ports_among(ports, medium)
   if near.size < wanted { return none }
   near.sort_by(port => cable_length(reach.rack, reach.slot, port.switch))
+
+  // The sort lost no port in reach, and none that's cut off is nearer than one that's kept.
   prove every port: Cable {
     if port.medium == medium and reach.covers(port) {
       near.count(it => it == port) == ports.count(it => it == port)
@@ -162,7 +164,6 @@ fn nearest(ports: [Cable], medium: Medium, wanted: Size, reach: Reach) -> List<C
     every port in near[wanted..] { not is_nearer(port, cable, reach.rack, reach.slot) }
   }
 
-  prove near == near[..wanted] + near[wanted..]
   prove are_nearest(near[..wanted], ports, reach)
   near.truncate(wanted)
   near

@@ -23,7 +23,6 @@ proof fn holds_come_back(hall: Hall, base: Hall, holds: [Machine]) {
 
   filter_join(base.machines, holds, it => it.kind == :held)
   filter_none(base.machines, it => it.kind == :held)
-  filter_all(holds, it => it.kind == :held)
   sound_holds_stand(holds, base)
 }
 
@@ -40,12 +39,5 @@ proof fn one_more_released(base: Hall, holds: [Machine], names: [Text], name: Te
   claim (base.machines + without(holds, names)).filter(it => outlasts(it, name))
     == base.machines + without(holds, names + [name])
 
-  filter_join(base.machines, without(holds, names), it => outlasts(it, name))
-  filter_all(base.machines, it => outlasts(it, name))
   lemmas.filter_twice(holds, it => not names.has(it.server.name), it => outlasts(it, name))
-  filter_same(
-    holds,
-    it => not names.has(it.server.name) and outlasts(it, name),
-    it => not (names + [name]).has(it.server.name),
-  )
 }

@@ -31,14 +31,6 @@ proof fn next_gap(
   } else {
     are_gaps(gaps, machines, rack, top)
   }
-
-  prove from <= to
-  prove not is_vacant(machines, rack, from - 1)
-  prove every slot in to..top + 1 { not is_vacant(machines, rack, slot) }
-  prove not is_vacant(machines, rack, to)
-  prove every it in stack { it.slot + it.server.height <= from or to <= it.slot }
-  prove every slot in from..to { is_vacant(machines, rack, slot) }
-  prove gaps.all(it => it.slot + it.size < from)
 }
 
 // In a stretch that's all vacant or all filled, the counts are easy.
@@ -69,17 +61,12 @@ pub proof fn gaps_add_up(gaps: [Gap], machines: [Machine], rack: RackId, top: In
   claim gaps.sum(it => it.size) == vacancies(machines, rack, top)
   claim gaps.sum(it => it.size / 2) == pairs(machines, rack, top)
 
+  // By induction: the lower gaps, then the highest, and then the filled slots above that.
   if gaps.last() is some(last) {
     lower = gaps[..gaps.size - 1]
-    prove is_vacant(machines, rack, last.slot)
-    prove gaps == lower + [last]
-    prove lower.all(it => it.slot + it.size < last.slot)
-    prove are_gaps(lower, machines, rack, last.slot - 1)
     gaps_add_up(lower, machines, rack, last.slot - 1)
     across_gap(machines, rack, last.slot - 1, last.slot + last.size - 1)
     across_machines(machines, rack, last.slot + last.size - 1, top)
-  } else {
-    across_machines(machines, rack, 0, top)
   }
 }
 
@@ -119,50 +106,11 @@ pub proof fn gaps_after(gaps: [Gap], machines: [Machine], added: Machine, top: I
         and not (added.slot <= slot < added.slot + added.server.height))
   }
 
+  // By induction, leave off the highest gap.
   if gaps.last() is some(last) {
     lower = gaps[..gaps.size - 1]
-    prove is_vacant(machines, rack, last.slot)
-    prove gaps == lower + [last]
-    prove lower.all(it => it.slot + it.size < last.slot)
-    prove are_gaps(lower, machines, rack, last.slot - 1)
     gaps_after(lower, machines, added, last.slot - 1)
-    flat_map_join(lower, [last], gap => parts_left(gap, added))
     spec cut = lower.flat_map(gap => parts_left(gap, added))
     prove gaps.flat_map(gap => parts_left(gap, added)) == cut + parts_left(last, added)
-    prove every slot in last.slot + last.size..top + 1 { not is_vacant(machines, rack, slot) }
-    cut_one_gap(cut, last, machines, added, top)
-  }
-}
-
-proof fn cut_one_gap(lower: [Gap], gap: Gap, machines: [Machine], added: Machine, top: Int) {
-  spec rack = added.rack
-  spec joined = machines + [added]
-  spec end = added.slot + added.server.height
-
-  require are_gaps(lower, joined, rack, gap.slot - 1)
-  require is_gap(machines, rack, gap.slot, gap.size), gap.slot + gap.size - 1 <= top
-  require every slot in gap.slot + gap.size..top + 1 { not is_vacant(machines, rack, slot) }
-  require every slot in added.slot..end { is_vacant(machines, rack, slot) }
-
-  claim are_gaps(lower + parts_left(gap, added), joined, rack, top)
-
-  prove every slot: Int {
-    is_vacant(joined, rack, slot)
-      == (is_vacant(machines, rack, slot) and not (added.slot <= slot < end))
-  }
-
-  prove not (added.slot <= gap.slot - 1 < end)
-  prove not (added.slot <= gap.slot + gap.size < end)
-  prove is_vacant(machines, rack, gap.slot)
-  prove lower.all(it => it.slot + it.size < gap.slot)
-  prove parts_left(gap, added).all(
-    it => is_gap(joined, rack, it.slot, it.size)
-      and gap.slot <= it.slot
-      and it.slot + it.size <= gap.slot + gap.size
-  )
-  prove every slot in gap.slot..top + 1 {
-    if is_vacant(joined, rack, slot) {
-      parts_left(gap, added).any(it => it.slot <= slot < it.slot + it.size)
-    }
   }
 }

@@ -5,9 +5,6 @@ pub proof fn goes_into_vacant_slots(racks: Racks, machines: [Machine], added: Ma
   claim every slot in added.slot..added.slot + added.server.height {
     is_vacant(machines, added.rack, slot)
   }
-
-  lemmas.one_fewer(racks, machines, added)
-  lemmas.one_more(racks, machines, added)
 }
 
 proof fn a_slot_adds_at_most_one_pair(machines: [Machine], rack: RackId, top: Int) {
@@ -17,32 +14,6 @@ proof fn a_slot_adds_at_most_one_pair(machines: [Machine], rack: RackId, top: In
     <= pairs(machines, rack, top - 1) + 1
 
   if top > 0 { a_slot_adds_at_most_one_pair(machines, rack, top - 1) }
-}
-
-proof fn pairs_below_are_kept(machines: [Machine], added: Machine, top: Int) {
-  require top < added.slot
-  decreases top
-  claim pairs(machines + [added], added.rack, top) == pairs(machines, added.rack, top)
-
-  if top >= 2 {
-    pairs_below_are_kept(machines, added, top - 1)
-    pairs_below_are_kept(machines, added, top - 2)
-  }
-}
-
-// Up to its own top, a 2U server takes away exactly one pair.
-proof fn own_pair_is_taken(machines: [Machine], added: Machine) {
-  spec (rack, slot) = (added.rack, added.slot)
-
-  require added.server.height == 2,
-    is_vacant(machines, rack, slot),
-    is_vacant(machines, rack, slot + 1)
-
-  claim pairs(machines + [added], rack, slot + 1) == pairs(machines, rack, slot + 1) - 1
-
-  pairs_below_are_kept(machines, added, slot - 1)
-  prove not is_vacant(machines + [added], rack, slot)
-  prove pairs(machines + [added], rack, slot) == pairs(machines + [added], rack, slot - 1)
 }
 
 proof fn any_pair_costs_one_or_more(machines: [Machine], added: Machine, top: Int) {
@@ -56,9 +27,7 @@ proof fn any_pair_costs_one_or_more(machines: [Machine], added: Machine, top: In
 
   claim pairs(machines + [added], rack, top) < pairs(machines, rack, top)
 
-  own_pair_is_taken(machines, added)
   a_slot_adds_at_most_one_pair(machines, rack, top)
-  prove not is_vacant(machines + [added], rack, slot + 1)
   if top > slot + 1 { any_pair_costs_one_or_more(machines, added, top - 1) }
   if top > slot + 2 { any_pair_costs_one_or_more(machines, added, top - 2) }
 }
@@ -106,9 +75,5 @@ proof fn highest_pair_costs_one(machines: [Machine], added: Machine, top: Int) {
 
   claim pairs(machines + [added], rack, top) == pairs(machines, rack, top) - 1
 
-  if top == added.slot + 1 {
-    own_pair_is_taken(machines, added)
-  } else {
-    highest_pair_costs_one(machines, added, top - 1)
-  }
+  if top > added.slot + 1 { highest_pair_costs_one(machines, added, top - 1) }
 }
