@@ -87,6 +87,11 @@ pub fn Draft.server(self, hall: Hall) -> Server? {
     not hall.has_name(it.name) and it.name.bytes.all(c => c is not 'A'..='Z')
   }
 
+  // A form is refused only if one of its fields is marked as wrong.
+  claim if result is none {
+    @name_problem(hall) is not none or any field: Field { @number(field) is none }
+  }
+
   if @name_problem(hall) is not none { return none }
   Server {
     name: host_name(@name),

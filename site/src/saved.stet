@@ -43,6 +43,7 @@ pub fn Saved.hold(edit self, base: Hall, machine: Machine) {
   require base.holds().is_empty() and machine.kind == :held
 
   spec before = standing(old @holds, base)
+  claim never panics
   claim succeeds == is_sound(base.racks, base.machines + before + [machine])
   claim if succeeds { @holds == before + [machine] and @is_intact(base) }
   claim if fails { identical(self, old self) }
@@ -58,6 +59,7 @@ pub fn Saved.release(edit self, base: Hall, names: [Text]) -> List<Machine> {
   require base.holds().is_empty()
 
   spec before = standing(old @holds, base)
+  claim never panics
   claim result == before.filter(it => names.has(it.server.name))
   claim @holds == before.filter(it => not names.has(it.server.name))
   claim @is_intact(base)
