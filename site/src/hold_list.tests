@@ -162,3 +162,16 @@ test "saved text that can't be read is set aside whole, and the next save doesn'
   tab.click("Hold D7 U39–41")
   expect tab.stored(:local, "holds.unread") == damaged
 }
+
+test "a saved hold that's left out is named, and the next save doesn't erase it" {
+  tab = open_tab("/")
+  tab.click("Hold D7 U39–41")
+  text = tab.stored(:local, "holds") else panic("the hold was saved")
+  tab.store(:local, "holds", text.replace(`"slot":39`, `"slot":1`))
+  tab.reload()
+  tab.click("Web")
+  tab.click(css(".best header button"))
+  tab.reload()
+  expect tab.texts(css(".hold strong")) == ["web-124"]
+  expect tab.texts(css(".hold-list .alert li")) == ["db-49 at D7 U1–3"]
+}
