@@ -23,6 +23,11 @@ pub spec fn standing(holds: [Machine], base: Hall) -> [Machine] {
 // Reading these holds loses none of them.
 pub spec fn Saved.is_intact(self, base: Hall) -> Bool { standing(@holds, base) == @holds }
 
+// The hold is saved, whether or not it counts.
+pub spec fn Saved.has(self, hold: Machine) -> Bool {
+  @holds.any(it => Machine { ..it, kind: :held } == hold)
+}
+
 // The hall with the saved holds in it. One that breaks a rule is left out, which only happens if
 // the saved text was edited or came from a page with a different hall.
 pub fn Saved.placed_in(self, base: Hall) -> Hall {
@@ -48,6 +53,11 @@ pub fn Saved.hold(edit self, base: Hall, machine: Machine) {
   claim if succeeds { @holds == before + [machine] and @is_intact(base) }
   claim if fails { identical(self, old self) }
 
+  // Nothing that was saved is erased.
+  claim every hold: Machine {
+    if (old self).has(hold) { @has(hold) }
+  }
+
   var hall = @placed_in(base)
   hall.add(machine)
   proof holds_come_back(hall, base, before + [machine])
@@ -63,6 +73,11 @@ pub fn Saved.release(edit self, base: Hall, names: [Text]) -> List<Machine> {
   claim result == before.filter(it => names.has(it.server.name))
   claim @holds == before.filter(it => not names.has(it.server.name))
   claim @is_intact(base)
+
+  // Nothing else that was saved is erased.
+  claim every hold: Machine {
+    if (old self).has(hold) { @has(hold) or result.has(hold) }
+  }
 
   var hall = @placed_in(base)
   proof holds_come_back(hall, base, before)
