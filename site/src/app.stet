@@ -10,8 +10,8 @@ import ./rack_dialog { RackDialog }
 import ./results { Results }
 import ./server_form { ServerForm }
 
-// Whatever a handler does, the saved holds change only by holding or releasing.
-claim never uses Storage.set except [holds.add, holds.release]
+// Whatever a handler does, the saved holds change only by holding, releasing or discarding.
+claim never uses Storage.set except [holds.add, holds.release, holds.discard]
 
 view Page() {
   <div class="page">

@@ -17,11 +17,12 @@ pub view HoldList() {
         </button>
       }
     </header>
-    if holds.has_lost_some {
+    if holds.is_unreadable {
       <p class="alert warning" role="alert">
-        "Some saved holds were damaged or don't fit this hall, so they've been left out."
+        "The saved holds were damaged, so they've been left out."
       </p>
     }
+    if not holds.left_out.is_empty() { <LeftOut lost={holds.left_out}/> }
     if holds.all.is_empty() {
       <p class="muted">
         "Hold a position, and the next search counts its slots, weight, power and ports as taken."
@@ -38,6 +39,18 @@ pub view HoldList() {
       </button>
     }
   </section>
+}
+
+view LeftOut(lost: List<Machine>) {
+  <div class="alert warning left-out" role="alert">
+    <p>"These saved holds broke one of the hall's rules, and no longer count."</p>
+    <ul>
+      for at, hold in lost key at { <li>"{hold.server.name} at {wording.position_of(hold)}"</li> }
+    </ul>
+    <button class="small" aria-label="Discard these holds" on.click={holds.discard(lost)}>
+      "Discard"
+    </button>
+  </div>
 }
 
 view HoldRow(hold: Machine) {

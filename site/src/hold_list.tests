@@ -174,4 +174,8 @@ test "a saved hold that's left out is named, and the next save doesn't erase it"
   tab.reload()
   expect tab.texts(css(".hold strong")) == ["web-124"]
   expect tab.texts(css(".hold-list .alert li")) == ["db-49 at D7 U1–3"]
+
+  tab.click("Discard these holds")
+  tab.reload()
+  expect tab.texts(css(".hold strong")) == ["web-124"] and tab.count(css(".hold-list .alert")) == 0
 }

@@ -10,7 +10,8 @@ live store = storage.slot("holds", Saved {})
 
 pub live hall = @store.value.placed_in(sample_hall)
 pub live all = @hall.holds()
-pub live has_lost_some = @store.is_unreadable or @all.size < @store.value.holds.size
+pub live left_out = @store.value.left_out(sample_hall)
+pub live is_unreadable = @store.is_unreadable
 
 // Returns false, and says so, if the position has gone.
 pub fn add(machine: Machine) -> ignorable Bool {
@@ -39,3 +40,5 @@ pub action release(names: List<Text>) {
     for machine in released { add(machine) }
   }
 }
+
+pub fn discard(seen: List<Machine>) { @store.change(saved => saved.discard(sample_hall, seen)) }

@@ -7,7 +7,9 @@ import ./rules { is_sound }
 
 part proofs/saved
 
-pub data Saved { holds: List<Machine> = [] }
+// A hold that breaks a rule moves to `set_aside` at the next change, so that it can't come back
+// unasked when what was in its way is released.
+pub data Saved { holds: List<Machine> = [], set_aside: List<Machine> = [] }
 pub Saved is Json
 
 // The saved holds that count. Each does, unless it breaks a rule beside those that came before it.
@@ -25,7 +27,7 @@ pub spec fn Saved.is_intact(self, base: Hall) -> Bool { standing(@holds, base) =
 
 // The hold is saved, whether or not it counts.
 pub spec fn Saved.has(self, hold: Machine) -> Bool {
-  @holds.any(it => Machine { ..it, kind: :held } == hold)
+  (@set_aside + @holds).any(it => Machine { ..it, kind: :held } == hold)
 }
 
 // The hall with the saved holds in it. One that breaks a rule is left out, which only happens if
@@ -41,6 +43,18 @@ pub fn Saved.placed_in(self, base: Hall) -> Hall {
   }
 
   hall
+}
+
+// All that's saved and isn't in the hall.
+pub fn Saved.left_out(self, base: Hall) -> List<Machine> {
+  claim never panics
+  claim every hold: Machine {
+    result.has(hold) == (@has(hold) and not (base.machines + standing(@holds, base)).has(hold))
+  }
+
+  hall = @placed_in(base)
+  all = (@set_aside + @holds).map(it => Machine { ..it, kind: :held })
+  all.filter(it => not hall.machines.has(it))
 }
 
 // Another tab may have taken the position since it was offered, so this can fail.
@@ -61,6 +75,7 @@ pub fn Saved.hold(edit self, base: Hall, machine: Machine) {
   var hall = @placed_in(base)
   hall.add(machine)
   proof holds_come_back(hall, base, before + [machine])
+  @set_aside = @left_out(base)
   @holds = hall.holds()
 }
 
@@ -92,8 +107,25 @@ pub fn Saved.release(edit self, base: Hall, names: [Text]) -> List<Machine> {
   }
 
   proof holds_come_back(hall, base, without(before, names))
+  @set_aside = @left_out(base)
   @holds = hall.holds()
   released
+}
+
+// Erases holds that were left out, once the operator has seen them.
+pub fn Saved.discard(edit self, base: Hall, seen: [Machine]) {
+  require base.holds().is_empty()
+
+  claim never panics
+  claim @holds == standing(old @holds, base) and @is_intact(base)
+  claim every hold: Machine {
+    if (old self).has(hold) { @has(hold) or seen.has(hold) }
+  }
+
+  hall = @placed_in(base)
+  proof holds_come_back(hall, base, standing(@holds, base))
+  @set_aside = @left_out(base).filter(it => not seen.has(it))
+  @holds = hall.holds()
 }
 
 // Nothing about a hold is lost on its way through the browser's storage.
