@@ -84,3 +84,12 @@ test "a hold can be picked to keep apart from, and counts once if it's typed aga
   tab.click("Hold B6 U36–38")
   expect tab.texts(css(".hold small")).last() == "Apart from db-15, db-49"
 }
+
+test "a server that's kept apart from a switch isn't plugged into it" {
+  tab = open_tab("/")
+  expect tab.texts(css(".cable-run")).has("2 fiber to B8, 2.6 m")
+  tab.type("Keep apart from", "switch-b8")
+  tab.click("Name")
+  expect tab.texts(css(".best dd")).last() == "db-15, switch-b8"
+  expect not tab.texts(css(".cable-run")).any(line => line.contains("to B8"))
+}
