@@ -32,6 +32,18 @@ pub proof fn no_switch_serves_both(hall: Hall, one: Size, other: Size, switch: R
   claim hall.machines[one].rack != hall.machines[other].rack
 }
 
+// A failed switch never cuts off a machine that's kept apart from that very switch.
+pub proof fn no_cable_runs_to_a_rival(hall: Hall, one: Size, other: Size) {
+  require one < hall.machines.size, other < hall.machines.size, one != other
+
+  spec machine = hall.machines[one]
+  spec switch = hall.machines[other]
+  claim if switch.kind == :switch and machine.cables.any(it => it.switch == switch.rack) {
+    not machine.server.apart_from.has(switch.server.name)
+      and not switch.server.apart_from.has(machine.server.name)
+  }
+}
+
 // Nobody arrives with a server that sticks out of the top of its rack, or out of the back.
 pub proof fn nothing_sticks_out(hall: Hall, machine: Machine) {
   require hall.machines.has(machine)
