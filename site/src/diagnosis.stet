@@ -53,7 +53,10 @@ pub fn diagnose(hall: Hall, server: Server) -> List<Diagnosis> {
   List.filled_by(rack_count, rack => {
     room = Room(hall, rack)
     reach = Reach(server, rack, highest_slot(room, server))
-    nearby = rivals.filter(rival => rival.cables.any(cable => reach.covers(cable)))
+    nearby = rivals.filter(rival => {
+      any switch in 0..rack_count { rival.uses_switch(switch) and reach.gets_to(switch) }
+    })
+
     Diagnosis {
       rack,
       server,

@@ -110,3 +110,9 @@ test "only a rival whose switch is in reach is blamed" {
   server = Server { ..plain("new"), copper: 5, reach: 2, apart_from: ["near", "far"] }
   expect diagnose(hall, server)[1].explain(:apart) == "It would share a switch with near."
 }
+
+test "a switch that's marked is blamed for the racks that need it" {
+  server = Server { ..first_example, apart_from: ["switch-d7"] }
+  expect diagnose(sample_hall, server)[31].explain(:apart)
+    == "It would share a switch with switch-d7."
+}

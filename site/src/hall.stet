@@ -83,10 +83,21 @@ pub fn Hall.allows(self, machine: Machine) -> Bool {
   claim result == is_sound(@racks, @machines + [machine])
 
   proof lemmas.one_more(@racks, @machines, machine)
+
+  // A rival that shares a switch is on one of the machine's switches, or is plugged into the
+  // machine.
+  prove every other in @machines {
+    if other.server.is_rival_of(machine.server) and rules.share_switch(other, machine) {
+      machine.cables.any(cable => @has_rival_on(cable.switch, machine.server))
+        or (machine.kind == :switch and @has_rival_on(machine.rack, machine.server))
+    }
+  }
+
   not @has_name(machine.server.name)
     and @suits(machine.rack, machine.server)
     and @is_free(machine.rack, machine.slot, machine.server.height)
     and @can_plug_in(machine)
+    and not (machine.kind == :switch and @has_rival_on(machine.rack, machine.server))
 }
 
 pub fn Hall.add(edit self, machine: Machine) {

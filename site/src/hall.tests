@@ -44,6 +44,21 @@ test "rivals share no rack and no switch, whichever named the other" (is_first: 
   expect hall.allows(held(second, 1, 35, cables: [fiber(1)]))
 }
 
+test "nothing is plugged into a rival switch, whichever came first" (is_switch_first: Bool) {
+  var hall = hall_of([plain_rack, plain_rack])
+  switch = Machine { ..held(plain("s"), 0, 41), kind: :switch }
+  server = Server { ..plain("a"), copper: 1, apart_from: ["s"] }
+  (on_rival, on_own) =
+    (held(server, 1, 35, cables: [copper(0)]), held(server, 1, 35, cables: [copper(1)]))
+  if is_switch_first {
+    hall.add(switch)
+    expect not hall.allows(on_rival) and hall.allows(on_own)
+  } else {
+    hall.add(on_rival)
+    expect not hall.allows(switch)
+  }
+}
+
 test "a name is used once, and only a hold can be released" {
   var hall = hall_of([plain_rack])
   hall.add(Machine { ..held(plain("a"), 0, 1), kind: :installed })

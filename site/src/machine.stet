@@ -16,6 +16,7 @@ pub Machine is Json
 
 pub fn Machine.top(self) -> Int { @slot + @server.height - 1 }
 
+// A switch counts as using itself, so that its rivals are never plugged into it.
 pub fn Machine.uses_switch(self, switch: RackId) -> Bool {
-  @cables.any(cable => cable.switch == switch)
+  @cables.any(cable => cable.switch == switch) or (@kind == :switch and @rack == switch)
 }

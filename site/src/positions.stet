@@ -96,7 +96,7 @@ fn position_at(hall: Hall, server: Server, ports: [Cable], rack: RackId, slot: S
   }
 
   prove every it: Machine {
-    if it.server == server and it.rack == rack and it.slot == slot {
+    if it.server == server and it.kind == :held and it.rack == rack and it.slot == slot {
       is_sound(hall.racks, hall.machines + [it])
         == (hall.is_free(rack, slot, server.height)
           and wiring.is_wiring(it.cables, ports, server, Reach(server, rack, slot)))
@@ -114,6 +114,7 @@ fn position_at(hall: Hall, server: Server, ports: [Cable], rack: RackId, slot: S
 proof fn what_is_left_to_check(hall: Hall, ports: [Cable], machine: Machine) {
   spec server = machine.server
 
+  require machine.kind == :held
   require not hall.has_name(server.name) and hall.suits(machine.rack, server)
   require wiring.are_open(ports, hall, server)
 

@@ -57,7 +57,14 @@ pub spec fn must_be_apart(a: Server, b: Server) -> Bool {
 }
 
 pub spec fn share_switch(a: Machine, b: Machine) -> Bool {
-  a.cables.any(one => b.cables.any(other => one.switch == other.switch))
+  a.cables.any(cable => is_on_switch(b, cable.switch))
+    or b.cables.any(cable => is_on_switch(a, cable.switch))
+}
+
+// The machine is plugged into this switch, or is the switch itself.
+pub spec fn is_on_switch(machine: Machine, switch: RackId) -> Bool {
+  machine.cables.any(cable => cable.switch == switch)
+    or (machine.kind == :switch and machine.rack == switch)
 }
 
 pub spec fn bears_weight(racks: Racks, machines: [Machine], rack: RackId) -> Bool {

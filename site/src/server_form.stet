@@ -123,7 +123,7 @@ fn option_for(name: Str) -> Option { Option { value: name, label: name } }
 
 // Holds come first, since a new server is most often kept apart from one that was just placed.
 fn suggestions(query: Str) -> List<Option> {
-  candidates = holds.all + holds.hall.machines.filter(it => it.kind == :installed)
+  candidates = holds.all + holds.hall.machines.filter(it => it.kind != :held)
   var names = candidates.map(it => it.server.name)
   names.retain(name => text_search.contains(name, query.trim()))
   names.truncate(most_suggestions)

@@ -89,6 +89,7 @@ test "a server that's kept apart from a switch isn't plugged into it" {
   tab = open_tab("/")
   expect tab.texts(css(".cable-run")).has("2 fiber to B8, 2.6 m")
   tab.type("Keep apart from", "switch-b8")
+  expect tab.texts(css("[role=option]")) == ["switch-b8 in B8"]
   tab.click("Name")
   expect tab.texts(css(".best dd")).last() == "db-15, switch-b8"
   expect not tab.texts(css(".cable-run")).any(line => line.contains("to B8"))

@@ -45,7 +45,7 @@ pub spec fn are_open(ports: [Cable], hall: Hall, server: Server) -> Bool {
 
 spec fn usable(hall: Hall, server: Server, cable: Cable) -> Int {
   is_barred = hall.machines.any(other => {
-    rules.must_be_apart(other.server, server) and other.cables.any(it => it.switch == cable.switch)
+    rules.must_be_apart(other.server, server) and rules.is_on_switch(other, cable.switch)
   })
 
   if is_barred { 0 } else { max(0, rules.ports_left(hall.racks, hall.machines, cable)) }
@@ -68,9 +68,9 @@ pub fn Reach.new(server: Server, rack: RackId, slot: Slot) -> Reach {
   Reach { rack, slot, length: server.reach * 1000 }
 }
 
-pub fn Reach.covers(self, port: Cable) -> Bool {
-  cable_length(@rack, @slot, port.switch) <= @length
-}
+pub fn Reach.gets_to(self, switch: RackId) -> Bool { cable_length(@rack, @slot, switch) <= @length }
+
+pub fn Reach.covers(self, port: Cable) -> Bool { @gets_to(port.switch) }
 
 pub fn Reach.ports_among(self, ports: [Cable], medium: Medium) -> List<Cable> {
   ports.filter(port => port.medium == medium and @covers(port))
