@@ -94,3 +94,24 @@ test "a server that's kept apart from a switch isn't plugged into it" {
   expect tab.texts(css(".best dd")).last() == "db-15, switch-b8"
   expect not tab.texts(css(".cable-run")).any(line => line.contains("to B8"))
 }
+
+test "Enter marks the machine whose whole name was typed, and not a hold with a longer one" {
+  tab = open_tab("/")
+  tab.click("Web")
+  tab.click(css(".best header button"))
+  expect tab.texts(css(".hold strong")) == ["web-124"]
+  tab.type("Keep apart from", "web-12")
+  tab.press("enter")
+  expect tab.texts(css(".chip")) == ["web-12 in A1 ×"]
+}
+
+test "entering a name twice marks no other machine" {
+  tab = open_tab("/")
+  tab.click("Web")
+  for _ in 0..2 {
+    tab.type("Keep apart from", "web-10")
+    tab.press("enter")
+  }
+
+  expect tab.texts(css(".chip")) == ["web-10 in A1 ×"]
+}
