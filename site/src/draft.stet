@@ -1,7 +1,9 @@
 // What's been typed into the form, which may not describe a server yet.
+import text_search
 import ./hall { Hall }
 import ./server { Server, max_cables, max_depth, max_draw, max_height, max_reach, max_weight }
 
+const most_suggestions = 40
 const max_name_length = 20
 const name_letters = ascii_set_where(c => c is 'a'..='z' | '0'..='9' | '-' | '.' | '_')
 
@@ -56,6 +58,23 @@ pub fn Draft.with_typed_rival(self, typed: Str, hall: Hall) -> Draft {
 
   name = typed_rival(typed, hall) else return self
   if @apart_from.has(name) { self } else { Draft { ..self, apart_from: @apart_from + [name] } }
+}
+
+// The machines that could be marked next. Holds come first, since a new server is most often kept
+// apart from one that was just placed.
+pub fn Draft.suggestions(self, typed: Str, hall: Hall) -> List<Text> {
+  // Enter marks the first. So after a machine's whole name, that's the machine itself, or there's
+  // none if it's marked already.
+  spec wanted = host_name(typed)
+  claim if hall.has_name(wanted) {
+    if @apart_from.has(wanted) { result.is_empty() } else { result.first() == wanted }
+  }
+
+  candidates = hall.holds() + hall.machines.filter(it => it.kind != :held)
+  var names = candidates.map(it => it.server.name)
+  names.retain(name => text_search.contains(name, typed.trim()))
+  names.truncate(most_suggestions)
+  names
 }
 
 pub fn Draft.name_problem(self, hall: Hall) -> Text? {

@@ -1,13 +1,10 @@
 // The form that describes a new server. The results follow it as it's typed.
-import text_search
 import widgets/combobox { MultiSelect, Option }
 import ./desk
 import ./holds
 import ./draft { Draft, Field, typed_rival }
 import ./floor { rack_name }
 import ./presets { Preset }
-
-const most_suggestions = 40
 
 pub view ServerForm() {
   <section class="server-form" aria-labelledby="form-title">
@@ -92,7 +89,7 @@ view ApartField() {
       placeholder="Find a machine"
       no_options="No machine has that name."
       chosen={desk.draft.apart_from.map(name => option_for(name))}
-      options={suggestions(desk.rival_query)}
+      options={desk.draft.suggestions(desk.rival_query, holds.hall).map(name => option_for(name))}
       on.search={desk.set_rival_query(value)}
       on.change={desk.set_apart_from(value.map(option => option.value))}
     >
@@ -120,12 +117,3 @@ fn whereabouts(name: Str) -> Text {
 }
 
 fn option_for(name: Str) -> Option { Option { value: name, label: name } }
-
-// Holds come first, since a new server is most often kept apart from one that was just placed.
-fn suggestions(query: Str) -> List<Option> {
-  candidates = holds.all + holds.hall.machines.filter(it => it.kind != :held)
-  var names = candidates.map(it => it.server.name)
-  names.retain(name => text_search.contains(name, query.trim()))
-  names.truncate(most_suggestions)
-  names.map(name => option_for(name))
-}
