@@ -74,7 +74,8 @@ pub fn Draft.suggestions(self, typed: Str, hall: Hall) -> List<Text> {
   var names = candidates.map(it => it.server.name)
   names.retain(name => text_search.contains(name, typed.trim()))
   names.truncate(most_suggestions)
-  names
+  named = typed_rival(typed, hall) else return names
+  if @apart_from.has(named) { [] } else { [named] + names.filter(name => name != named) }
 }
 
 pub fn Draft.name_problem(self, hall: Hall) -> Text? {

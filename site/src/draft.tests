@@ -39,3 +39,10 @@ test "the next name carries on the series" {
   expect free_name(long, hall) == "{"a".repeat(18)}-2"
   expect free_name("9".repeat(20), hall).size == 20
 }
+
+test "a whole name is suggested first, and the names that contain it still follow" {
+  hall = hall_with(["old-db-1", "db-10", "mail", "db-1"])
+  draft = Draft(plain("new"))
+  expect draft.suggestions(" DB-1 ", hall) == ["db-1", "old-db-1", "db-10"]
+  expect draft.suggestions("db", hall) == ["old-db-1", "db-10", "db-1"]
+}

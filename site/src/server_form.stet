@@ -79,15 +79,21 @@ view NumberField(field: Field) {
 }
 
 view ApartField() {
-  live is_unmatched =
-    not desk.rival_query.is_blank() and typed_rival(desk.rival_query, holds.hall) is none
+  live named = typed_rival(desk.rival_query, holds.hall)
+  live is_unmatched = not desk.rival_query.is_blank() and @named is none
 
   <div class="field">
     <label for="apart">"Keep apart from"</label>
     <MultiSelect
       id="apart"
       placeholder="Find a machine"
-      no_options="No machine has that name."
+      no_options={
+        if @named is some(name) {
+          "{name} is already marked."
+        } else {
+          "No other machine has that name."
+        }
+      }
       chosen={desk.draft.apart_from.map(name => option_for(name))}
       options={desk.draft.suggestions(desk.rival_query, holds.hall).map(name => option_for(name))}
       on.search={desk.set_rival_query(value)}

@@ -108,10 +108,10 @@ test "Enter marks the machine whose whole name was typed, and not a hold with a 
 test "entering a name twice marks no other machine" {
   tab = open_tab("/")
   tab.click("Web")
-  for _ in 0..2 {
-    tab.type("Keep apart from", "web-10")
-    tab.press("enter")
-  }
-
+  tab.type("Keep apart from", "web-10")
+  tab.press("enter")
+  tab.type("Keep apart from", "web-10")
+  expect tab.is_visible("web-10 is already marked.")
+  tab.press("enter")
   expect tab.texts(css(".chip")) == ["web-10 in A1 ×"]
 }
