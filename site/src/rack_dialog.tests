@@ -62,3 +62,10 @@ test "a hold is drawn as a rival of the server that it named" {
   tab.click(css("#rack-13"))
   expect tab.texts(css("dialog [data-look=rival]")) == ["db-50"]
 }
+
+test "a machine's weight and draw can be found with the keyboard" {
+  tab = open_tab("/")
+  tab.press_in("Inspect D7", "enter")
+  for _ in 0..tab.count(css("dialog summary")) { tab.press_in(css("dialog summary"), "enter") }
+  expect tab.has_text(css("dialog"), "gpu-40: 4U, 48 kg, 2,000 W")
+}
