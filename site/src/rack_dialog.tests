@@ -69,3 +69,19 @@ test "a machine's weight and draw can be found with the keyboard" {
   for _ in 0..tab.count(css("dialog summary")) { tab.press_in(css("dialog summary"), "enter") }
   expect tab.has_text(css("dialog"), "gpu-40: 4U, 48 kg, 2,000 W")
 }
+
+test "no tooltip says anything that only a mouse can find" {
+  tab = open_tab("/")
+  tab.click("Hold D7 U39–41")
+  tab.click(css("#rack-{each(0, 17, 30)}"))
+  for _ in 0..tab.count(css("dialog summary")) { tab.press_in(css("dialog summary"), "enter") }
+
+  // A button shows its tip when it has the focus. Any other is on a machine in a rack's drawing.
+  expect tab.count(css("[data-tip]:not(button, .unit)")) == 0
+  names = tab.texts(css("dialog .unit:not([data-look=proposed])"))
+  expect not names.is_empty()
+  for name in names {
+    tip = tab.attribute(css("dialog .unit", text: name), "data-tip") else panic("it has a tip")
+    expect tab.has_text(css("dialog"), tip)
+  }
+}
