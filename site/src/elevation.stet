@@ -5,6 +5,7 @@ import ./floor { RackId, rack_name, slot_count }
 import ./machine { Machine }
 import ./server { Medium }
 import ./space { Room, Run }
+import ./wording
 
 pub view Elevation(rack: RackId, proposed: Machine? = none) {
   live room = if proposed is some(it) {
@@ -57,7 +58,7 @@ view Unit(machine: Machine, look: Look) {
     class="unit"
     data-look={look}
     style.grid-row="{first_row(machine.slot, server.height)} / span {server.height}"
-    data-tip="{server.name}: {server.height}U, {server.weight} kg, {server.draw.with_commas()} W"
+    data-tip={wording.summary_of(server)}
   >
     <span>{server.name}</span>
   </div>

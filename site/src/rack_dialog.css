@@ -8,6 +8,10 @@ h3 { font-size: 0.95rem; }
 .load-title { margin-top: 0.3rem; }
 .facts { grid-template-columns: repeat(auto-fit, minmax(7.5rem, 1fr)); }
 
+.contents { font-size: 0.85rem; }
+.contents ul { margin: 0.4rem 0 0; padding: 0; list-style: none; overflow-wrap: anywhere; }
+.contents li { margin: 0; }
+
 .picker { display: grid; grid-template-columns: minmax(0, 1fr) auto; gap: 0.4rem 0.5rem; }
 .cabling { grid-column: 1 / -1; }
 

@@ -58,8 +58,21 @@ view RackDetails(rack: RackId) {
         if @offer is some(offer) { "Load with {offer.machine.server.name}" } else { "Load now" }
       </h3>
       <dl class="facts"><Gauges rack={rack} added={@offer?.machine.server}/></dl>
+      <Contents rack={rack}/>
     </div>
   </div>
+}
+
+// What the drawing's tooltips say, for those who have no mouse.
+view Contents(rack: RackId) {
+  <details class="contents">
+    <summary>"Machines in this rack"</summary>
+    <ul>
+      for machine in holds.hall.machines_in(rack).sorted_by(it => -it.slot) key machine.slot {
+        <li>"{wording.slots_of(machine)} · {wording.summary_of(machine.server)}"</li>
+      }
+    </ul>
+  </details>
 }
 
 // A hold in another tab may take the chosen slot while the dialog is open.

@@ -66,7 +66,7 @@ test "a hold is drawn as a rival of the server that it named" {
 test "a machine's weight and draw can be found with the keyboard" {
   tab = open_tab("/")
   tab.press_in("Inspect D7", "enter")
-  for _ in 0..tab.count(css("dialog summary")) { tab.press_in(css("dialog summary"), "enter") }
+  tab.press_in("Machines in this rack", "enter")
   expect tab.has_text(css("dialog"), "gpu-40: 4U, 48 kg, 2,000 W")
 }
 
@@ -74,7 +74,7 @@ test "no tooltip says anything that only a mouse can find" {
   tab = open_tab("/")
   tab.click("Hold D7 U39–41")
   tab.click(css("#rack-{each(0, 17, 30)}"))
-  for _ in 0..tab.count(css("dialog summary")) { tab.press_in(css("dialog summary"), "enter") }
+  tab.press_in("Machines in this rack", "enter")
 
   // A button shows its tip when it has the focus. Any other is on a machine in a rack's drawing.
   expect tab.count(css("[data-tip]:not(button, .unit)")) == 0

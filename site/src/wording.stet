@@ -2,12 +2,17 @@
 import ./floor { cable_length, rack_name }
 import ./machine { Machine }
 import ./ranking { Offer }
+import ./server { Server }
 
 pub fn slots_of(machine: Machine) -> Text {
   if machine.server.height == 1 { "U{machine.slot}" } else { "U{machine.slot}–{machine.top()}" }
 }
 
 pub fn position_of(machine: Machine) -> Text { "{rack_name(machine.rack)} {slots_of(machine)}" }
+
+pub fn summary_of(server: Server) -> Text {
+  "{server.name}: {server.height}U, {server.weight} kg, {server.draw.with_commas()} W"
+}
 
 pub fn stranding(slots: Int) -> Text {
   if slots < 0 { return "Wins back {-slots}U" }
