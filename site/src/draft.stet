@@ -55,6 +55,7 @@ pub fn Draft.with_typed_rival(self, typed: Str, hall: Hall) -> Draft {
   claim result.name == @name and result.numbers == @numbers
   claim every name in @apart_from { result.apart_from.has(name) }
   claim if hall.has_name(host_name(typed)) { result.apart_from.has(host_name(typed)) }
+  claim every name in result.apart_from { @apart_from.has(name) or name == host_name(typed) }
 
   name = typed_rival(typed, hall) else return self
   if @apart_from.has(name) { self } else { Draft { ..self, apart_from: @apart_from + [name] } }
@@ -91,9 +92,10 @@ pub fn Draft.name_problem(self, hall: Hall) -> Text? {
 }
 
 pub fn Draft.server(self, hall: Hall) -> Server? {
-  // The search is given each figure from its own field, and every machine that's been marked.
+  // The search is given the name, each figure from its own field, and the machines that are marked.
   claim if result is some(it) {
-    @number(:height) == it.height
+    it.name == host_name(@name)
+      and @number(:height) == it.height
       and @number(:depth) == it.depth
       and @number(:weight) == it.weight
       and @number(:draw) == it.draw
