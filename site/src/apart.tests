@@ -1,0 +1,77 @@
+// What keeping two machines apart means, as the page shows it.
+import test_tabs { BrowserTab, css, open_tab }
+
+with test_tabs
+
+fn mark(tab: BrowserTab, name: Str) {
+  tab.type("Keep apart from", name)
+  tab.press("enter")
+}
+
+test "a twin isn't offered the rack whose switch its original is plugged into" {
+  tab = open_tab("/")
+  tab.click("GPU")
+  tab.click("Hold D8 U9–14")
+  tab.click("Place a twin of gpu-43")
+  expect tab.texts(css(".headline")) == ["gpu-44 fits in 3 positions, in 1 rack"]
+  expect tab.texts(css(".position")) == ["D2 U13–18"]
+
+  tab.click(css("#rack-30"))
+  expect tab.texts(css("dialog .failed strong")) == ["Apart"]
+  expect tab.texts(css("dialog .failed span")) == ["gpu-43 is plugged into this rack's switch."]
+}
+
+test "an installed machine also depends on the rack that its cables run to" {
+  tab = open_tab("/")
+  tab.click("GPU")
+  mark(tab, "gpu-41")
+  expect tab.texts(css(".headline")) == ["gpu-43 fits in 3 positions, in 1 rack"]
+  expect tab.texts(css(".position")) == ["D2 U13–18"]
+}
+
+test "cables pass over the switch in a rival's rack, though the rival doesn't use it" {
+  tab = open_tab("/")
+  tab.click("Web")
+  tab.type("Name", "probe")
+  tab.type("Draw", "100")
+  tab.type("Copper", "0")
+  tab.click(css("#rack-30"))
+  tab.type("Position", "U41: Wins back 1U")
+  tab.click("Hold here")
+  expect tab.texts(css(".hold small")) == ["D7 U41 · 100 W"]
+
+  tab.click("GPU")
+  mark(tab, "probe")
+  expect tab.texts(css(".headline")) == ["gpu-43 fits in 5 positions, in 2 racks"]
+  expect tab.texts(css(".position")) == ["D8 U37–42", "D2 U13–18"]
+  expect tab.texts(css(".best .cable-run")) == ["1 copper to D5, 3.2 m", "4 fiber to C6, 5.0 m"]
+}
+
+// An earlier version of the page saved this: gpu-43 in D8 and cabled to D7, and its twin in D7.
+const twins_that_depend_on_d7 = [
+  `{"holds":[{"server":{"name":"gpu-43","height":6,"depth":950,"weight":90,"draw":5600,`,
+  `"copper":1,"fiber":4,"reach":5,"apart_from":[]},"rack":31,"slot":9,"cables":[`,
+  `{"switch":30,"medium":"copper"},{"switch":30,"medium":"fiber"},{"switch":30,"medium":"fiber"},`,
+  `{"switch":30,"medium":"fiber"},{"switch":30,"medium":"fiber"}],"kind":"held"},`,
+  `{"server":{"name":"gpu-44","height":6,"depth":950,"weight":90,"draw":5600,`,
+  `"copper":1,"fiber":4,"reach":5,"apart_from":["gpu-43"]},"rack":30,"slot":24,"cables":[`,
+  `{"switch":28,"medium":"copper"},{"switch":21,"medium":"fiber"},{"switch":21,"medium":"fiber"},`,
+  `{"switch":21,"medium":"fiber"},{"switch":21,"medium":"fiber"}],"kind":"held"}],"set_aside":[]}`,
+].join("")
+
+test "a saved twin that would fail with its original is left out until it's discarded" {
+  tab = open_tab("/")
+  tab.store(:local, "holds", twins_that_depend_on_d7)
+  tab.reload()
+  expect tab.texts(css(".hold strong")) == ["gpu-43"]
+  expect tab.texts(css(".left-out li")) == ["gpu-44 at D7 U24–29"]
+
+  tab.click("Place a twin of gpu-43")
+  tab.click("Hold D2 U13–18")
+  tab.reload()
+  expect tab.texts(css(".left-out li")) == ["gpu-44 at D7 U24–29"]
+
+  tab.click("Discard these holds")
+  tab.reload()
+  expect tab.texts(css(".hold strong")) == ["gpu-43", "gpu-44"] and tab.count(css(".left-out")) == 0
+}
