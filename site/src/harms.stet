@@ -24,6 +24,20 @@ pub proof fn no_slot_is_promised_twice(
   claim not (fills(hall.machines[one], rack, slot) and fills(hall.machines[other], rack, slot))
 }
 
+// A rack takes its switch down with it.
+spec fn loses_slot_or_cable(machine: Machine, lost: RackId) -> Bool {
+  fills(machine, lost, machine.slot)
+    or machine.cables.count(it => it.switch != lost) < machine.cables.size
+}
+
+// Whichever rack is lost, a machine or the one that it named keeps all its slots and cables.
+pub proof fn no_lost_rack_hurts_both(hall: Hall, one: Size, other: Size, lost: RackId) {
+  require one < hall.machines.size, other < hall.machines.size, one != other
+  require hall.machines[one].server.apart_from.has(hall.machines[other].server.name)
+  claim not loses_slot_or_cable(hall.machines[one], lost)
+    or not loses_slot_or_cable(hall.machines[other], lost)
+}
+
 // A failed switch never cuts off both a machine and one that it named.
 pub proof fn no_switch_serves_both(hall: Hall, one: Size, other: Size, switch: RackId) {
   require one < hall.machines.size, other < hall.machines.size, one != other
