@@ -15,6 +15,7 @@ test "a twin isn't offered the rack whose switch its original is plugged into" {
   tab.click("Place a twin of gpu-43")
   expect tab.texts(css(".headline")) == ["gpu-44 fits in 3 positions, in 1 rack"]
   expect tab.texts(css(".position")) == ["D2 U13–18"]
+  expect tab.is_visible("They'll never depend on the same rack, for its slots or for its switch.")
 
   tab.click(css("#rack-30"))
   expect tab.texts(css("dialog .failed strong")) == ["Apart"]

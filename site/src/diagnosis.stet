@@ -1,8 +1,8 @@
 // Explains why a rack can or can't take a server. It only informs: `positions` decides.
 import ./floor { RackId, rack_count, slot_count }
 import ./hall { Hall }
-import ./machine { Cable }
-import ./server { Server }
+import ./machine { Cable, Machine }
+import ./server { Medium, Server }
 import ./space { Room }
 import ./wiring { Reach }
 
@@ -39,10 +39,14 @@ pub data Diagnosis {
   // Ports are counted from this slot.
   highest_slot: Int,
   ports: Ports,
-  // The same, without the ports of any switch that a rival uses.
+  // The same, without the ports in any rack that a rival depends on.
   open_ports: Ports,
+  // These rivals are in this rack, or are plugged into its switch.
   rivals_inside: List<Text>,
+  rivals_plugged_in: List<Text>,
+  // These use a switch with ports that the server is short of, or only stand in that switch's rack.
   rivals_on_switches: List<Text>,
+  rivals_under_switches: List<Text>,
 }
 
 // Each rack's diagnosis, in the racks' order.
@@ -53,10 +57,8 @@ pub fn diagnose(hall: Hall, server: Server) -> List<Diagnosis> {
   List.filled_by(rack_count, rack => {
     room = Room(hall, rack)
     reach = Reach(server, rack, highest_slot(room, server))
-    nearby = rivals.filter(rival => {
-      any switch in 0..rack_count { rival.uses_switch(switch) and reach.gets_to(switch) }
-    })
-
+    wanted = wanted_switches(free, open, server, reach)
+    users = rivals.filter(it => wanted.any(switch => it.uses_switch(switch)))
     Diagnosis {
       rack,
       server,
@@ -65,10 +67,21 @@ pub fn diagnose(hall: Hall, server: Server) -> List<Diagnosis> {
       highest_slot: reach.slot,
       ports: Ports(free, reach),
       open_ports: Ports(open, reach),
-      rivals_inside: rivals.filter(it => it.rack == rack).map(it => it.server.name),
-      rivals_on_switches: nearby.map(it => it.server.name),
+      rivals_inside: names(rivals.filter(it => it.rack == rack)),
+      rivals_plugged_in: names(rivals.filter(it => it.cables.any(cable => cable.switch == rack))),
+      rivals_on_switches: names(users),
+      rivals_under_switches: names(rivals.filter(it => wanted.has(it.rack) and not users.has(it))),
     }
   })
+}
+
+fn names(machines: [Machine]) -> List<Text> { machines.map(it => it.server.name) }
+
+// The switches in reach that have a free port of a medium for which too few ports are open.
+fn wanted_switches(free: [Cable], open: [Cable], server: Server, reach: Reach) -> List<RackId> {
+  scarce = Medium.all.filter(it => reach.ports_among(open, it).size < server.cables_needed(it))
+  ports = scarce.flat_map(medium => reach.ports_among(free, medium))
+  Set.of(ports.map(port => port.switch)).keys()
 }
 
 // Cables reach farthest from the highest position. A rack with no gap is judged from its top.
@@ -85,7 +98,8 @@ pub fn Diagnosis.passes(self, check: Check) -> Bool {
     :weight => @room.weight >= @server.weight
     :power => @room.power >= @server.draw
     :ports => @ports.are_enough_for(@server)
-    :apart => @rivals_inside.is_empty() and not @needs_rivals_switch()
+    :apart =>
+      @rivals_inside.is_empty() and @rivals_plugged_in.is_empty() and not @needs_rivals_switch()
   }
 }
 
@@ -147,9 +161,24 @@ fn Diagnosis.explain_apart(self) -> Text {
     return "It would share this rack with {@rivals_inside.join(" and ")}."
   }
 
-  if @needs_rivals_switch() {
-    return "It would share a switch with {@rivals_on_switches.join(" or ")}."
+  if not @rivals_plugged_in.is_empty() {
+    verb = if @rivals_plugged_in.size == 1 { "is" } else { "are" }
+    return "{@rivals_plugged_in.join(" and ")} {verb} plugged into this rack's switch."
   }
 
+  if @needs_rivals_switch() { return @explain_rivals_switch() }
   "Nothing that it's kept apart from is in the way."
+}
+
+fn Diagnosis.explain_rivals_switch(self) -> Text {
+  var ways = List<Text>()
+  if not @rivals_on_switches.is_empty() {
+    ways.push("share a switch with {@rivals_on_switches.join(" or ")}")
+  }
+
+  if not @rivals_under_switches.is_empty() {
+    ways.push("use a switch in the same rack as {@rivals_under_switches.join(" or ")}")
+  }
+
+  "It would {ways.join(", or ")}."
 }

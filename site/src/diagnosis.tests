@@ -97,9 +97,32 @@ test "the checks and the search still agree as holds use up a hall" (arrivals: L
 
     hall.release(server.name)
     found = positions(hall, server)
-    passing = diagnose(hall, server).filter(rack => rack.failures().is_empty())
+    racks = diagnose(hall, server)
+    passing = racks.filter(rack => rack.failures().is_empty())
     expect passing.map(rack => rack.rack) == Set.of(found.map(machine => machine.rack)).keys()
+    for rack in racks { expect_true_blame(rack, hall) }
     if not found.is_empty() { hall.add(found[Int(it.choice) % found.size]) }
+  }
+}
+
+// A rack that fails "Kept apart" names a rival, and each clause is true of every one that it names.
+fn expect_true_blame(found: Diagnosis, hall: Hall) {
+  reach = Reach(found.server, found.rack, found.highest_slot)
+  for clause in found.explain(:apart).split(',') {
+    named = hall.machines.filter(it => clause.contains(it.server.name))
+    expect named.is_empty() == found.passes(:apart)
+    for rival in named {
+      expect rival.server.is_rival_of(found.server)
+      expect if clause.contains("share this rack") {
+        rival.rack == found.rack
+      } else if clause.contains("plugged into this rack's switch") {
+        rival.cables.any(it => it.switch == found.rack)
+      } else if clause.contains("share a switch") {
+        rival.cables.any(it => reach.covers(it))
+      } else {
+        hall.racks[rival.rack].has_switch() and reach.gets_to(rival.rack)
+      }
+    }
   }
 }
 
@@ -115,4 +138,31 @@ test "a switch that's marked is blamed for the racks that need it" {
   server = Server { ..first_example, apart_from: ["switch-d7"] }
   expect diagnose(sample_hall, server)[31].explain(:apart)
     == "It would share a switch with switch-d7."
+}
+
+test "a rival that only stands in a switch's rack isn't said to share that switch" {
+  bare = Rack { ..plain_rack, copper_ports: 0, fiber_ports: 0 }
+  var hall = hall_of([plain_rack, plain_rack, bare, bare])
+  hall.add(held(plain("a"), 0, 1))
+  hall.add(held(Server { ..plain("b"), copper: 1 }, 2, 38, cables: [copper(1)]))
+  hall.add(held(Server { ..plain("c"), copper: 1 }, 2, 40, cables: [copper(1)]))
+  server = Server { ..plain("new"), copper: 3, apart_from: ["a", "b", "c"] }
+  expect diagnose(hall, server)[..4].map(rack => rack.explain(:apart)) == [
+    "It would share this rack with a.",
+    "b and c are plugged into this rack's switch.",
+    "It would share this rack with b and c.",
+    "It would share a switch with b or c, or use a switch in the same rack as a.",
+  ]
+  expect diagnose(hall, Server { ..server, apart_from: ["a"] })[3].explain(:apart)
+    == "It would use a switch in the same rack as a."
+}
+
+test "a rival isn't blamed for a switch that has none of the ports that are short" {
+  no_fiber = Rack { ..plain_rack, fiber_ports: 0 }
+  var hall = hall_of([plain_rack, no_fiber, no_fiber])
+  hall.add(held(plain("a"), 0, 1))
+  hall.add(held(Server { ..plain("b"), copper: 1 }, 2, 1, cables: [copper(2)]))
+  hall.add(held(plain("c"), 2, 3))
+  server = Server { ..plain("new"), copper: 1, fiber: 1, apart_from: ["a", "b", "c"] }
+  expect diagnose(hall, server)[1].explain(:apart) == "It would use a switch in the same rack as a."
 }

@@ -32,11 +32,10 @@ test "cables to another rack are drawn, and stay once they're held" {
 test "a cable to another row crosses the aisle" {
   tab = open_tab("/")
   tab.click("GPU")
-  tab.click("Hold D8 U9–14")
-  tab.click("Place a twin of gpu-43")
+  tab.type("Keep apart from", "switch-d7")
 
-  // The twin is in D7, and its second route is to C6.
-  expect tab.attribute(css(".trays path:last-of-type"), "d") == "M617 318 V305 H501 V205 H517 V218"
+  // The server is in D8, and its second route is to C6.
+  expect tab.attribute(css(".trays path:last-of-type"), "d") == "M717 318 V305 H501 V205 H517 V218"
 }
 
 test "a rack that's ruled out can be opened to see why" {

@@ -61,11 +61,11 @@ pub fn Hall.suits(self, rack: RackId, server: Server) -> Bool {
   server.depth <= @racks[rack].depth
     and server.weight <= @spare_weight(rack)
     and server.draw <= @spare_power(rack)
-    and not @machines.any(it => it.rack == rack and it.server.is_rival_of(server))
+    and not @has_rival_depending_on(rack, server)
 }
 
-pub fn Hall.has_rival_on(self, switch: RackId, server: Server) -> Bool {
-  @machines.any(it => it.uses_switch(switch) and it.server.is_rival_of(server))
+pub fn Hall.has_rival_depending_on(self, rack: RackId, server: Server) -> Bool {
+  @machines.any(it => it.server.is_rival_of(server) and it.depends_on(rack))
 }
 
 fn Hall.can_plug_in(self, machine: Machine) -> Bool {
@@ -75,7 +75,7 @@ fn Hall.can_plug_in(self, machine: Machine) -> Bool {
     and cables.all(cable => {
       cable_length(machine.rack, machine.slot, cable.switch) <= server.reach * 1000
         and cables.count(other => other == cable) <= @free_ports(cable)
-        and not @has_rival_on(cable.switch, server)
+        and not @has_rival_depending_on(cable.switch, server)
     })
 }
 
@@ -83,21 +83,23 @@ pub fn Hall.allows(self, machine: Machine) -> Bool {
   claim result == is_sound(@racks, @machines + [machine])
 
   proof lemmas.one_more(@racks, @machines, machine)
-
-  // A rival that shares a switch is on one of the machine's switches, or is plugged into the
-  // machine.
-  prove every other in @machines {
-    if other.server.is_rival_of(machine.server) and rules.share_switch(other, machine) {
-      machine.cables.any(cable => @has_rival_on(cable.switch, machine.server))
-        or (machine.kind == :switch and @has_rival_on(machine.rack, machine.server))
-    }
-  }
-
+  proof where_rivals_meet(self, machine)
   not @has_name(machine.server.name)
     and @suits(machine.rack, machine.server)
     and @is_free(machine.rack, machine.slot, machine.server.height)
     and @can_plug_in(machine)
-    and not (machine.kind == :switch and @has_rival_on(machine.rack, machine.server))
+}
+
+// A rack that a machine has in common with a rival is its own, or is at the end of a cable.
+proof fn where_rivals_meet(hall: Hall, machine: Machine) {
+  spec server = machine.server
+  spec is_too_close = hall.machines.any(other => {
+    rules.must_be_apart(other.server, server) and rules.depend_on_same_rack(other, machine)
+  })
+
+  claim is_too_close
+    == (hall.has_rival_depending_on(machine.rack, server)
+      or machine.cables.any(cable => hall.has_rival_depending_on(cable.switch, server)))
 }
 
 pub fn Hall.add(edit self, machine: Machine) {

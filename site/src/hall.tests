@@ -44,6 +44,19 @@ test "rivals share no rack and no switch, whichever named the other" (is_first: 
   expect hall.allows(held(second, 1, 35, cables: [fiber(1)]))
 }
 
+test "nothing sits in the rack that its rival is plugged into, whichever came first" {
+  cabled = held(Server { ..plain("a"), copper: 2 }, 1, 35, cables: [copper(1), copper(0)])
+  beside_switch = held(plain("b"), 0, 1)
+  var pair = each([cabled, beside_switch], [beside_switch, cabled])
+  namer = each(0, 1)
+  pair[namer].server.apart_from = [pair[1 - namer].server.name]
+
+  var hall = hall_of([plain_rack, plain_rack])
+  expect hall.allows(pair[1])
+  hall.add(pair[0])
+  expect not hall.allows(pair[1])
+}
+
 test "nothing is plugged into a rival switch, whichever came first" (is_switch_first: Bool) {
   var hall = hall_of([plain_rack, plain_rack])
   switch = Machine { ..held(plain("s"), 0, 41), kind: :switch }

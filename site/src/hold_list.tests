@@ -40,10 +40,10 @@ test "a twin is kept off its original's rack and switch" {
   tab.click("Hold D8 U9–14")
   tab.click("Place a twin of gpu-43")
 
-  // gpu-43 is plugged into D7's switch, so in D7 the twin has to sit high enough to reach others.
+  // gpu-43 is plugged into D7's switch, so the twin can't go in D7 either.
   expect tab.value("Name") == "gpu-44"
-  expect tab.texts(css(".position")) == ["D7 U24–29", "D2 U13–18"]
-  expect tab.texts(css(".best .cable-run")) == ["1 copper to D5, 3.2 m", "4 fiber to C6, 5.0 m"]
+  expect tab.texts(css(".position")) == ["D2 U13–18"]
+  expect tab.texts(css(".best .cable-run")) == ["1 copper to D2, 1.9 m", "4 fiber to D2, 1.9 m"]
 }
 
 test "a twin is kept apart from all that its original is, whichever named the other" {
@@ -68,7 +68,7 @@ test "the rule holds for a machine that an earlier hold named" {
   tab.click("Release gpu-43")
   tab.click("GPU")
   expect tab.value("Name") == "gpu-43" and tab.count(css(".chip")) == 0
-  expect tab.texts(css(".position")) == ["D7 U24–29", "D2 U13–18"]
+  expect tab.texts(css(".position")) == ["D2 U13–18"]
   expect tab.texts(css(".finalist dd")).last() == "gpu-44"
 }
 

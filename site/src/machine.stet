@@ -16,7 +16,12 @@ pub Machine is Json
 
 pub fn Machine.top(self) -> Int { @slot + @server.height - 1 }
 
-// A switch counts as using itself, so that its rivals are never plugged into it.
+// Whether losing this rack, and its switch with it, would take the machine's slots or a cable.
+pub fn Machine.depends_on(self, rack: RackId) -> Bool {
+  @rack == rack or @cables.any(cable => cable.switch == rack)
+}
+
+// A switch counts as using itself.
 pub fn Machine.uses_switch(self, switch: RackId) -> Bool {
   @cables.any(cable => cable.switch == switch) or (@kind == :switch and @rack == switch)
 }

@@ -23,12 +23,12 @@ test "cables fill the nearest switch, and spill over to the next" {
     == [copper(2), copper(2), copper(2), copper(2), copper(0), fiber(2), fiber(2), fiber(1)]
 }
 
-test "cables go past a rival's switch to another" {
-  var hall = hall_of([plain_rack, plain_rack, plain_rack])
-  hall.add(held(Server { ..plain("a"), copper: 1 }, 0, 40, cables: [copper(1)]))
-  found = positions(hall, Server { ..plain("new"), copper: 1, apart_from: ["a"] })
-  expect not found.any(it => it.rack == 0 or it.uses_switch(1))
-  expect found.any(it => it.rack == 1 and it.cables == [copper(0)])
+test "cables go past a rival's switch, and the one in its rack, to the nearest other" {
+  no_copper = Rack { ..plain_rack, copper_ports: 0 }
+  var hall = hall_of([no_copper, plain_rack, plain_rack, plain_rack, plain_rack])
+  hall.add(held(Server { ..plain("a"), copper: 1 }, 2, 40, cables: [copper(1)]))
+  found = positions(hall, Server { ..plain("new"), copper: 1, reach: 9, apart_from: ["a"] })
+  expect Set.of(found.map(it => (it.rack, it.cables[0].switch))).keys() == [(0, 3), (3, 3), (4, 4)]
 }
 
 test "a name that's taken has no position" {

@@ -45,7 +45,7 @@ pub spec fn all_get_along(machines: [Machine]) -> Bool {
 pub spec fn get_along(a: Machine, b: Machine) -> Bool {
   a.server.name != b.server.name
     and not share_slot(a, b)
-    and (if must_be_apart(a.server, b.server) { a.rack != b.rack and not share_switch(a, b) })
+    and (if must_be_apart(a.server, b.server) { not depend_on_same_rack(a, b) })
 }
 
 pub spec fn share_slot(a: Machine, b: Machine) -> Bool {
@@ -56,15 +56,13 @@ pub spec fn must_be_apart(a: Server, b: Server) -> Bool {
   a.apart_from.has(b.name) or b.apart_from.has(a.name)
 }
 
-pub spec fn share_switch(a: Machine, b: Machine) -> Bool {
-  a.cables.any(cable => is_on_switch(b, cable.switch))
-    or b.cables.any(cable => is_on_switch(a, cable.switch))
+pub spec fn depend_on_same_rack(a: Machine, b: Machine) -> Bool {
+  any rack: RackId { depends_on(a, rack) and depends_on(b, rack) }
 }
 
-// The machine is plugged into this switch, or is the switch itself.
-pub spec fn is_on_switch(machine: Machine, switch: RackId) -> Bool {
-  machine.cables.any(cable => cable.switch == switch)
-    or (machine.kind == :switch and machine.rack == switch)
+// A machine depends on its own rack, and on the rack of each switch that it's plugged into.
+pub spec fn depends_on(machine: Machine, rack: RackId) -> Bool {
+  machine.rack == rack or machine.cables.any(cable => cable.switch == rack)
 }
 
 pub spec fn bears_weight(racks: Racks, machines: [Machine], rack: RackId) -> Bool {

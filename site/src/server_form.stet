@@ -107,7 +107,9 @@ view ApartField() {
         "“{desk.rival_query.trim()}” doesn't count until you pick a machine."
       </small>
     } else {
-      <small class="muted">"They'll never share a rack or a switch."</small>
+      <small class="muted">
+        "They'll never depend on the same rack, for its slots or for its switch."
+      </small>
     }
   </div>
 }

@@ -19,7 +19,7 @@ pub fn free_ports(hall: Hall) -> List<Cable> {
   ports
 }
 
-// Every free port in the hall, apart from those on a switch that one of the server's rivals uses.
+// Every free port in the hall, apart from those in a rack that a rival of the server depends on.
 pub fn open_ports(hall: Hall, server: Server) -> List<Cable> {
   claim are_open(result, hall, server)
 
@@ -45,7 +45,7 @@ pub spec fn are_open(ports: [Cable], hall: Hall, server: Server) -> Bool {
 
 spec fn usable(hall: Hall, server: Server, cable: Cable) -> Int {
   is_barred = hall.machines.any(other => {
-    rules.must_be_apart(other.server, server) and rules.is_on_switch(other, cable.switch)
+    rules.must_be_apart(other.server, server) and rules.depends_on(other, cable.switch)
   })
 
   if is_barred { 0 } else { max(0, rules.ports_left(hall.racks, hall.machines, cable)) }
@@ -57,7 +57,7 @@ fn ports_like(hall: Hall, server: Server, port: Cable) -> List<Cable> {
   }
 
   free = hall.free_ports(port)
-  if free <= 0 or hall.has_rival_on(port.switch, server) { return [] }
+  if free <= 0 or hall.has_rival_depending_on(port.switch, server) { return [] }
   List.filled(free, port)
 }
 
