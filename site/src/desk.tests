@@ -38,3 +38,52 @@ test "without a twin, holding marks nothing" {
   expect tab.texts(css(".hold small")) == ["A2 U31 · 250 W", "A7 U5 · 250 W", "A7 U11 · 250 W"]
   expect marks(tab).is_empty()
 }
+
+// All that can be done to a twin's form, with the marks that it should have two holds later.
+table Interlude | marks: Str {
+  rename        | "web-124 edge-1 edge-2"
+  change_figure | "web-124 web-125 web-126"
+  mark_another  | "web-124 db-01 web-125 web-126"
+  remove_mark   | "web-125 web-126"
+  release       | "web-124 web-125 web-126"
+  undo_release  | "web-124 web-125 web-126"
+  reuse_name    | "web-124 web-125"
+  start_again   | "web-124 web-125 web-126"
+  choose_preset | ""
+  reload        | "db-15"
+}
+
+fn Interlude.play(self, tab: BrowserTab) {
+  match self {
+    :rename => tab.type("Name", "Edge-1")
+    :change_figure => tab.type("Height", "2")
+    :mark_another => {
+      tab.type("Keep apart from", "db-01")
+      tab.press("enter")
+    }
+    :remove_mark => tab.click("Remove: web-124")
+    :release => tab.click("Release web-124")
+    :undo_release => {
+      tab.click("Release web-124")
+      tab.click("Undo")
+    }
+    :reuse_name => {
+      tab.click("Release web-124")
+      tab.type("Name", "web-124")
+    }
+    :start_again => tab.click("Place a twin of web-124")
+    :choose_preset => tab.click("Web")
+    :reload => tab.reload()
+  }
+}
+
+test "whatever is done to a twin's form, it marks each hold until it's replaced" {
+  set_time_limit(120s)
+  interlude = Interlude.all[each(0..Interlude.all.size)]
+  tab = tab_with_twin_form()
+  interlude.play(tab)
+  tab.click(css(".best .side button"))
+  tab.click("Hold here")
+  hold_best(tab)
+  expect marks(tab).join(" ") == interlude.marks
+}
