@@ -41,14 +41,14 @@ pub fn start_from(preset: Preset) { @draft = draft_like(preset.server()) }
 pub fn start_twin_of(original: Server) {
   rivals = holds.hall.rivals_of(original).map(it => it.server.name)
   names = Set.of(original.apart_from + rivals + [original.name])
-  @draft = draft_like(Server { ..original, apart_from: names.keys() })
+  @draft = Draft { ..draft_like(original), apart_from: names.keys(), is_twin: true }
 }
 
-// The form keeps its figures and moves on to the next name, ready for another of the same.
+// Returns false, and leaves the form as it was, if the hold is refused.
 pub fn hold(machine: Machine) -> Bool {
   if not holds.add(machine) { return false }
   toasts.show("Holding {wording.position_of(machine)} for {machine.server.name}.", kind: :success)
-  @draft.name = free_name(machine.server.name, holds.hall)
+  @draft = @draft.after_holding(machine.server.name, holds.hall)
   true
 }
 

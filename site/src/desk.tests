@@ -87,3 +87,28 @@ test "whatever is done to a twin's form, it marks each hold until it's replaced"
   hold_best(tab)
   expect marks(tab).join(" ") == interlude.marks
 }
+
+test "a twin that's refused isn't marked, and the next one is" {
+  tab = tab_with_twin_form()
+
+  // Another tab has taken A7 U5, and this one hasn't heard.
+  elsewhere = open_tab("/", browser: "elsewhere")
+  elsewhere.click("Web")
+  elsewhere.click("Hold A2 U31")
+  elsewhere.type("Name", "other")
+  elsewhere.click("Hold A7 U5")
+  tab.store(:local, "holds", elsewhere.stored(:local, "holds"), is_heard: false)
+
+  tab.click("Hold A7 U5")
+  expect tab.texts(css(".hold strong")) == ["web-124", "other"] and marks(tab) == ["web-124"]
+  hold_best(tab)
+  expect marks(tab) == ["web-124", "web-125"]
+}
+
+test "a mark that a hold added can be removed, and stays removed" {
+  tab = tab_with_twin_form()
+  tab.click("Hold A7 U5")
+  tab.click("Remove: web-125")
+  tab.click("Hold A7 U11")
+  expect marks(tab) == ["web-124", "web-126"]
+}

@@ -17,8 +17,12 @@ pub table Field | label: Str | unit: Str | least: Int | most: Int {
   reach         | "Reach"    | "m"       | 1          | max_reach
 }
 
-// `numbers` has the text of each Field, in order.
-pub data Draft { name: Text, numbers: [Text; 7], apart_from: List<Text> }
+pub data Draft {
+  name: Text,
+  numbers: [Text; 7],  // This has the text of each Field, in order.
+  apart_from: List<Text>,
+  is_twin: Bool = false,  // "Place a twin" filled the form, though it may have been edited since.
+}
 
 pub fn Draft.new(server: Server) -> Draft {
   Draft {
@@ -58,7 +62,24 @@ pub fn Draft.with_typed_rival(self, typed: Str, hall: Hall) -> Draft {
   claim every name in result.apart_from { @apart_from.has(name) or name == host_name(typed) }
 
   name = typed_rival(typed, hall) else return self
+  @with_mark(name)
+}
+
+fn Draft.with_mark(self, name: Text) -> Draft {
   if @apart_from.has(name) { self } else { Draft { ..self, apart_from: @apart_from + [name] } }
+}
+
+// The form keeps its figures and moves on to the next name, ready for another of the same.
+pub fn Draft.after_holding(self, held: Text, hall: Hall) -> Draft {
+  claim result.numbers == @numbers and result.is_twin == @is_twin
+
+  // A twin's form gains a mark for the held server. No other mark comes or goes.
+  claim every name: Text {
+    result.apart_from.has(name) == (@apart_from.has(name) or (@is_twin and name == held))
+  }
+
+  next = Draft { ..self, name: free_name(held, hall) }
+  if @is_twin { next.with_mark(held) } else { next }
 }
 
 // The machines that could be marked next. Holds come first, since a new server is most often kept
