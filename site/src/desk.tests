@@ -112,3 +112,47 @@ test "a mark that a hold added can be removed, and stays removed" {
   tab.click("Hold A7 U11")
   expect marks(tab) == ["web-124", "web-126"]
 }
+
+fn refusal(typed: Str) -> Text {
+  "Nothing was held. In “Keep apart from”, pick a machine or clear “{typed}”."
+}
+
+test "a mistyped rival stops Hold until it's mended" {
+  tab = open_tab("/")
+  tab.click("Database")
+  tab.type("Keep apart from", "db47")
+  if each(false, true) {
+    tab.click("Inspect D7")
+    tab.click("Hold here")
+    expect tab.is_visible(refusal("db47"))
+    tab.click("Close")
+  } else {
+    tab.click("Hold D7 U39–41")
+  }
+
+  expect tab.count(css(".hold")) == 0 and tab.is_visible(refusal("db47"))
+  tab.type("Keep apart from", "db-47")
+  expect tab.has_text(css(".headline"), "db-49 fits in 28 positions")
+  tab.click("Hold B5 U7–9")
+  expect tab.texts(css(".hold :is(strong, small)"))
+    == ["db-49", "B5 U7–9 · 900 W", "Apart from db-47"]
+}
+
+test "a preset empties the text that wasn't picked" {
+  tab = open_tab("/")
+  tab.type("Keep apart from", "db-47")
+  tab.click("Web")
+  expect tab.value("Keep apart from") == ""
+  expect tab.has_text(css(".headline"), "web-124 fits in 301 positions")
+  tab.click("Hold A2 U31")
+  expect tab.texts(css(".hold small")) == ["A2 U31 · 250 W"]
+}
+
+test "placing a twin empties the text that wasn't picked" {
+  tab = tab_with_twin_form()
+  tab.type("Keep apart from", each("db-47", "db47"))
+  tab.click("Place a twin of web-124")
+  expect tab.value("Keep apart from") == ""
+  hold_best(tab)
+  expect tab.texts(css(".hold small")).last() == "Apart from web-124"
+}
