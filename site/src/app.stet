@@ -2,6 +2,7 @@ import icons { Icon }
 import widgets/toasts { ToastList }
 import widgets/tooltips { Tooltips }
 import ./desk
+import ./draft
 import ./floor_plan { FloorPlan }
 import ./hold_list { HoldList }
 import ./holds
@@ -12,6 +13,11 @@ import ./server_form { ServerForm }
 
 // Whatever a handler does, the saved holds change only by holding, releasing or discarding.
 claim never uses Storage.set except [holds.add, holds.release, holds.discard]
+
+// Nothing is held until "Keep apart from" is understood. Undo only brings back an earlier hold.
+claim before holds.add(_) {
+  draft.is_understood returned true or toasts.show_with_button(_, "Undo") returned true
+}
 
 view Page() {
   <div class="page">

@@ -54,6 +54,13 @@ pub fn typed_rival(typed: Str, hall: Hall) -> Text? {
   if hall.has_name(name) { name } else { none }
 }
 
+// Whether the page knows what's meant by this text in "Keep apart from".
+pub fn is_understood(typed: Str, hall: Hall) -> Bool {
+  claim result == (typed.is_blank() or hall.has_name(host_name(typed)))
+
+  typed.is_blank() or typed_rival(typed, hall) is not none
+}
+
 // Someone who has typed a machine's whole name takes it to be marked, even without picking it.
 pub fn Draft.with_typed_rival(self, typed: Str, hall: Hall) -> Draft {
   claim result.name == @name and result.numbers == @numbers

@@ -2,7 +2,7 @@
 import widgets/combobox { MultiSelect, Option }
 import ./desk
 import ./holds
-import ./draft { Draft, Field, typed_rival }
+import ./draft { Draft, Field, is_understood, typed_rival }
 import ./floor { rack_name }
 import ./presets { Preset }
 
@@ -80,7 +80,7 @@ view NumberField(field: Field) {
 
 view ApartField() {
   live named = typed_rival(desk.rival_query, holds.hall)
-  live is_unmatched = not desk.rival_query.is_blank() and @named is none
+  live is_unmatched = not is_understood(desk.rival_query, holds.hall)
 
   <div class="field">
     <label for="apart">"Keep apart from"</label>
