@@ -73,3 +73,6 @@ html, body { background: var(--ground); }
   .hold-list { order: 1; }
   .floor-plan, .offer-table { order: 2; }
 }
+
+/* A toast may quote whatever was typed. */
+.notices { overflow-wrap: anywhere; }

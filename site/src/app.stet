@@ -38,6 +38,6 @@ view Page() {
     </main>
     <RackDialog/>
     <Tooltips/>
-    <ToastList/>
+    <ToastList class="notices"/>
   </div>
 }

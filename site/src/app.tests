@@ -17,6 +17,14 @@ test "the page and a rack's dialog fit a phone, a tablet and a laptop" {
   expect not tab.overflows_horizontally(css("dialog"))
 }
 
+test "a toast that quotes a long word fits a phone" {
+  tab = open_tab("/")
+  tab.resize(360, 800)
+  tab.type("Keep apart from", "db47".repeat(20))
+  tab.press_in("Hold D7 U39–41", "enter")
+  expect not tab.overflows_horizontally(css(".notices [data-kind=error]"))
+}
+
 test "random clicking and typing breaks nothing" {
   set_time_limit(120s)
   open_tab("/").run_random_steps(60)

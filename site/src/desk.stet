@@ -1,7 +1,7 @@
 // The server that's being placed, and what the search makes of it.
 import widgets/toasts
 import ./diagnosis { diagnose }
-import ./draft { Draft, Field, free_name }
+import ./draft { Draft, Field, free_name, is_understood }
 import ./holds
 import ./machine { Machine }
 import ./presets { Preset, first_example }
@@ -13,6 +13,9 @@ pub var draft = draft_like(first_example)
 
 // What's in the "Keep apart from" field, and hasn't been picked from its list.
 pub var rival_query = ""
+
+// That field keeps its own copy of the text, and starts over empty whenever this changes.
+pub var times_filled = 0
 
 pub live server = @draft.with_typed_rival(@rival_query, holds.hall).server(holds.hall)
 
@@ -35,17 +38,31 @@ pub fn set_apart_from(names: List<Text>) { @draft.apart_from = names }
 
 pub fn set_rival_query(typed: Str) { @rival_query = typed }
 
-pub fn start_from(preset: Preset) { @draft = draft_like(preset.server()) }
+pub fn start_from(preset: Preset) { fill_form(draft_like(preset.server())) }
 
 // A twin is kept apart from the original, and from all that the original is kept apart from.
 pub fn start_twin_of(original: Server) {
   rivals = holds.hall.rivals_of(original).map(it => it.server.name)
   names = Set.of(original.apart_from + rivals + [original.name])
-  @draft = Draft { ..draft_like(original), apart_from: names.keys(), is_twin: true }
+  fill_form(Draft { ..draft_like(original), apart_from: names.keys(), is_twin: true })
+}
+
+fn fill_form(take filled: Draft) {
+  @draft = filled
+  @rival_query = ""
+  @times_filled += 1
 }
 
 // Returns false, and leaves the form as it was, if the hold is refused.
 pub fn hold(machine: Machine) -> Bool {
+  if not is_understood(@rival_query, holds.hall) {
+    toasts.show(
+      "Nothing was held. In “Keep apart from”, pick a machine or clear “{@rival_query.trim()}”.",
+      kind: :error,
+    )
+    return false
+  }
+
   if not holds.add(machine) { return false }
   toasts.show("Holding {wording.position_of(machine)} for {machine.server.name}.", kind: :success)
   @draft = @draft.after_holding(machine.server.name, holds.hall)

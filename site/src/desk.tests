@@ -138,6 +138,34 @@ test "a mistyped rival stops Hold until it's mended" {
     == ["db-49", "B5 U7–9 · 900 W", "Apart from db-47"]
 }
 
+test "Hold goes by what the field shows, however the text came to be there" {
+  set_time_limit(120s)
+  tab = tab_with_twin_form()
+  tab.type("Keep apart from", each("  ", "db-4", "db-47, db-48", " WEB-124 "))
+  match each("leave", "enter", "unmark") {
+    "enter" => tab.press("enter")
+    "unmark" => tab.press_in("Remove: web-124", "enter")
+    else => tab.press("tab")
+  }
+
+  shown = tab.value("Keep apart from").trim()
+  hold_best(tab)
+  expect tab.count(css(".hold")) == if shown is "" | "WEB-124" { 2 } else { 1 }
+  expect tab.is_visible(refusal(shown)) == (tab.count(css(".hold")) == 1)
+  expect marks(tab).has("web-125") == (tab.count(css(".hold")) == 2)
+}
+
+test "a typed name stops Hold once that hold is released, but doesn't stop Undo" {
+  tab = open_tab("/")
+  tab.click("Hold D7 U39–41")
+  tab.type("Keep apart from", "db-49")
+  tab.press_in("Release db-49", "enter")
+  tab.click("Hold B6 U36–38")
+  expect tab.count(css(".hold")) == 0 and tab.is_visible(refusal("db-49"))
+  tab.click("Undo")
+  expect tab.texts(css(".hold strong")) == ["db-49"]
+}
+
 test "a preset empties the text that wasn't picked" {
   tab = open_tab("/")
   tab.type("Keep apart from", "db-47")
@@ -149,6 +177,7 @@ test "a preset empties the text that wasn't picked" {
 }
 
 test "placing a twin empties the text that wasn't picked" {
+  set_time_limit(120s)
   tab = tab_with_twin_form()
   tab.type("Keep apart from", each("db-47", "db47"))
   tab.click("Place a twin of web-124")

@@ -30,7 +30,7 @@ pub view ServerForm() {
         for field in [Field.copper, :fiber, :reach] { <NumberField field={field}/> }
       </div>
     </fieldset>
-    <ApartField/>
+    <ApartField key={desk.times_filled}/>
   </section>
 }
 
