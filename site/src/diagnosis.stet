@@ -8,7 +8,7 @@ import ./wiring { Reach }
 
 // The checks, in the order in which they narrow the hall down.
 pub table Check | label: Str       | failure: Str {
-  space         | "Room on paper"  | "Full"
+  space         | "Room on paper"  | "Too few slots"
   unbroken      | "Unbroken slots" | "Scattered"
   depth         | "Deep enough"    | "Shallow"
   weight        | "Bears weight"   | "Weight"
@@ -152,7 +152,7 @@ pub fn Diagnosis.explain(self, check: Check) -> Text {
 
 fn Diagnosis.explain_ports(self) -> Text {
   free = "{@ports.copper} copper and {@ports.fiber} fiber"
-  needed = "{@server.copper} and {@server.fiber}"
+  needed = "{@server.copper} copper and {@server.fiber} fiber"
   "{free} ports are free within {@server.reach} m of U{@highest_slot}, and it needs {needed}."
 }
 

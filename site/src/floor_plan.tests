@@ -53,3 +53,12 @@ test "the hall can be explored while the form is unfinished" {
   expect tab.texts(css("dialog .reading"))
     == ["4,500 of 7,400 W", "4,500 of 5,000 W", "268 of 600 kg"]
 }
+
+test "a rack with too few free slots isn't called full" {
+  tab = open_tab("/")
+  tab.type("Height", "14")
+  expect tab.texts(css("#rack-12 .failure")) == ["Too few slots"]
+  tab.click(css("#rack-12"))
+  expect tab.texts(css("dialog .failed:first-child :is(strong, span)"))
+    == ["Too few slots", "13U is free in all, and it needs 14U."]
+}

@@ -12,7 +12,7 @@ test "a rack's checks are given with their figures" {
     "The rack takes 1,100 mm, and it needs 800 mm.",
     "The rack can bear 542 kg more, and it weighs 36 kg.",
     "With a feed down, 9,250 W is spare, and it draws 900 W.",
-    "16 copper and 17 fiber ports are free within 3 m of U39, and it needs 1 and 2.",
+    "16 copper and 17 fiber ports are free within 3 m of U39, and it needs 1 copper and 2 fiber.",
     "Nothing that it's kept apart from is in the way.",
   ]
   tab.click("Close")
