@@ -36,3 +36,9 @@ test "a name that's taken has no position" {
   hall.add(held(plain("a"), 0, 1))
   expect positions(hall, plain("a")).is_empty()
 }
+
+test "a closed rack gives neither slots nor ports" {
+  hall = hall_of([plain_rack, Rack { ..plain_rack, copper_ports: 0 }, plain_rack, plain_rack])
+  found = positions(hall, Server { ..plain("new"), copper: 1, reach: 9 }, closed: [0, 2])
+  expect Set.of(found.map(it => (it.rack, it.cables[0].switch))).keys() == [(1, 3), (3, 3)]
+}

@@ -1,8 +1,8 @@
 // Puts a server's positions in order, with those that strand the least space first.
-import ./floor { rack_count }
+import ./floor { RackId, rack_count }
 import ./hall { Hall }
 import ./machine { Machine }
-import ./positions { comes_before, is_position, lists, positions }
+import ./positions { comes_before, is_option, is_position, lists, positions }
 import ./server { Server }
 import ./space { Room }
 import ./stranding { is_gap, is_vacant, stranded }
@@ -51,15 +51,15 @@ pub spec fn is_ranked(offers: [Offer]) -> Bool {
   }
 }
 
-pub fn ranked_offers(hall: Hall, server: Server) -> List<Offer> {
+pub fn ranked_offers(hall: Hall, server: Server, closed: [RackId] = []) -> List<Offer> {
   claim never panics
   claim terminates
-  claim every offer in result { is_position(hall, server, offer.machine) }
+  claim every offer in result { is_option(hall, server, closed, offer.machine) }
   claim every machine: Machine {
-    if is_position(hall, server, machine) { lists(result.map(offer => offer.machine), machine) }
+    if is_option(hall, server, closed, machine) { lists(result.map(offer => offer.machine), machine) }
   }
 
-  claim every offer in result { wiring.has_nearest_ports(hall, offer.machine) }
+  claim every offer in result { wiring.has_nearest_ports(hall, closed, offer.machine) }
   claim every offer in result { offer.is_true_of(hall) }
   claim every at in 1..result.size { result[at - 1].strands <= result[at].strands }
   claim is_ranked(result)
@@ -68,7 +68,7 @@ pub fn ranked_offers(hall: Hall, server: Server) -> List<Offer> {
   claim result.all_distinct(offer => (offer.machine.rack, offer.machine.slot))
 
   rooms = List.filled_by(rack_count, rack => Room(hall, rack))
-  var offers = positions(hall, server).map(machine => Offer(machine, rooms[machine.rack], hall))
+  var offers = positions(hall, server, closed).map(machine => Offer(machine, rooms[machine.rack], hall))
   rank(edit offers)
   offers
 }

@@ -19,17 +19,19 @@ pub fn free_ports(hall: Hall) -> List<Cable> {
   ports
 }
 
-// Every free port in the hall, apart from those in a rack that a rival of the server depends on.
-pub fn open_ports(hall: Hall, server: Server) -> List<Cable> {
-  claim are_open(result, hall, server)
+// Every free port in the hall, apart from those in a rack that's closed, or that a rival of the
+// server depends on.
+pub fn open_ports(hall: Hall, server: Server, closed: [RackId] = []) -> List<Cable> {
+  claim are_open(result, hall, server, closed)
 
   var ports = List<Cable>()
   for switch in 0..rack_count {
     invariant every cable: Cable {
       ports.count(it => it == cable)
-        == if cable.switch < switch { usable(hall, server, cable) } else { 0 }
+        == if cable.switch < switch { usable(hall, server, closed, cable) } else { 0 }
     }
 
+    if closed.has(switch) { continue }
     ports.append(ports_like(hall, server, Cable { switch, medium: :copper }))
     ports.append(ports_like(hall, server, Cable { switch, medium: :fiber }))
   }
@@ -37,23 +39,24 @@ pub fn open_ports(hall: Hall, server: Server) -> List<Cable> {
   ports
 }
 
-pub spec fn are_open(ports: [Cable], hall: Hall, server: Server) -> Bool {
+pub spec fn are_open(ports: [Cable], hall: Hall, server: Server, closed: [RackId]) -> Bool {
   every cable: Cable {
-    ports.count(it => it == cable) == usable(hall, server, cable)
+    ports.count(it => it == cable) == usable(hall, server, closed, cable)
   }
 }
 
-spec fn usable(hall: Hall, server: Server, cable: Cable) -> Int {
+spec fn usable(hall: Hall, server: Server, closed: [RackId], cable: Cable) -> Int {
   is_barred = hall.machines.any(other => {
     rules.must_be_apart(other.server, server) and rules.depends_on(other, cable.switch)
   })
 
-  if is_barred { 0 } else { max(0, rules.ports_left(hall.racks, hall.machines, cable)) }
+  if is_barred or closed.has(cable.switch) { return 0 }
+  max(0, rules.ports_left(hall.racks, hall.machines, cable))
 }
 
 fn ports_like(hall: Hall, server: Server, port: Cable) -> List<Cable> {
   claim every cable: Cable {
-    result.count(it => it == cable) == if cable == port { usable(hall, server, cable) } else { 0 }
+    result.count(it => it == cable) == if cable == port { usable(hall, server, [], cable) } else { 0 }
   }
 
   free = hall.free_ports(port)
@@ -110,11 +113,11 @@ pub spec fn are_nearest(cables: [Cable], ports: [Cable], reach: Reach) -> Bool {
 }
 
 // The same, of the ports in the hall that this machine may use.
-pub spec fn has_nearest_ports(hall: Hall, machine: Machine) -> Bool {
+pub spec fn has_nearest_ports(hall: Hall, closed: [RackId], machine: Machine) -> Bool {
   every cable in machine.cables {
     every port: Cable {
       if port.medium == cable.medium and is_nearer(port, cable, machine.rack, machine.slot) {
-        machine.cables.count(it => it == port) >= usable(hall, machine.server, port)
+        machine.cables.count(it => it == port) >= usable(hall, machine.server, closed, port)
       }
     }
   }
