@@ -1,0 +1,77 @@
+// Places an order's servers in turn. It never goes back, so another arrangement might fit more.
+import ./draft { free_name }
+import ./floor { RackId, rack_count }
+import ./hall { Hall }
+import ./machine { Machine }
+import ./order { Order, dependents }
+import ./ranking { ranked_offers }
+import ./rules
+import ./server { Server }
+
+// Other files can't write these fields, so no Plan anywhere in the page goes over its limit.
+pub type Plan {
+  pub readonly order: Order,
+  pub readonly placed: List<Machine>,
+  // The hall as it would be with those in it.
+  pub readonly hall: Hall,
+  // How many more of the hall's slots would be stranded.
+  pub readonly strands: Int,
+  // The server that found no position, with just the order's own marks.
+  pub readonly unplaced: Server?,
+}
+  claim if @unplaced is none { @placed.size == @order.count } else { @placed.size < @order.count }
+  claim is_within_limit(@placed, @order)
+
+spec fn is_within_limit(placed: [Machine], order: Order) -> Bool {
+  every rack: RackId {
+    if order.limit is some(limit) { placed.count(it => rules.depends_on(it, rack)) <= limit }
+  }
+}
+
+pub fn Plan.new(hall: Hall, order: Order) -> Plan {
+  claim result.order == order
+
+  // The servers keep every rule of the hall, counting each other.
+  claim rules.is_sound(hall.racks, hall.machines + result.placed)
+  claim result.hall.racks == hall.racks and result.hall.machines == hall.machines + result.placed
+
+  var after = copy hall, placed = List<Machine>(), strands = 0, name = copy order.first.name
+  for _ in 0..order.count {
+    offers = ranked_offers(after, order.server_after(placed, name), order.closed_racks(placed))
+    best = offers.first() else return Plan {
+      order,
+      placed,
+      hall: after,
+      strands,
+      unplaced: Server { ..order.first, name },
+    }
+
+    after.add(best.machine) catch _ { panic("an offer breaks a rule") }
+    placed.push(best.machine)
+    strands += best.strands
+    name = free_name(name, after)
+  }
+
+  Plan { order, placed, hall: after, strands, unplaced: none }
+}
+
+pub fn Plan.placed_in(self, rack: RackId) -> List<Machine> { @placed.filter(it => it.rack == rack) }
+
+// The racks that get any of the servers, in the hall's order.
+pub fn Plan.racks(self) -> List<RackId> { Set.of(@placed.map(it => it.rack).sorted()).keys() }
+
+// The rack that most of the servers depend on. If several tie, it's the first in the hall.
+pub fn Plan.busiest_rack(self) -> RackId {
+  spec most = @placed.count(it => rules.depends_on(it, result))
+  claim every rack: RackId {
+    count = @placed.count(it => rules.depends_on(it, rack))
+    count < most or (count == most and result <= rack)
+  }
+
+  var busiest: RackId = 0
+  for rack in 1..rack_count {
+    if dependents(@placed, rack) > dependents(@placed, busiest) { busiest = rack }
+  }
+
+  busiest
+}
