@@ -10,6 +10,7 @@ pub fn icon_for(check: Check) -> Drawing {
     :power => icons.zap
     :ports => icons.ethernet_port
     :apart => icons.split
+    :limit => icons.shield
   }
 }
 

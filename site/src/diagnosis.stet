@@ -1,5 +1,5 @@
 // Explains why a rack can or can't take a server. It only informs: `positions` decides.
-import ./floor { RackId, rack_count, slot_count }
+import ./floor { RackId, rack_count, rack_name, slot_count }
 import ./hall { Hall }
 import ./machine { Cable, Machine }
 import ./server { Medium, Server }
@@ -15,6 +15,7 @@ pub table Check | label: Str       | failure: Str {
   power         | "Either feed"    | "Power"
   ports         | "Ports in reach" | "No ports"
   apart         | "Kept apart"     | "Apart"
+  limit         | "Order's limit"  | "Limit"
 }
 
 // The free ports that a server's cables could reach.
@@ -47,12 +48,20 @@ pub data Diagnosis {
   // These use a switch with ports that the server is short of, or only stand in that switch's rack.
   rivals_on_switches: List<Text>,
   rivals_under_switches: List<Text>,
+  // Whether an order's limit has closed this rack, and whether it has closed any.
+  is_closed: Bool,
+  has_limit: Bool,
+  // The open ports, without those in any rack that's closed.
+  unclosed_ports: Ports,
+  // These are closed, and have open ports that the server is short of.
+  closed_switches: List<RackId>,
 }
 
-// Each rack's diagnosis, in the racks' order.
-pub fn diagnose(hall: Hall, server: Server) -> List<Diagnosis> {
+// Each rack's diagnosis, in the racks' order. `closed` has those that are at an order's limit.
+pub fn diagnose(hall: Hall, server: Server, closed: [RackId] = []) -> List<Diagnosis> {
   free = wiring.free_ports(hall)
   open = wiring.open_ports(hall, server)
+  unclosed = open.filter(port => not closed.has(port.switch))
   rivals = hall.rivals_of(server)
   List.filled_by(rack_count, rack => {
     room = Room(hall, rack)
@@ -71,6 +80,10 @@ pub fn diagnose(hall: Hall, server: Server) -> List<Diagnosis> {
       rivals_plugged_in: names(rivals.filter(it => it.cables.any(cable => cable.switch == rack))),
       rivals_on_switches: names(users),
       rivals_under_switches: names(rivals.filter(it => wanted.has(it.rack) and not users.has(it))),
+      is_closed: closed.has(rack),
+      has_limit: not closed.is_empty(),
+      unclosed_ports: Ports(unclosed, reach),
+      closed_switches: wanted_switches(open, unclosed, server, reach).filter(it => closed.has(it)),
     }
   })
 }
@@ -100,7 +113,15 @@ pub fn Diagnosis.passes(self, check: Check) -> Bool {
     :ports => @ports.are_enough_for(@server)
     :apart =>
       @rivals_inside.is_empty() and @rivals_plugged_in.is_empty() and not @needs_rivals_switch()
+    :limit => not @is_closed and not @needs_closed_switch()
   }
+}
+
+// The limit is left out until it has closed a rack.
+pub fn Diagnosis.checks(self) -> List<Check> { Check.all.filter(it => it != :limit or @has_limit) }
+
+fn Diagnosis.needs_closed_switch(self) -> Bool {
+  @open_ports.are_enough_for(@server) and not @unclosed_ports.are_enough_for(@server)
 }
 
 fn Diagnosis.needs_rivals_switch(self) -> Bool {
@@ -118,13 +139,18 @@ pub data Stage { key check: Check, left: Int, lost: Int }
 
 pub fn funnel(racks: [Diagnosis]) -> List<Stage> {
   var stages = List<Stage>(), left: Int = racks.size
-  for check in Check.all {
+  for check in racks.first()?.checks() else [] {
     lost = racks.count(rack => rack.first_failure() == check)
     left -= lost
     stages.push(Stage { check, left, lost })
   }
 
   stages
+}
+
+// The racks that would take the server, if it weren't for the limit.
+pub fn barred_by_limit(racks: [Diagnosis]) -> List<RackId> {
+  racks.filter(it => it.first_failure() == Check.limit).map(it => it.rack)
 }
 
 // The racks that fail the fewest checks. Of those, one that fails later in the order is nearer,
@@ -147,6 +173,7 @@ pub fn Diagnosis.explain(self, check: Check) -> Text {
     :power => "With a feed down, {@room.power.with_commas()} W is spare, and it draws {@server.draw.with_commas()} W."
     :ports => @explain_ports()
     :apart => @explain_apart()
+    :limit => @explain_limit()
   }
 }
 
@@ -181,4 +208,14 @@ fn Diagnosis.explain_rivals_switch(self) -> Text {
   }
 
   "It would {ways.join(", or ")}."
+}
+
+fn Diagnosis.explain_limit(self) -> Text {
+  if @is_closed {
+    return "As many of the order as its limit allows already depend on this rack."
+  }
+
+  if not @needs_closed_switch() { return "The order's limit isn't in the way." }
+  switches = @closed_switches.map(it => rack_name(it)).join(" or ")
+  "It would need the switch in {switches}, where the order has reached its limit."
 }

@@ -166,3 +166,16 @@ test "a rival isn't blamed for a switch that has none of the ports that are shor
   server = Server { ..plain("new"), copper: 1, fiber: 1, apart_from: ["a", "b", "c"] }
   expect diagnose(hall, server)[1].explain(:apart) == "It would use a switch in the same rack as a."
 }
+
+test "a closed rack and a closed switch are told apart, and a rival isn't blamed for either" {
+  no_copper = Rack { ..plain_rack, copper_ports: 0 }
+  hall = hall_of([plain_rack, no_copper, no_copper, plain_rack])
+  server = Server { ..plain("new"), copper: 5, fiber: 1, reach: 4 }
+  racks = diagnose(hall, server, closed: [0, 2])
+  expect racks[..2].map(rack => rack.failures()) == [[Check.limit], [Check.limit]]
+  expect racks[..2].map(rack => rack.explain(:limit)) == [
+    "As many of the order as its limit allows already depend on this rack.",
+    "It would need the switch in A1, where the order has reached its limit.",
+  ]
+  expect funnel(racks).last() == Stage { check: :limit, left: 0, lost: 4 }
+}

@@ -1,4 +1,5 @@
 // Places an order's servers in turn. It never goes back, so another arrangement might fit more.
+import ./diagnosis { Diagnosis, diagnose }
 import ./draft { free_name }
 import ./floor { RackId, rack_count }
 import ./hall { Hall }
@@ -53,6 +54,12 @@ pub fn Plan.new(hall: Hall, order: Order) -> Plan {
   }
 
   Plan { order, placed, hall: after, strands, unplaced: none }
+}
+
+// How each rack does for the server that found no position. The marks that a limit of 1 would add
+// are left off. They bar just the racks that it has closed, and would take the blame from it.
+pub fn Plan.obstacles(self) -> List<Diagnosis>? {
+  diagnose(@hall, try @unplaced, @order.closed_racks(@placed))
 }
 
 pub fn Plan.placed_in(self, rack: RackId) -> List<Machine> { @placed.filter(it => it.rack == rack) }

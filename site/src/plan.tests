@@ -1,3 +1,4 @@
+import ./diagnosis { barred_by_limit }
 import ./fixtures { hall_of, held, plain, plain_rack }
 import ./floor { Rack }
 import ./order { Count }
@@ -121,5 +122,18 @@ test "a plan agrees with a slow one, as orders use up a hall" (orders: [SmallOrd
     expect plan.placed == slow_plan(hall, plan.order)
     expect plan.strands == stranded_in(plan.hall) - stranded_in(hall)
     hall = plan.hall
+  }
+}
+
+test "the limit is blamed for just the racks that it takes away" (orders: [SmallOrder; 3]) {
+  set_time_limit(120s)
+  var hall = small_hall()
+  for small in orders {
+    plan = Plan(hall, small.order(hall))
+    hall = plan.hall
+    (some(server), some(racks)) = (plan.unplaced, plan.obstacles()) else continue
+    expect racks.all(rack => not rack.failures().is_empty())
+    expect barred_by_limit(racks)
+      == Set.of(ranked_offers(hall, server).map(it => it.machine.rack).sorted()).keys()
   }
 }

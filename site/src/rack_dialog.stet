@@ -3,7 +3,6 @@ import icons { Icon }
 import widgets/dialog { Dialog }
 import ./check_list { CheckList }
 import ./desk
-import ./diagnosis { Check }
 import ./elevation { Elevation }
 import ./floor { RackId, rack_name }
 import ./gauges { Gauges }
@@ -52,7 +51,7 @@ view RackDetails(rack: RackId) {
             "Why {found.server.name} fits"
           }
         </h3>
-        <CheckList found={found} checks={Check.all}/>
+        <CheckList found={found} checks={found.checks()}/>
       }
       <h3 class="load-title">
         if @offer is some(offer) { "Load with {offer.machine.server.name}" } else { "Load now" }
