@@ -9,7 +9,7 @@ import ./server { Height, Server }
 pub type Hall { pub readonly racks: Racks, pub readonly machines: List<Machine> }
   claim is_sound(@racks, @machines)
 
-pub data DoesNotFit {}
+pub data DoesNotFit { machine: Machine }
 
 pub fn Hall.new(take racks: Racks) -> Hall {
   claim result.racks == racks and result.machines.is_empty()
@@ -107,7 +107,7 @@ pub fn Hall.add(edit self, machine: Machine) {
   claim @machines == if succeeds { old @machines + [machine] } else { old @machines }
   claim @racks == old @racks
 
-  if not @allows(machine) { fail DoesNotFit {} }
+  if not @allows(machine) { fail DoesNotFit { machine } }
   @machines.push(machine)
 }
 

@@ -13,7 +13,7 @@ test "the weaker feed sets the limit, whichever it is" {
   var hall = hall_of([Rack { ..plain_rack, feed_a, feed_b }])
   hall.add(held(plain("a"), 0, 1))
   expect hall.allows(held(Server { ..plain("b"), draw: 600 }, 0, 3))
-  expect hall.add(held(Server { ..plain("b"), draw: 601 }, 0, 3)) fails DoesNotFit {}
+  expect hall.add(held(Server { ..plain("b"), draw: 601 }, 0, 3)) fails DoesNotFit { machine: _ }
 }
 
 test "depth and weight may reach their limits, but not pass them" {

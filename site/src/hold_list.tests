@@ -120,8 +120,8 @@ test "the work order lists the holds in walking order" {
   tab.click("Download work order")
   rows = csv.rows(tab.downloads()[0].text(), ',').map(row => row.join("|"))
   expect rows[1..] == [
-    "db-50|B6|36|3|800|36|900|1 copper to B8, 2.6 m; 2 fiber to B8, 2.6 m|db-15",
-    "db-49|D7|39|3|800|36|900|1 copper to D7, 0.7 m; 2 fiber to D7, 0.7 m|db-15",
+    "db-50|B6|36|3|800|36|900|1 copper to B8, 2.6 m; 2 fiber to B8, 2.6 m|db-15|",
+    "db-49|D7|39|3|800|36|900|1 copper to D7, 0.7 m; 2 fiber to D7, 0.7 m|db-15|",
   ]
 }
 

@@ -15,7 +15,7 @@ pub live is_unreadable = @store.is_unreadable
 
 // Returns false, and says so, if the position has gone.
 pub fn add(machine: Machine) -> ignorable Bool {
-  @store.change(saved => saved.hold(sample_hall, machine)) catch _ {
+  @store.change(saved => saved.hold(sample_hall, [machine])) catch _ {
     toasts.show(
       "{machine.server.name} can't be held at {wording.position_of(machine)}, because the hall has changed.",
       kind: :error,

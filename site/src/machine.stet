@@ -10,8 +10,17 @@ pub Cable is Json
 pub type Kind = installed | switch | held
 pub Kind is Json
 
-// `slot` is the lowest of the slots that the machine fills.
-pub data Machine { server: Server, rack: RackId, slot: Slot, cables: List<Cable>, kind: Kind }
+pub type OrderNumber = Int where it >= 1
+
+pub data Machine {
+  server: Server,
+  rack: RackId,
+  slot: Slot,  // This is the lowest of the slots that the machine fills.
+  cables: List<Cable>,
+  kind: Kind,
+  order: OrderNumber? = none,  // A machine has this only if it was held as part of an order.
+}
+
 pub Machine is Json
 
 pub fn Machine.top(self) -> Int { @slot + @server.height - 1 }

@@ -56,7 +56,9 @@ pub fn ranked_offers(hall: Hall, server: Server, closed: [RackId] = []) -> List<
   claim terminates
   claim every offer in result { is_option(hall, server, closed, offer.machine) }
   claim every machine: Machine {
-    if is_option(hall, server, closed, machine) { lists(result.map(offer => offer.machine), machine) }
+    if is_option(hall, server, closed, machine) {
+      lists(result.map(offer => offer.machine), machine)
+    }
   }
 
   claim every offer in result { wiring.has_nearest_ports(hall, closed, offer.machine) }
@@ -68,7 +70,8 @@ pub fn ranked_offers(hall: Hall, server: Server, closed: [RackId] = []) -> List<
   claim result.all_distinct(offer => (offer.machine.rack, offer.machine.slot))
 
   rooms = List.filled_by(rack_count, rack => Room(hall, rack))
-  var offers = positions(hall, server, closed).map(machine => Offer(machine, rooms[machine.rack], hall))
+  var offers =
+    positions(hall, server, closed).map(machine => Offer(machine, rooms[machine.rack], hall))
   rank(edit offers)
   offers
 }

@@ -2,14 +2,20 @@
 import json { Json }
 import ./hall { Hall }
 import ./lemmas
-import ./machine { Machine }
+import ./machine { Machine, OrderNumber }
 import ./rules { is_sound }
 
 part proofs/saved
 
 // A hold that breaks a rule moves to `set_aside` at the next change, so that it can't come back
 // unasked when what was in its way is released.
-pub data Saved { holds: List<Machine> = [], set_aside: List<Machine> = [] }
+pub data Saved {
+  holds: List<Machine> = [],
+  set_aside: List<Machine> = [],
+  // This outlasts the order's holds, so that its number isn't given out again.
+  last_order: Int where it >= 0 = 0,
+}
+
 pub Saved is Json
 
 // The saved holds that count. Each does, unless it breaks a rule beside those that came before it.
@@ -57,15 +63,16 @@ pub fn Saved.left_out(self, base: Hall) -> List<Machine> {
   all.filter(it => not hall.machines.has(it))
 }
 
-// Another tab may have taken the position since it was offered, so this can fail.
-pub fn Saved.hold(edit self, base: Hall, machine: Machine) {
-  require base.holds().is_empty() and machine.kind == :held
+// Holds all of the machines or none. Another tab may have taken a position since it was offered.
+pub fn Saved.hold(edit self, base: Hall, machines: [Machine]) {
+  require base.holds().is_empty() and machines.all(it => it.kind == :held)
 
   spec before = standing(old @holds, base)
   claim never panics
-  claim succeeds == is_sound(base.racks, base.machines + before + [machine])
-  claim if succeeds { @holds == before + [machine] and @is_intact(base) }
+  claim succeeds == is_sound(base.racks, base.machines + before + machines)
+  claim if succeeds { @holds == before + machines and @is_intact(base) }
   claim if fails { identical(self, old self) }
+  claim @last_order == old @last_order
 
   // Nothing that was saved is erased.
   claim every hold: Machine {
@@ -73,10 +80,44 @@ pub fn Saved.hold(edit self, base: Hall, machine: Machine) {
   }
 
   var hall = @placed_in(base)
-  hall.add(machine)
-  proof holds_come_back(hall, base, before + [machine])
+  for machine in machines { hall.add(machine) }
+  proof holds_come_back(hall, base, before + machines)
   @set_aside = @left_out(base)
   @holds = hall.holds()
+}
+
+// Holds the machines as a new order, and returns its number.
+pub fn Saved.hold_order(edit self, base: Hall, machines: [Machine]) -> OrderNumber {
+  require base.holds().is_empty() and machines.all(it => it.kind == :held)
+
+  // An order is held whole, just as it was given, or not at all.
+  spec before = standing(old @holds, base)
+  claim succeeds == is_sound(base.racks, base.machines + before + machines)
+  claim if succeeds {
+    @holds == before + machines.map(it => Machine { ..it, order: result }) and @is_intact(base)
+  }
+
+  claim if fails { identical(self, old self) }
+
+  // Its number is above all that have been given out, and no saved hold has it.
+  claim if succeeds { result > old @last_order and @last_order == result }
+  claim if succeeds { (old @set_aside + old @holds).all(it => it.order != result) }
+
+  // Nothing that was saved is erased.
+  claim every hold: Machine {
+    if (old self).has(hold) { @has(hold) }
+  }
+
+  number = @next_order()
+  @hold(base, machines.map(it => Machine { ..it, order: number }))
+  @last_order = number
+  number
+}
+
+// A hold's number can only be above `last_order` if the saved text was edited.
+fn Saved.next_order(self) -> OrderNumber {
+  highest = (@set_aside + @holds).map(it => it.order else 0).max() else 0
+  max(@last_order, highest) + 1
 }
 
 // Returns the holds that were released.
@@ -87,7 +128,7 @@ pub fn Saved.release(edit self, base: Hall, names: [Text]) -> List<Machine> {
   claim never panics
   claim result == before.filter(it => names.has(it.server.name))
   claim @holds == before.filter(it => not names.has(it.server.name))
-  claim @is_intact(base)
+  claim @is_intact(base) and @last_order == old @last_order
 
   // Nothing else that was saved is erased.
   claim every hold: Machine {
@@ -118,6 +159,7 @@ pub fn Saved.discard(edit self, base: Hall, seen: [Machine]) {
 
   claim never panics
   claim @holds == standing(old @holds, base) and @is_intact(base)
+  claim @last_order == old @last_order
   claim every hold: Machine {
     if (old self).has(hold) { @has(hold) or seen.has(hold) }
   }

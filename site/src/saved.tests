@@ -13,8 +13,8 @@ test "a saved hold that breaks a rule is left out, and doesn't come back later" 
 test "a position can't be held twice" {
   base = hall_of([plain_rack])
   var saved = Saved {}
-  saved.hold(base, held(plain("a"), 0, 1))
-  expect saved.hold(base, held(plain("b"), 0, 1)) fails _
+  saved.hold(base, [held(plain("a"), 0, 1)])
+  expect saved.hold(base, [held(plain("b"), 0, 1)]) fails _
   expect saved.holds.size == 1
 }
 
@@ -32,4 +32,37 @@ test "discarding erases just the left-out holds that were seen" {
   var saved = Saved { holds: [kept, seen, unseen] }
   saved.discard(base, [kept, seen])
   expect saved.placed_in(base).holds() == [kept] and saved.left_out(base) == [unseen]
+}
+
+test "an order that's refused holds nothing, and uses up no number" {
+  base = hall_of([plain_rack])
+  (first, second, clashing) =
+    (held(plain("a"), 0, 1), held(plain("b"), 0, 5), held(plain("c"), 0, 6))
+  var saved = Saved {}
+  expect saved.hold_order(base, [first, second, clashing]) fails _
+  expect saved == Saved {}
+  expect saved.hold_order(base, [first, second]) == 1
+  expect saved.holds == [Machine { ..first, order: 1 }, Machine { ..second, order: 1 }]
+}
+
+test "an order's number isn't given out again once it's released" {
+  base = hall_of([plain_rack])
+  var saved = Saved {}
+  for number in 1..=3 {
+    expect saved.hold_order(base, [held(plain("a"), 0, 1)]) == number
+    expect saved.release(base, ["a"]).size == 1
+  }
+}
+
+test "a new order doesn't join a saved hold whose number was edited" {
+  var saved = Saved { holds: [Machine { ..held(plain("a"), 0, 1), order: 4 }], last_order: 3 }
+  expect saved.hold_order(hall_of([plain_rack]), [held(plain("b"), 0, 5)]) == 5
+}
+
+test "holds that were saved before there were orders open as single holds" {
+  server = `{"name":"a","height":2,"depth":700,"weight":20,"draw":400,"copper":0,"fiber":0,"reach":3,"apart_from":[]}`
+  text = `{"holds":[{"server":`
+    + server
+    + `,"rack":0,"slot":1,"cables":[],"kind":"held"}],"set_aside":[]}`
+  expect json.decode<Saved>(text) == Saved { holds: [held(plain("a"), 0, 1)] }
 }

@@ -56,7 +56,8 @@ spec fn usable(hall: Hall, server: Server, closed: [RackId], cable: Cable) -> In
 
 fn ports_like(hall: Hall, server: Server, port: Cable) -> List<Cable> {
   claim every cable: Cable {
-    result.count(it => it == cable) == if cable == port { usable(hall, server, [], cable) } else { 0 }
+    result.count(it => it == cable)
+      == if cable == port { usable(hall, server, [], cable) } else { 0 }
   }
 
   free = hall.free_ports(port)

@@ -8,7 +8,7 @@ pub fn work_order(holds: [Machine]) -> Text {
   var sheet = csv.Writer.for_people(',')
   sheet.write_row([
     "Name", "Rack", "Lowest slot", "Height (U)", "Depth (mm)", "Weight (kg)", "Draw (W)", "Cables",
-    "Keep apart from",
+    "Keep apart from", "Order",
   ])
   for hold in holds.sorted_by(it => (it.rack, it.slot)) {
     server = hold.server
@@ -18,6 +18,7 @@ pub fn work_order(holds: [Machine]) -> Text {
     for figure in figures { sheet.write_cell("{figure}") }
     sheet.write_cell(wording.cable_runs(hold).join("; "))
     sheet.write_cell(server.apart_from.join("; "))
+    sheet.write_cell(if hold.order is some(number) { "{number}" } else { "" })
     sheet.end_row()
   }
 
