@@ -1,9 +1,10 @@
-// The server that's being placed, and what the search makes of it.
+// The server or the order that's being placed, and what the search makes of it.
 import widgets/toasts
 import ./diagnosis { diagnose }
 import ./draft { Draft, Field, free_name, is_understood }
 import ./holds
 import ./machine { Machine }
+import ./plan { Plan }
 import ./presets { Preset, first_example }
 import ./ranking
 import ./server { Server }
@@ -17,10 +18,19 @@ pub var rival_query = ""
 // That field keeps its own copy of the text, and starts over empty whenever this changes.
 pub var times_filled = 0
 
-pub live server = @draft.with_typed_rival(@rival_query, holds.hall).server(holds.hall)
+live order = @draft.with_typed_rival(@rival_query, holds.hall).order(holds.hall)
 
-pub live offers = if @server is some(wanted) {
-  ranking.ranked_offers(holds.hall, wanted)
+// An order of several servers has a plan, and no offers.
+pub live plan = if @order is some(wanted) and wanted.count > 1 {
+  Plan(holds.hall, wanted)
+} else {
+  none
+}
+
+pub live server = @order?.first
+
+pub live offers = if @order is some(wanted) and wanted.count == 1 {
+  ranking.ranked_offers(holds.hall, wanted.first)
 } else {
   []
 }
@@ -33,6 +43,10 @@ pub live diagnoses = if @server is some(wanted) { diagnose(holds.hall, wanted) }
 pub fn set_name(name: Str) { @draft.name = name }
 
 pub fn set_number(field: Field, typed: Str) { @draft.numbers[Int(field)] = typed }
+
+pub fn set_how_many(typed: Str) { @draft.how_many = typed }
+
+pub fn set_most_lost(typed: Str) { @draft.most_lost = typed }
 
 pub fn set_apart_from(names: List<Text>) { @draft.apart_from = names }
 

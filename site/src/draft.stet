@@ -1,6 +1,7 @@
 // What's been typed into the form, which may not describe a server yet.
 import text_search
 import ./hall { Hall }
+import ./order { Count, Order }
 import ./server { Server, max_cables, max_depth, max_draw, max_height, max_reach, max_weight }
 
 const most_suggestions = 40
@@ -22,6 +23,8 @@ pub data Draft {
   numbers: [Text; 7],  // This has the text of each Field, in order.
   apart_from: List<Text>,
   is_twin: Bool = false,  // "Place a twin" filled the form, though it may have been edited since.
+  how_many: Text = "1",
+  most_lost: Text = "",
 }
 
 pub fn Draft.new(server: Server) -> Draft {
@@ -35,15 +38,27 @@ pub fn Draft.new(server: Server) -> Draft {
   }
 }
 
-// A comma is only read where it separates thousands, since "1,5" may have meant one and a half.
 pub fn Draft.number(self, field: Field) -> Int? {
   claim if result is some(number) { field.least <= number <= field.most }
 
-  typed = @numbers[Int(field)].trim()
-  number = try typed.replace(",", "").to_int()
-  if typed.has(',') and typed != number.with_commas() { return none }
+  number = try whole_number(@numbers[Int(field)].trim())
   if field.least <= number <= field.most { number } else { none }
 }
+
+// A comma is only read where it separates thousands, since "1,5" may have meant one and a half.
+fn whole_number(typed: Str) -> Int? {
+  number = try typed.replace(",", "").to_int()
+  if typed.has(',') and typed != number.with_commas() { none } else { number }
+}
+
+pub fn Draft.count(self) -> Count? { Count.of(try whole_number(@how_many.trim())) }
+
+// Twins are all kept apart, so their limit is always 1.
+pub fn Draft.limit(self) -> Count? {
+  if @is_twin { 1 } else { Count.of(try whole_number(@most_lost.trim())) }
+}
+
+pub fn Draft.is_limit_wrong(self) -> Bool { @limit() is none and not @most_lost.is_blank() }
 
 // Names are host names, so "DB-01" is the same machine as "db-01".
 fn host_name(typed: Str) -> Text { typed.trim().lower_ascii() }
@@ -154,6 +169,21 @@ pub fn Draft.server(self, hall: Hall) -> Server? {
     reach: try @number(:reach),
     apart_from: @apart_from,
   }
+}
+
+pub fn Draft.order(self, hall: Hall) -> Order? {
+  claim (result is none) == (@server(hall) is none or @count() is none or @is_limit_wrong())
+  claim if result is some(it) {
+    @server(hall) == it.first and @count() == it.count and it.limit == @limit()
+  }
+
+  // A twin's limit is 1, and a limit that's mistyped is never taken for none.
+  claim if result is some(it) {
+    if @is_twin { it.limit == 1 } else { it.limit is not none or @most_lost.is_blank() }
+  }
+
+  if @is_limit_wrong() { return none }
+  Order { first: try @server(hall), count: try @count(), limit: @limit() }
 }
 
 // The name itself if nothing has it, and otherwise the next free one in its series.

@@ -5,6 +5,7 @@ import ./desk
 import ./diagnosis { Stage, funnel, nearest_misses }
 import ./finalists { Finalists }
 import ./floor { rack_count, rack_name }
+import ./plan_view { PlanView }
 import ./rack_dialog { inspect }
 import ./ranking { finalist_count }
 import ./space { typical_draw, typical_height, typical_weight }
@@ -22,10 +23,10 @@ pub view Results() {
       <p class="panel waiting">
         "Fix the fields that are marked, and the search will run by itself."
       </p>
+    } else if desk.plan is some(plan) {
+      <PlanView plan={plan}/>
     } else {
-      <ol class="funnel panel" aria-label="Racks left after each check">
-        for stage in funnel(desk.diagnoses) { <FunnelStage stage={stage}/> }
-      </ol>
+      <Funnel/>
       if desk.offers.is_empty() { <NearestMisses/> } else { <Finalists/> }
     }
   </section>
@@ -33,10 +34,21 @@ pub view Results() {
 
 fn headline() -> Text {
   server = desk.server else return "Finish describing the server"
+  if desk.plan is some(plan) {
+    if plan.unplaced is none { return "The plan places all {plan.order.count} servers" }
+    return "The plan places {plan.placed.size} of the {plan.order.count} servers"
+  }
+
   if desk.offers.is_empty() { return "There's no room for {server.name}" }
   positions = desk.offers.size.with_noun("position", "positions")
   racks = Set.of(desk.offers.map(offer => offer.machine.rack)).size.with_noun("rack", "racks")
   "{server.name} fits in {positions}, in {racks}"
+}
+
+view Funnel() {
+  <ol class="funnel panel" aria-label="Racks left after each check">
+    for stage in funnel(desk.diagnoses) { <FunnelStage stage={stage}/> }
+  </ol>
 }
 
 view FunnelStage(stage: Stage) {

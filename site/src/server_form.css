@@ -5,6 +5,8 @@ h2 { font-size: 1.15rem; margin: 0; }
 
 .fields { display: grid; grid-template-columns: repeat(2, minmax(0, 1fr)); gap: 0.75rem; }
 .fields.three { grid-template-columns: repeat(3, minmax(0, 1fr)); gap: 0.5rem; }
+.fields.order { grid-template-columns: minmax(0, 1fr) minmax(0, 2.2fr); gap: 0.5rem; }
+.order input { min-width: 0; }
 .field { display: grid; grid-template-columns: minmax(0, 1fr); gap: 0.3rem; align-content: start; }
 .input input { min-width: 0; width: 100%; font-variant-numeric: tabular-nums; }
 .problem { color: var(--bad); }

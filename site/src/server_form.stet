@@ -4,6 +4,7 @@ import ./desk
 import ./holds
 import ./draft { Draft, Field, is_understood, typed_rival }
 import ./floor { rack_name }
+import ./order { max_count }
 import ./presets { Preset }
 
 pub view ServerForm() {
@@ -21,6 +22,10 @@ pub view ServerForm() {
       }
     </div>
     <NameField/>
+    <div class="fields order">
+      <CountField/>
+      <LimitField/>
+    </div>
     <div class="fields">
       for field in [Field.height, :depth, :weight, :draw] { <NumberField field={field}/> }
     </div>
@@ -50,6 +55,52 @@ view NameField() {
       on.input={desk.set_name(value)}
     />
     if @problem is some(message) { <small id="name-problem" class="problem">{message}</small> }
+  </div>
+}
+
+view CountField() {
+  live is_wrong = desk.draft.count() is none
+
+  <div class="field">
+    <label for="count">"How many"</label>
+    <input
+      id="count"
+      inputmode="numeric"
+      autocomplete="off"
+      aria-invalid={@is_wrong}
+      aria-describedby="count-problem"
+      value={desk.draft.how_many}
+      on.input={desk.set_how_many(value)}
+    />
+    if @is_wrong {
+      <small id="count-problem" class="problem">"Use a whole number from 1 to {max_count}."</small>
+    }
+  </div>
+}
+
+view LimitField() {
+  live is_wrong = desk.draft.is_limit_wrong()
+
+  <div class="field">
+    <label for="limit">"Most lost with one rack"</label>
+    <input
+      id="limit"
+      inputmode="numeric"
+      autocomplete="off"
+      placeholder="No limit"
+      disabled={desk.draft.is_twin}
+      aria-invalid={@is_wrong}
+      aria-describedby="limit-note"
+      value={if desk.draft.is_twin { "1" } else { desk.draft.most_lost }}
+      on.input={desk.set_most_lost(value)}
+    />
+    if @is_wrong {
+      <small id="limit-note" class="problem">
+        "Use a whole number from 1 to {max_count}, or leave it blank."
+      </small>
+    } else if desk.draft.is_twin {
+      <small id="limit-note" class="muted">"Twins are all kept apart."</small>
+    }
   </div>
 }
 

@@ -1,4 +1,5 @@
 import test_tabs { css, open_tab }
+import ./steps { ask_for, limit_field }
 
 with test_tabs
 
@@ -114,4 +115,41 @@ test "entering a name twice marks no other machine" {
   expect tab.is_visible("web-10 is already marked.")
   tab.press("enter")
   expect tab.texts(css(".chip")) == ["web-10 in A1 ×"]
+}
+
+test "a wrong count or limit is marked, and nothing can be held" {
+  tab = open_tab("/")
+  ask_for(tab, "Database", each(1, 3))
+  expect tab.count(css("[aria-invalid=true]")) == 0
+  for (label, typed, mended) in [
+    (limit_field, "0", ""),
+    (limit_field, "41", "40"),
+    (limit_field, "two", " "),
+    ("How many", "0", "1"),
+    ("How many", "41", "40"),
+    ("How many", "2.5", "2"),
+    ("How many", "", "2"),
+  ] {
+    tab.type(label, typed)
+    expect tab.attribute(label, "aria-invalid") == "true" and tab.count(css(".problem")) == 1
+    expect tab.count(css(".results button")) == 0
+    tab.type(label, mended)
+    expect tab.count(css(".problem")) == 0 and tab.count(css(".results button")) > 0
+  }
+}
+
+test "a preset or a twin resets the count and the limit, and a twin's limit is fixed at 1" {
+  tab = open_tab("/")
+  expect (tab.value("How many"), tab.value(limit_field)) == ("1", "")
+  tab.click("Hold D7 U39–41")
+  ask_for(tab, "Web", 5, limit: "0")
+  if each(false, true) {
+    tab.click("Place a twin of db-49")
+    expect (tab.value("How many"), tab.value(limit_field)) == ("1", "1")
+    expect tab.is_disabled(limit_field) and tab.count(css(".problem")) == 0
+  }
+
+  tab.click("Web")
+  expect (tab.value("How many"), tab.value(limit_field)) == ("1", "")
+  expect not tab.is_disabled(limit_field)
 }
