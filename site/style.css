@@ -46,6 +46,35 @@ html, body { background: var(--ground); }
 .page > aside { display: grid; gap: 1rem; align-self: start; position: sticky; top: 1rem; max-height: calc(100dvh - 2rem); overflow-y: auto; }
 .page > main { display: grid; grid-template-columns: minmax(0, 1fr); gap: 1rem; align-content: start; }
 
+.rack-cards {
+  display: grid;
+  grid-template-columns: repeat(auto-fill, minmax(max(17.9rem, 30%), 1fr));
+  gap: 1rem;
+  margin: 0;
+  padding: 0;
+  list-style: none;
+}
+
+/* On a phone the racks are swiped through, and the next one shows at the edge. */
+@media (max-width: 40rem) {
+  .rack-cards { grid-template-columns: none; grid-auto-flow: column; grid-auto-columns: max(17.9rem, 88%); overflow-x: auto; scroll-snap-type: x proximity; }
+}
+
+.rack-card {
+  display: grid;
+  grid-template-columns: minmax(0, 1fr) minmax(8.9rem, 0.9fr);
+  gap: 0.9rem 0.7rem;
+  align-content: start;
+  margin: 0;
+  padding: 0.9rem;
+  scroll-snap-align: start;
+}
+
+.rack-card > header { grid-column: 1 / -1; display: flex; align-items: center; gap: 0.6rem; }
+.rack-card hgroup { flex: 1; min-width: 0; margin: 0; }
+.rack-card h3 { margin: 0; font-size: 1.1rem; line-height: 1.2; }
+.rack-card .side { display: grid; gap: 0.85rem; align-content: space-between; }
+
 .rank {
   display: grid;
   flex: none;

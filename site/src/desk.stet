@@ -2,6 +2,7 @@
 import widgets/toasts
 import ./diagnosis { diagnose }
 import ./draft { Draft, Field, free_name, is_understood }
+import ./floor { RackId }
 import ./holds
 import ./machine { Machine }
 import ./plan { Plan }
@@ -39,6 +40,10 @@ pub live finalists = ranking.finalists(@offers)
 
 // This has an entry for each rack, or none at all while the form is unfinished.
 pub live diagnoses = if @server is some(wanted) { diagnose(holds.hall, wanted) } else { [] }
+
+pub live planned = @plan?.placed else []
+
+pub fn planned_in(rack: RackId) -> List<Machine> { @planned.filter(it => it.rack == rack) }
 
 pub fn set_name(name: Str) { @draft.name = name }
 

@@ -1,4 +1,4 @@
-// A rack drawn from the front, with its machines, its free slots and perhaps a proposed server.
+// A rack drawn from the front, with its machines, its free slots and any proposed servers.
 import ./desk
 import ./holds
 import ./floor { RackId, rack_name, slot_count }
@@ -7,16 +7,12 @@ import ./server { Medium }
 import ./space { Room, Run }
 import ./wording
 
-pub view Elevation(rack: RackId, proposed: Machine? = none) {
-  live room = if proposed is some(it) {
-    Room(holds.hall, rack).after(it)
-  } else {
-    Room(holds.hall, rack)
-  }
+pub view Elevation(rack: RackId, proposed: [Machine]) {
+  live room = room_after(rack, proposed)
 
   <div class="elevation" role="group" aria-label="Rack {rack_name(rack)} from the front">
     for slot in 1..=slot_count {
-      is_taken = proposed is some(it) and it.slot <= slot <= it.top()
+      is_taken = proposed.any(it => it.slot <= slot <= it.top())
       <span
         class="rail"
         class.lit={is_taken}
@@ -30,11 +26,17 @@ pub view Elevation(rack: RackId, proposed: Machine? = none) {
       <Unit machine={machine} look={look_of(machine)}/>
     }
     for run in @room.runs() key run.gap.slot { <FreeRun run={run}/> }
-    if proposed is some(machine) {
+    for machine in proposed key machine.slot {
       <Unit machine={machine} look={:proposed}/>
       for medium in Medium.all { <Lead machine={machine} medium={medium}/> }
     }
   </div>
+}
+
+fn room_after(rack: RackId, proposed: [Machine]) -> Room {
+  var room = Room(holds.hall, rack)
+  for machine in proposed { room = room.after(machine) }
+  room
 }
 
 pub type Look = installed | switch | held | rival | proposed

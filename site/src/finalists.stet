@@ -10,7 +10,7 @@ import ./ranking { Offer }
 import ./wording
 
 pub view Finalists() {
-  <ol class="cards" aria-label="Finalists">
+  <ol class="rack-cards" aria-label="Finalists">
     for at, offer in desk.finalists key at { <Finalist rank={at + 1} offer={offer}/> }
   </ol>
 }
@@ -18,7 +18,7 @@ pub view Finalists() {
 view Finalist(rank: Int, offer: Offer) {
   machine = offer.machine
 
-  <li class="panel finalist" class.best={rank == 1}>
+  <li class="panel rack-card finalist" class.best={rank == 1}>
     <header>
       <span class="rank">"{rank}"</span>
       <hgroup>
@@ -31,7 +31,7 @@ view Finalist(rank: Int, offer: Offer) {
         class.primary={rank == 1}
       />
     </header>
-    <Elevation rack={machine.rack} proposed={copy machine}/>
+    <Elevation rack={machine.rack} proposed={[machine]}/>
     <div class="side">
       <OfferFacts offer={offer}/>
       <button class="small" on.click={inspect(machine.rack)}>
@@ -48,7 +48,7 @@ view OfferFacts(offer: Offer) {
 
   <dl class="facts">
     <div><dt>"Space"</dt><dd>{wording.fit_of(offer)}</dd></div>
-    <Gauges rack={machine.rack} added={copy machine.server}/>
+    <Gauges rack={machine.rack} added={[machine]}/>
     <div>
       <dt>"Depth"</dt><dd>"{machine.server.depth.with_commas()} of {depth.with_commas()} mm"</dd>
     </div>

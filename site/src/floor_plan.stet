@@ -35,12 +35,15 @@ pub view FloorPlan() {
   </section>
 }
 
-// Only the cables of holds and finalists are drawn, and only where they leave their rack.
+// Only the cables of holds, finalists and a plan are drawn, and only where they leave their rack.
 view CableTrays() {
   <svg class="trays" viewBox="0 0 800 400" preserveAspectRatio="none" aria-hidden="true">
     for hold in holds.all key hold.server.name { <Routes machine={hold} is_held={true}/> }
     for offer in desk.finalists key offer.machine.rack {
       <Routes machine={offer.machine} is_held={false}/>
+    }
+    for machine in desk.planned key machine.server.name {
+      <Routes machine={machine} is_held={false}/>
     }
   </svg>
 }
@@ -70,7 +73,9 @@ view Legend(lens: Lens) {
     <li style.--swatch="var(--rival)">"Kept apart"</li>
     if lens == :stranded { <li style.--swatch="var(--stranded)">"Stranded"</li> }
     if lens == :fit {
-      <li style.--swatch="var(--new)">"Best position"</li>
+      <li style.--swatch="var(--new)">
+        if desk.plan is none { "Best position" } else { "Planned" }
+      </li>
       <li class="line">"Cables to another rack's switch"</li>
     }
   </ul>

@@ -1,22 +1,22 @@
 // A rack's load against each of its feeds, and its weight against its limit.
 import ./holds
 import ./floor { RackId }
-import ./server { Server }
+import ./machine { Machine }
 
-// `added` is a server that isn't in the rack yet, and is counted as if it were.
-pub view Gauges(rack: RackId, added: Server?) {
+// The `added` servers aren't in the rack yet, and are counted as if they were.
+pub view Gauges(rack: RackId, added: [Machine]) {
   limits = holds.hall.racks[rack]
   held = holds.all.filter(it => it.rack == rack)
   power = Amounts {
     present: holds.hall.load(rack),
     held: held.sum(it => it.server.draw),
-    added: added?.draw else 0,
+    added: added.sum(it => it.server.draw),
   }
 
   weight = Amounts {
     present: holds.hall.weight(rack),
     held: held.sum(it => it.server.weight),
-    added: added?.weight else 0,
+    added: added.sum(it => it.server.weight),
   }
 
   <Gauge label="Feed A alone" amounts={power} limit={limits.feed_a} unit="W"/>

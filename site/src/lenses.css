@@ -2,7 +2,7 @@
 .summary strong { color: var(--foreground); }
 
 .rank { font-size: 0.8rem; }
-.fits { color: var(--new); font-weight: 600; }
+.fits, .planned { color: var(--new); font-weight: 600; }
 .wasted { color: #c9b6ff; }
 
 .percent { font-size: 1.05rem; font-weight: 700; }

@@ -20,7 +20,12 @@ live tallies = List.filled_by(rack_count, rack => Room(holds.hall, rack).tally()
 pub view LensSummary(lens: Lens) {
   match lens {
     :fit => <p class="summary">
-      "Each rack shows its positions, or the first check that it fails. Choose one to look inside."
+      if desk.plan is not none and desk.server is some(server) {
+        "Each rack shows how many of the order it gets, and the first check that it fails for "
+        "{server.name}, if any. Choose one to look inside."
+      } else {
+        "Each rack shows its positions, or the first check that it fails. Choose one to look inside."
+      }
     </p>
     :stranded => <SpaceSummary tally={space.total(@tallies)}/>
     :feed_a_fails => <DrillSummary failed={:a}/>
@@ -40,8 +45,11 @@ pub view LensTile(lens: Lens, rack: RackId) {
 view FitTile(rack: RackId) {
   failure = desk.diagnoses.get(rack)?.first_failure()
   count = desk.offers.count(it => it.machine.rack == rack)
+  planned = desk.planned_in(rack).size
+  is_dimmed = if desk.plan is none { failure is not none } else { planned == 0 }
 
-  <RackTile rack={rack} is_dimmed={failure is not none}>
+  <RackTile rack={rack} is_dimmed={is_dimmed}>
+    if planned > 0 { <span class="planned">"{planned} new"</span> }
     if desk.finalists.find_where(it => it.machine.rack == rack) is some(at) {
       <span class="rank">"{at + 1}"</span>
     }

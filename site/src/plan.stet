@@ -62,8 +62,6 @@ pub fn Plan.obstacles(self) -> List<Diagnosis>? {
   diagnose(@hall, try @unplaced, @order.closed_racks(@placed))
 }
 
-pub fn Plan.placed_in(self, rack: RackId) -> List<Machine> { @placed.filter(it => it.rack == rack) }
-
 // The racks that get any of the servers, in the hall's order.
 pub fn Plan.racks(self) -> List<RackId> { Set.of(@placed.map(it => it.rack).sorted()).keys() }
 

@@ -49,3 +49,35 @@ test "every one of 40 servers is listed" {
   ask_for(tab, "Web", 40)
   expect tab.texts(css(".server")) == List.filled_by(40, at => "web-{124 + at}")
 }
+
+test "each rack that gets a server is drawn, with its loads after the whole order" {
+  tab = open_tab("/")
+  ask_for(tab, "Storage", 8)
+  expect tab.texts(css(".planned-rack h3"))
+    == ["Rack B3", "Rack B5", "Rack B7", "Rack D1", "Rack D2", "Rack D4"]
+
+  d2 = ".planned-rack:nth-child(5)"
+  expect tab.texts(css("{d2} .gets")) == ["3 new servers"]
+  expect tab.texts(css("{d2} [data-look=proposed]")) == ["store-58", "store-61", "store-62"]
+  expect tab.texts(css("{d2} .rail.lit")).join(" ") == "13 14 15 16 17 18 19 20 37 38 39 40"
+  expect tab.texts(css("{d2} .free")) == ["1U stranded", "1U stranded", "1U stranded"]
+  loads: List<Text> = ["13,750 of 17,300 W", "13,750 of 17,300 W", "587 of 900 kg"]
+  expect tab.texts(css("{d2} .reading")) == loads
+
+  tab.click("Inspect D2")
+  expect tab.count(css("dialog [data-look=proposed]")) == 3
+  expect tab.texts(css("dialog h3")) == ["Why store-55 fits", "Load with 3 new servers"]
+  expect tab.texts(css("dialog .reading")) == loads
+}
+
+test "the hall marks the racks that get a server, and the cables that leave them" {
+  tab = open_tab("/")
+  ask_for(tab, "Storage", 8)
+  expect tab.texts(css(".tile:has(.planned) :is(.name, .planned)")).join(" ")
+    == "B3 1 new B5 1 new B7 1 new D1 1 new D2 3 new D4 1 new"
+  expect tab.count(css(".tile:not(.dimmed)")) == 6
+  expect tab.count(css(".tile [data-look=proposed]")) == 8
+  expect tab.count(css("#rack-25 [data-look=proposed]")) == 3
+  expect tab.attribute(css("#rack-27 [data-look=proposed]"), "y") == "5"
+  expect tab.attribute(css(".trays path:last-of-type"), "d") == "M317 318 V305 H117 V318"
+}

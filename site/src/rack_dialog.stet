@@ -29,6 +29,7 @@ pub view RackDialog() {
 view RackDetails(rack: RackId) {
   live offers = desk.offers.filter(it => it.machine.rack == rack)
   live offer = chosen_among(@offers, @chosen_slot)
+  live proposed = if @offer is some(it) { [it.machine] } else { desk.planned_in(rack) }
 
   <div class="details">
     <header>
@@ -40,12 +41,12 @@ view RackDetails(rack: RackId) {
         <Icon name={icons.x}/>
       </button>
     </header>
-    <Elevation rack={rack} proposed={@offer?.machine}/>
+    <Elevation rack={rack} proposed={@proposed}/>
     <div class="findings">
       if @offer is some(offer) { <PositionPicker offers={@offers} offer={offer}/> }
       if desk.diagnoses.get(rack) is some(found) {
         <h3>
-          if @offers.is_empty() {
+          if found.first_failure() is not none {
             "Why {found.server.name} can't go here"
           } else {
             "Why {found.server.name} fits"
@@ -54,9 +55,13 @@ view RackDetails(rack: RackId) {
         <CheckList found={found} checks={found.checks()}/>
       }
       <h3 class="load-title">
-        if @offer is some(offer) { "Load with {offer.machine.server.name}" } else { "Load now" }
+        match @proposed {
+          [] => "Load now"
+          [only] => "Load with {only.server.name}"
+          else => "Load with {@proposed.size} new servers"
+        }
       </h3>
-      <dl class="facts"><Gauges rack={rack} added={@offer?.machine.server}/></dl>
+      <dl class="facts"><Gauges rack={rack} added={@proposed}/></dl>
       <Contents rack={rack}/>
     </div>
   </div>

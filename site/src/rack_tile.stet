@@ -32,6 +32,11 @@ view MiniRack(rack: RackId, shows_proposal: Bool) {
     if shows_proposal and desk.offers.first_where(it => it.machine.rack == rack) is some(best) {
       <Band slot={best.machine.slot} height={best.machine.server.height} data-look="proposed"/>
     }
+    if shows_proposal {
+      for machine in desk.planned_in(rack) key machine.slot {
+        <Band slot={machine.slot} height={machine.server.height} data-look="proposed"/>
+      }
+    }
   </svg>
 }
 
