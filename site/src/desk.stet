@@ -28,7 +28,8 @@ pub live plan = if @order is some(wanted) and wanted.count > 1 {
   none
 }
 
-pub live server = @order?.first
+// The server that the racks are checked for: the one that a plan stops at, or else the form's.
+pub live server = if @plan?.unplaced is some(next) { some(next) } else { @order?.first }
 
 pub live offers = if @order is some(wanted) and wanted.count == 1 {
   ranking.ranked_offers(holds.hall, wanted.first)
@@ -39,7 +40,13 @@ pub live offers = if @order is some(wanted) and wanted.count == 1 {
 pub live finalists = ranking.finalists(@offers)
 
 // This has an entry for each rack, or none at all while the form is unfinished.
-pub live diagnoses = if @server is some(wanted) { diagnose(holds.hall, wanted) } else { [] }
+pub live diagnoses = if @plan?.obstacles() is some(found) {
+  found
+} else if @server is some(wanted) {
+  diagnose(holds.hall, wanted)
+} else {
+  []
+}
 
 pub live planned = @plan?.placed else []
 

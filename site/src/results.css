@@ -1,8 +1,11 @@
-.results { display: grid; grid-template-columns: minmax(0, 1fr); gap: 0.9rem; scroll-margin: 1rem; }
+.results { display: grid; grid-template-columns: minmax(0, 1fr); gap: 0.9rem; scroll-margin: 1rem; outline: 0; }
 .headline { margin: 0; font-size: clamp(1.1rem, 4.6vw, 1.4rem); overflow-wrap: anywhere; }
 p { margin: 0; }
 header p { font-size: 0.85rem; }
 .waiting { padding-block: 4rem; text-align: center; color: var(--muted-foreground); }
+
+.shortfall { display: grid; justify-items: start; gap: 0.5rem; overflow-wrap: anywhere; }
+.checked { margin-bottom: -0.5rem; font-size: 0.85rem; }
 
 .funnel {
   display: grid;

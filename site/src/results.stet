@@ -2,16 +2,18 @@
 import icons { Icon }
 import ./check_list { CheckList, icon_for }
 import ./desk
-import ./diagnosis { Stage, funnel, nearest_misses }
+import ./diagnosis { Stage, barred_by_limit, funnel, nearest_misses }
 import ./finalists { Finalists }
 import ./floor { rack_count, rack_name }
+import ./plan { Plan }
 import ./plan_view { PlanView }
 import ./rack_dialog { inspect }
 import ./ranking { finalist_count }
+import ./server { Server }
 import ./space { typical_draw, typical_height, typical_weight }
 
 pub view Results() {
-  <section id="results" class="results" aria-label="Results">
+  <section id="results" class="results" aria-label="Results" tabindex="-1">
     <header>
       <div role="status"><h2 class="headline">{headline()}</h2></div>
       <p class="muted">
@@ -24,6 +26,10 @@ pub view Results() {
         "Fix the fields that are marked, and the search will run by itself."
       </p>
     } else if desk.plan is some(plan) {
+      if plan.unplaced is some(next) { <Shortfall plan={plan} next={next}/> }
+      <p class="muted checked">"Racks left for {(plan.unplaced else plan.order.first).name}"</p>
+      <Funnel/>
+      if plan.unplaced is not none { <NearestMisses/> }
       <PlanView plan={plan}/>
     } else {
       <Funnel/>
@@ -43,6 +49,25 @@ fn headline() -> Text {
   positions = desk.offers.size.with_noun("position", "positions")
   racks = Set.of(desk.offers.map(offer => offer.machine.rack)).size.with_noun("rack", "racks")
   "{server.name} fits in {positions}, in {racks}"
+}
+
+view Shortfall(plan: Plan, next: Server) {
+  live barred = barred_by_limit(desk.diagnoses).size
+
+  <div class="alert warning shortfall">
+    <p>
+      <strong>"This plan has no position for {next.name}, so it can't be held."</strong>
+      if plan.order.limit is some(limit) and @barred > 0 {
+        " The limit of {limit} is in the way: {@barred.with_noun("rack", "racks")} could otherwise take it."
+      }
+    </p>
+    if not plan.placed.is_empty() {
+      <p>"The servers are placed in turn, and another arrangement might fit more."</p>
+      <button class="small" on.click={desk.set_how_many("{plan.placed.size}")}>
+        "Lower “How many” to {plan.placed.size}"
+      </button>
+    }
+  </div>
 }
 
 view Funnel() {
