@@ -12,12 +12,15 @@ import ./results { Results }
 import ./server_form { ServerForm }
 
 // Whatever a handler does, the saved holds change only by holding, releasing or discarding.
-claim never uses Storage.set except [holds.add, holds.release, holds.discard]
+claim never uses Storage.set except [holds.add, holds.add_order, holds.release, holds.discard]
 
 // Nothing is held until "Keep apart from" is understood. Undo only brings back an earlier hold.
 claim before holds.add(_) {
   draft.is_understood returned true or toasts.show_with_button(_, "Undo") returned true
 }
+
+// The same goes for an order, and a plan that falls short is never held.
+claim before holds.add_order(plan) { draft.is_understood returned true and plan.unplaced is none }
 
 view Page() {
   <div class="page">

@@ -81,18 +81,30 @@ fn fill_form(take filled: Draft) {
 
 // Returns false, and leaves the form as it was, if the hold is refused.
 pub fn hold(machine: Machine) -> Bool {
-  if not is_understood(@rival_query, holds.hall) {
-    toasts.show(
-      "Nothing was held. In “Keep apart from”, pick a machine or clear “{@rival_query.trim()}”.",
-      kind: :error,
-    )
-    return false
-  }
-
+  if not check_rival_query() { return false }
   if not holds.add(machine) { return false }
   toasts.show("Holding {wording.position_of(machine)} for {machine.server.name}.", kind: :success)
   @draft = @draft.after_holding(machine.server.name, holds.hall)
   true
+}
+
+pub fn hold_order(shown: Plan) {
+  if shown.unplaced is not none or not check_rival_query() { return }
+  number = holds.add_order(shown) else return
+  toasts.show("Holding {shown.placed.size} servers as order {number}.", kind: :success)
+  for machine in shown.placed {
+    @draft = @draft.after_holding(machine.server.name, holds.hall)
+  }
+}
+
+// Returns false, and says so, if "Keep apart from" isn't understood.
+fn check_rival_query() -> Bool {
+  if is_understood(@rival_query, holds.hall) { return true }
+  toasts.show(
+    "Nothing was held. In “Keep apart from”, pick a machine or clear “{@rival_query.trim()}”.",
+    kind: :error,
+  )
+  false
 }
 
 fn draft_like(model: Server) -> Draft {

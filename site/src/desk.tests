@@ -1,4 +1,5 @@
 import test_tabs { BrowserTab, css, open_tab }
+import ./steps { ask_for, limit_field, planned, work_order_rows }
 
 with test_tabs
 
@@ -184,4 +185,62 @@ test "placing a twin empties the text that wasn't picked" {
   expect tab.value("Keep apart from") == ""
   hold_best(tab)
   expect tab.texts(css(".hold small")).last() == "Apart from web-124"
+}
+
+test "an order skips names that are taken, and waits for a mistyped rival" {
+  tab = open_tab("/")
+  tab.click("Web")
+  tab.type("Name", "web-125")
+  tab.click("Hold A2 U31")
+  ask_for(tab, "Web", 3)
+  expect planned(tab) == ["web-124 at A7 U5", "web-126 at A7 U11", "web-127 at B2 U7"]
+
+  tab.type("Keep apart from", "db47")
+  tab.press_in("Hold order", "enter")
+  expect tab.count(css(".hold")) == 1 and tab.is_visible(refusal("db47"))
+
+  tab.type("Keep apart from", "")
+  tab.press_in("Hold order", "enter")
+  expect tab.is_visible("Holding 3 servers as order 1.")
+  expect tab.value("Name") == "web-128" and marks(tab).is_empty()
+  expect work_order_rows(tab, ["Name", "Order"])
+    == ["web-125|", "web-124|1", "web-126|1", "web-127|1"]
+}
+
+test "an order of twins is kept apart, and all of it is marked once it's held" {
+  tab = tab_with_twin_form()
+  tab.type("How many", "3")
+  expect tab.value(limit_field) == "1" and tab.is_disabled(limit_field)
+  expect planned(tab) == ["web-125 at A7 U5", "web-126 at B2 U7", "web-127 at B5 U16"]
+  expect tab.texts(css(".marks")).last() == "web-124, web-125, web-126"
+
+  tab.click("Hold order")
+  expect tab.texts(css(".hold small")).last() == "Apart from web-124, web-125, web-126"
+  expect tab.value("Name") == "web-128"
+  expect marks(tab) == ["web-124", "web-125", "web-126", "web-127"]
+
+  tab.click("Web")
+  expect (tab.value("How many"), tab.value(limit_field)) == ("1", "")
+}
+
+test "an order is held just as it's shown, with a rival that was typed and not picked" {
+  tab = open_tab("/")
+  ask_for(tab, "Storage", 8, limit: each("", "2"))
+  tab.type("Keep apart from", "db-01")
+  (servers, cables) = (planned(tab), tab.texts(css(".cable-run")))
+  tab.press_in("Hold order", "enter")
+  expect tab.value("Name") == "store-63" and marks(tab).is_empty()
+
+  tab.reload()
+  expect tab.texts(css(".hold strong, .hold strong + small")).chunks(2).map(it => it.join(" at "))
+    == servers.map(it => "{it} · 700 W")
+  expect work_order_rows(tab, ["Name", "Cables", "Keep apart from"]).sorted()
+    == List.filled_by(8, at => "store-{55 + at}|{cables[2 * at]}; {cables[2 * at + 1]}|db-01")
+}
+
+test "a double click holds one order" {
+  tab = open_tab("/")
+  ask_for(tab, "Web", 2)
+  tab.double_click("Hold order")
+  expect tab.texts(css(".hold strong")) == ["web-124", "web-125"]
 }

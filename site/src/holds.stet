@@ -1,7 +1,8 @@
 // The tentative holds, which are kept in the browser and shared by its tabs.
 import storage
 import widgets/toasts
-import ./machine { Machine }
+import ./machine { Machine, OrderNumber }
+import ./plan { Plan }
 import ./sample_hall { sample_hall }
 import ./saved { Saved }
 import ./wording
@@ -16,14 +17,23 @@ pub live is_unreadable = @store.is_unreadable
 // Returns false, and says so, if the position has gone.
 pub fn add(machine: Machine) -> ignorable Bool {
   @store.change(saved => saved.hold(sample_hall, [machine])) catch _ {
-    toasts.show(
-      "{machine.server.name} can't be held at {wording.position_of(machine)}, because the hall has changed.",
-      kind: :error,
-    )
+    toasts.show(refusal(machine), kind: :error)
     return false
   }
 
   true
+}
+
+// Returns none, and says so, if any of the plan's positions has gone.
+pub fn add_order(plan: Plan) -> OrderNumber? {
+  @store.change(saved => saved.hold_order(sample_hall, plan.placed)) catch refused {
+    toasts.show("None of the order was held. {refusal(refused.machine)}", kind: :error)
+    return none
+  }
+}
+
+fn refusal(machine: Machine) -> Text {
+  "{machine.server.name} can't be held at {wording.position_of(machine)}, because the hall has changed."
 }
 
 pub action release(names: List<Text>) {

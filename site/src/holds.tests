@@ -1,5 +1,6 @@
 import random
 import test_tabs { BrowserTab, css, open_tab, wait }
+import ./steps { ask_for, work_order_rows }
 
 with test_tabs
 
@@ -43,6 +44,37 @@ test "Release all leaves a hold that the tab hasn't shown yet" {
   tab.store(:local, "holds", text.replace("db-50", "other"), is_heard: false)
   tab.click("Release all")
   expect hold_rows(tab) == ["other at B6 U36–38 · 900 W"]
+}
+
+test "if another tab has taken one of an order's positions, none of it is held" {
+  elsewhere = open_tab("/", browser: "elsewhere")
+  elsewhere.click("GPU")
+  elsewhere.type("Name", "other")
+  elsewhere.click("Hold D2 U13–18")
+  tab = open_tab("/")
+  ask_for(tab, "GPU", 4)
+  tab.store(:local, "holds", elsewhere.stored(:local, "holds"), is_heard: false)
+
+  tab.click("Hold order")
+  expect tab.is_visible(
+    "None of the order was held. gpu-45 can't be held at D2 U13–18, because the hall has changed."
+  )
+  expect tab.value("Name") == "gpu-43"
+  tab.reload()
+  expect hold_rows(tab) == ["other at D2 U13–18 · 5,600 W"]
+}
+
+test "when two tabs hold orders at the same time, they get different numbers" {
+  elsewhere = open_tab("/", browser: "elsewhere")
+  ask_for(elsewhere, "Web", 2)
+  elsewhere.click("Hold order")
+  tab = open_tab("/")
+  ask_for(tab, "GPU", 2)
+  tab.store(:local, "holds", elsewhere.stored(:local, "holds"), is_heard: false)
+
+  tab.click("Hold order")
+  expect work_order_rows(tab, ["Name", "Order"])
+    == ["web-124|1", "web-125|1", "gpu-43|2", "gpu-44|2"]
 }
 
 type Deed = hold | release | release_and_undo | reload

@@ -25,7 +25,7 @@ pub view PlanTable(plan: Plan) {
   live rows = List.filled_by(plan.placed.size, at => Row(at + 1, plan.placed[at]))
   live columns = [
     data_table.column("turn", "Turn"),
-    data_table.column("name", "Name"),
+    data_table.column("name", "Server"),
     data_table.column("position", "Position"),
     data_table.column("cables", "Cables", has_data: false),
     data_table.column(

@@ -13,7 +13,17 @@ pub view PlanView(plan: Plan) {
   if plan.placed.is_empty() { return }
 
   <section class="plan panel" aria-label="The plan">
-    <header><Totals plan={plan}/></header>
+    <header>
+      <Totals plan={plan}/>
+      // The next order's plan takes this one's place, so a double click's second click is ignored.
+      <button
+        class="primary"
+        disabled={plan.unplaced is not none}
+        on.click={if event.click_count <= 1 { desk.hold_order(plan) }}
+      >
+        "Hold order"
+      </button>
+    </header>
     <PlanTable plan={plan}/>
   </section>
   <ul class="rack-cards" aria-label="Racks that get the order's servers">

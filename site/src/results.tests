@@ -33,7 +33,7 @@ test "a plan that falls short says what's in the way, and offers to ask for fewe
     "gpu-46 at D8 U15–20",
   ]
   expect tab.texts(css(".headline")) == ["The plan places 4 of the 6 servers"]
-  expect planned(tab) == four
+  expect planned(tab) == four and tab.is_disabled("Hold order")
   expect tab.texts(css(".shortfall p")) == [
     "This plan has no position for gpu-47, so it can't be held.",
     "The servers are placed in turn, and another arrangement might fit more.",
@@ -47,6 +47,8 @@ test "a plan that falls short says what's in the way, and offers to ask for fewe
   expect tab.value("How many") == "4" and planned(tab) == four
   expect tab.count(css(".shortfall, .miss")) == 0
   expect tab.texts(css(".totals dd")) == ["Strands 20U", "3 of the 4 depend on D7"]
+  tab.click("Hold order")
+  expect tab.texts(css(".hold strong")) == ["gpu-43", "gpu-44", "gpu-45", "gpu-46"]
 }
 
 test "the limit is named when it's what stops a plan" {

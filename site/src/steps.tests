@@ -1,4 +1,5 @@
 // Steps and questions that the page tests of orders share.
+import csv
 import test_tabs { BrowserTab, css }
 
 pub const limit_field = "Most lost with one rack"
@@ -11,4 +12,13 @@ pub fn ask_for(tab: BrowserTab, preset: Str, count: Int, limit: Str = "") {
 
 pub fn planned(tab: BrowserTab) -> List<Text> {
   tab.texts(css(".plan :is(.server, .place)")).chunks(2).map(row => row.join(" at "))
+}
+
+// The work order's rows, each cut down to these columns.
+pub fn work_order_rows(tab: BrowserTab, columns: [Str]) -> List<Text> {
+  tab.click("Download work order")
+  file = tab.downloads().last() else panic("it was downloaded")
+  rows = csv.rows(file.text(), ',')
+  wanted = columns.map(title => rows[0].find_where(it => it == title) else panic("no such column"))
+  rows[1..].map(row => wanted.map(at => copy row[at]).join("|"))
 }
