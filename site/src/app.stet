@@ -12,7 +12,13 @@ import ./results { Results }
 import ./server_form { ServerForm }
 
 // Whatever a handler does, the saved holds change only by holding, releasing or discarding.
-claim never uses Storage.set except [holds.add, holds.add_order, holds.release, holds.discard]
+claim never uses Storage.set except [
+  holds.add,
+  holds.add_order,
+  holds.release,
+  holds.release_order,
+  holds.discard,
+]
 
 // Nothing is held until "Keep apart from" is understood. Undo only brings back an earlier hold.
 claim before holds.add(_) {

@@ -7,5 +7,8 @@ ul { display: grid; gap: 0.5rem; margin: 0; padding: 0; list-style: none; }
 .hold { display: flex; align-items: center; margin: 0; padding-left: 0.6rem; border-left: 4px solid var(--held); }
 .hold > div { display: grid; flex: 1; min-width: 0; line-height: 1.3; overflow-wrap: anywhere; }
 
+.order { display: grid; gap: 0.25rem; margin: 0; padding: 0.25rem 0 0.5rem 0.5rem; border: 1px solid var(--border); border-radius: var(--radius); }
+h3 { margin: 0; font-size: 0.95rem; }
+
 .left-out { display: grid; justify-items: start; gap: 0.5rem; overflow-wrap: anywhere; }
 .left-out li { margin: 0; font-size: 0.85rem; font-weight: 600; }

@@ -2,8 +2,9 @@
 import browser
 import icons { Icon }
 import ./desk
+import ./groups { Group, groups }
 import ./holds
-import ./machine { Machine }
+import ./machine { Machine, OrderNumber }
 import ./wording
 import ./work_order { work_order }
 
@@ -29,7 +30,13 @@ pub view HoldList() {
       </p>
     } else {
       <ul>
-        for hold in holds.all key hold.server.name { <HoldRow hold={hold}/> }
+        for group in groups(holds.all) key key_of(group) {
+          if group.order is some(number) {
+            <OrderRows number={number} members={group.holds}/>
+          } else {
+            <HoldRow hold={group.holds[0]}/>
+          }
+        }
       </ul>
       <button
         class="small"
@@ -39,6 +46,29 @@ pub view HoldList() {
       </button>
     }
   </section>
+}
+
+// A server's name has no spaces, so it's never taken for an order's.
+fn key_of(group: Group) -> Text {
+  if group.order is some(number) { "order {number}" } else { group.holds[0].server.name }
+}
+
+view OrderRows(number: OrderNumber, members: [Machine]) {
+  <li class="order">
+    <header>
+      <h3 id="order-{number}">"Order {number}"</h3>
+      <button
+        class="ghost small"
+        aria-describedby="order-{number}"
+        on.click={holds.release_order(number)}
+      >
+        "Release order"
+      </button>
+    </header>
+    <ul>
+      for hold in members key hold.server.name { <HoldRow hold={hold}/> }
+    </ul>
+  </li>
 }
 
 view LeftOut(lost: List<Machine>) {

@@ -1,5 +1,6 @@
 import csv
-import test_tabs { css, open_tab }
+import test_tabs { BrowserTab, css, open_tab, wait }
+import ./steps { ask_for, planned }
 
 with test_tabs
 
@@ -178,4 +179,107 @@ test "a saved hold that's left out is named, and the next save doesn't erase it"
   tab.click("Discard these holds")
   tab.reload()
   expect tab.texts(css(".hold strong")) == ["web-124"] and tab.count(css(".hold-list .alert")) == 0
+}
+
+// Each line of the list: a single hold's name, or an order's title and its servers.
+fn listed(tab: BrowserTab) -> List<Text> {
+  List.filled_by(tab.count(css(".hold-list > ul > li")), at => {
+    tab.texts(css(".hold-list > ul > li:nth-child({at + 1}) :is(h3, strong)")).join(" ")
+  })
+}
+
+fn tab_with_three_databases() -> BrowserTab {
+  tab = open_tab("/")
+  ask_for(tab, "Database", 3, limit: "1")
+  expect planned(tab) == ["db-49 at B5 U7–9", "db-50 at D7 U39–41", "db-51 at B6 U36–38"]
+  expect tab.texts(css(".cable-run"))[4..] == ["1 copper to B8, 2.6 m", "2 fiber to B8, 2.6 m"]
+  tab.click("Hold order")
+  expect tab.texts(css(".hold small")).last() == "Apart from db-49, db-50"
+  tab
+}
+
+test "an order is listed under its number, also after a reload" {
+  tab = open_tab("/")
+  ask_for(tab, "Storage", 8)
+  tab.click("Hold order")
+  expect tab.value("Name") == "store-63"
+  tab.reload()
+  expect listed(tab)
+    == ["Order 1 store-55 store-56 store-57 store-58 store-59 store-60 store-61 store-62"]
+}
+
+test "what remains of an order is released and brought back, and its number isn't reused" {
+  tab = tab_with_three_databases()
+  tab.click("Release db-50")
+  wait(11s)  // That release's Undo has gone by now.
+  tab.click("Release order")
+  expect listed(tab).is_empty() and tab.is_visible("Released order 1.")
+  tab.click("Undo")
+  expect listed(tab) == ["Order 1 db-49 db-51"]
+
+  tab.click("Release order")
+  tab.reload()
+  ask_for(tab, "Web", 2)
+  tab.click("Hold order")
+  expect listed(tab) == ["Order 2 web-124 web-125"]
+}
+
+test "Undo brings back none of an order if one of its positions has been taken" {
+  tab = tab_with_three_databases()
+  tab.click(each("Release all", "Release order"))
+  tab.click("Database")
+  tab.type("Name", "other")
+  tab.click("Hold D7 U39–41")
+  tab.click("Undo")
+  expect listed(tab) == ["other"]
+  expect tab.is_visible(
+    "None of order 1 came back. db-50 can't be held at D7 U39–41, because the hall has changed."
+  )
+}
+
+test "after Release all, an order that can't come back stops no other hold" {
+  tab = tab_with_three_databases()
+  tab.click("Web")
+  tab.click("Hold A2 U31")
+  tab.type("How many", "2")
+  tab.click("Hold order")
+  tab.click("Release all")
+  tab.click("Storage")
+  tab.type("Name", "db-51")
+  tab.click("Hold D1 U39–42")
+  tab.click("Undo")
+  expect listed(tab) == ["db-51", "web-124", "Order 2 web-125 web-126"]
+}
+
+test "Undo brings an order back whatever is in the form" {
+  tab = tab_with_three_databases()
+  tab.click("Release order")
+  tab.type("How many", "")
+  tab.type("Keep apart from", "db47")
+  tab.press_in("Undo", "enter")
+  expect listed(tab) == ["Order 1 db-49 db-50 db-51"]
+}
+
+test "a twin of an order's server is a single hold, and a server that comes back rejoins its order" {
+  tab = tab_with_three_databases()
+  tab.click("Place a twin of db-50")
+  tab.click(css(".best header button"))
+  tab.click("Release db-49")
+  tab.click("Undo")
+  expect listed(tab) == ["Order 1 db-50 db-51 db-49", "db-52"]
+  tab.click("Release order")
+  expect listed(tab) == ["db-52"]
+}
+
+test "Release order spares a hold that has taken one of its names in another tab" {
+  tab = tab_with_three_databases()
+  elsewhere = open_tab("/", browser: "elsewhere")
+  elsewhere.store(:local, "holds", tab.stored(:local, "holds"))
+  elsewhere.click("Release db-50")
+  elsewhere.click("Web")
+  elsewhere.type("Name", "db-50")
+  elsewhere.click("Hold A2 U31")
+  tab.store(:local, "holds", elsewhere.stored(:local, "holds"), is_heard: false)
+  tab.click("Release order")
+  expect listed(tab) == ["db-50"]
 }

@@ -1,6 +1,7 @@
 // The tentative holds, which are kept in the browser and shared by its tabs.
 import storage
 import widgets/toasts
+import ./groups { groups }
 import ./machine { Machine, OrderNumber }
 import ./plan { Plan }
 import ./sample_hall { sample_hall }
@@ -14,10 +15,16 @@ pub live all = @hall.holds()
 pub live left_out = @store.value.left_out(sample_hall)
 pub live is_unreadable = @store.is_unreadable
 
-// Returns false, and says so, if the position has gone.
-pub fn add(machine: Machine) -> ignorable Bool {
-  @store.change(saved => saved.hold(sample_hall, [machine])) catch _ {
-    toasts.show(refusal(machine), kind: :error)
+// Holds one server, or brings back several of an order together. Returns false, and says so, if any
+// of their positions has gone.
+pub fn add(machines: [Machine]) -> ignorable Bool {
+  @store.change(saved => saved.hold(sample_hall, machines)) catch refused {
+    preface = match refused.machine.order {
+      some(number) if machines.size > 1 => "None of order {number} came back. "
+      else => ""
+    }
+
+    toasts.show("{preface}{refusal(refused.machine)}", kind: :error)
     return false
   }
 
@@ -46,8 +53,19 @@ pub action release(names: List<Text>) {
     else => "{released.size} holds"
   }
 
+  await offer_undo(released, what)
+}
+
+pub action release_order(number: OrderNumber) {
+  overlap if running
+
+  released = @store.change(saved => saved.release_order(sample_hall, number))
+  if not released.is_empty() { await offer_undo(released, "order {number}") }
+}
+
+fn offer_undo(released: [Machine], what: Str) {
   if await toasts.show_with_button("Released {what}.", "Undo") {
-    for machine in released { add(machine) }
+    for group in groups(released) { add(group.holds) }
   }
 }
 

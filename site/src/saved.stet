@@ -153,6 +153,24 @@ pub fn Saved.release(edit self, base: Hall, names: [Text]) -> List<Machine> {
   released
 }
 
+// Releases what remains of an order. It goes by number, since a name may have passed to another
+// hold.
+pub fn Saved.release_order(edit self, base: Hall, number: OrderNumber) -> List<Machine> {
+  require base.holds().is_empty()
+
+  spec before = standing(old @holds, base)
+  claim never panics
+  claim result == before.filter(it => it.order == number)
+  claim @holds == before.filter(it => it.order != number)
+  claim @is_intact(base) and @last_order == old @last_order
+  claim every hold: Machine {
+    if (old self).has(hold) { @has(hold) or result.has(hold) }
+  }
+
+  members = @placed_in(base).holds().filter(it => it.order == number)
+  @release(base, members.map(it => it.server.name))
+}
+
 // Erases holds that were left out, once the operator has seen them.
 pub fn Saved.discard(edit self, base: Hall, seen: [Machine]) {
   require base.holds().is_empty()
