@@ -4,6 +4,7 @@ import ./drill { Feed }
 import ./floor { RackId, Slot }
 import ./hall { Hall }
 import ./machine { Cable, Machine }
+import ./plan { Plan }
 import ./positions { is_position }
 import ./saved { Saved }
 import ./server { Server }
@@ -36,6 +37,14 @@ pub proof fn no_lost_rack_hurts_both(hall: Hall, one: Size, other: Size, lost: R
   require hall.machines[one].server.apart_from.has(hall.machines[other].server.name)
   claim not loses_slot_or_cable(hall.machines[one], lost)
     or not loses_slot_or_cable(hall.machines[other], lost)
+}
+
+// Whichever rack is lost, no more of an order's servers than its limit lose a slot or a cable.
+// That's still so when only some of them are held, as after a release or an Undo.
+pub proof fn no_lost_rack_hurts_too_many(plan: Plan, lost: RackId, is_held: fn(Machine) -> Bool) {
+  claim if plan.order.limit is some(limit) {
+    plan.placed.count(it => is_held(it) and loses_slot_or_cable(it, lost)) <= limit
+  }
 }
 
 // A failed switch never cuts off both a machine and one that it named.

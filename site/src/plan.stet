@@ -5,6 +5,7 @@ import ./floor { RackId, rack_count }
 import ./hall { Hall }
 import ./machine { Machine }
 import ./order { Order, dependents }
+import ./positions { avoids, is_position }
 import ./ranking { ranked_offers }
 import ./rules
 import ./server { Server }
@@ -22,6 +23,7 @@ pub type Plan {
 }
   claim if @unplaced is none { @placed.size == @order.count } else { @placed.size < @order.count }
   claim is_within_limit(@placed, @order)
+  claim @placed.all(it => it.kind == :held)
 
 spec fn is_within_limit(placed: [Machine], order: Order) -> Bool {
   every rack: RackId {
@@ -36,9 +38,29 @@ pub fn Plan.new(hall: Hall, order: Order) -> Plan {
   claim rules.is_sound(hall.racks, hall.machines + result.placed)
   claim result.hall.racks == hall.racks and result.hall.machines == hall.machines + result.placed
 
+  // They share the order's figures and marks, and the first has its name.
+  claim every at in 0..result.placed.size {
+    order.describes(result.placed[at].server, result.placed[..at])
+  }
+
+  claim if result.placed.first() is some(it) { it.server.name == order.first.name }
+
+  // It stops only if no position of the next server would keep both the rules and the limit.
+  claim if result.unplaced is some(next)
+      and order.server_after(result.placed, next.name) returns server {
+    every machine: Machine {
+      not (is_position(result.hall, server, machine)
+        and is_within_limit(result.placed + [machine], order))
+    }
+  }
+
   var after = copy hall, placed = List<Machine>(), strands = 0, name = copy order.first.name
   for _ in 0..order.count {
-    offers = ranked_offers(after, order.server_after(placed, name), order.closed_racks(placed))
+    invariant (placed.first()?.server.name else name) == order.first.name
+
+    closed = order.closed_racks(placed)
+    offers = ranked_offers(after, order.server_after(placed, name), closed)
+    proof limit_allows_no_closed_rack(order, placed, closed)
     best = offers.first() else return Plan {
       order,
       placed,
@@ -54,6 +76,13 @@ pub fn Plan.new(hall: Hall, order: Order) -> Plan {
   }
 
   Plan { order, placed, hall: after, strands, unplaced: none }
+}
+
+proof fn limit_allows_no_closed_rack(order: Order, placed: [Machine], closed: [RackId]) {
+  require every rack: RackId { closed.has(rack) == order.is_at_limit(placed, rack) }
+  claim every machine: Machine {
+    if is_within_limit(placed + [machine], order) { avoids(machine, closed) }
+  }
 }
 
 // How each rack does for the server that found no position. The marks that a limit of 1 would add

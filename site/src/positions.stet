@@ -51,7 +51,7 @@ pub spec fn is_option(hall: Hall, server: Server, closed: [RackId], machine: Mac
   is_position(hall, server, machine) and avoids(machine, closed)
 }
 
-spec fn avoids(machine: Machine, closed: [RackId]) -> Bool {
+pub spec fn avoids(machine: Machine, closed: [RackId]) -> Bool {
   not closed.has(machine.rack) and machine.cables.all(cable => not closed.has(cable.switch))
 }
 

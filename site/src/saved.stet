@@ -1,5 +1,6 @@
 // Holds are saved without the hall around them, and are checked again whenever they're read.
 import json { Json }
+import ./floor { Racks }
 import ./hall { Hall }
 import ./lemmas
 import ./machine { Machine, OrderNumber }
@@ -80,7 +81,14 @@ pub fn Saved.hold(edit self, base: Hall, machines: [Machine]) {
   }
 
   var hall = @placed_in(base)
-  for machine in machines { hall.add(machine) }
+  for at, machine in machines {
+    invariant hall.racks == base.racks and hall.machines == base.machines + before + machines[..at]
+
+    proof start_is_sound(base.racks, base.machines + before, machines, at + 1)
+    prove machines[..at + 1] == machines[..at] + [machine]
+    hall.add(machine)
+  }
+
   proof holds_come_back(hall, base, before + machines)
   @set_aside = @left_out(base)
   @holds = hall.holds()
@@ -92,6 +100,7 @@ pub fn Saved.hold_order(edit self, base: Hall, machines: [Machine]) -> OrderNumb
 
   // An order is held whole, just as it was given, or not at all.
   spec before = standing(old @holds, base)
+  claim never panics except [out_of_numbers]
   claim succeeds == is_sound(base.racks, base.machines + before + machines)
   claim if succeeds {
     @holds == before + machines.map(it => Machine { ..it, order: result }) and @is_intact(base)
@@ -117,8 +126,10 @@ pub fn Saved.hold_order(edit self, base: Hall, machines: [Machine]) -> OrderNumb
 // A hold's number can only be above `last_order` if the saved text was edited.
 fn Saved.next_order(self) -> OrderNumber {
   highest = (@set_aside + @holds).map(it => it.order else 0).max() else 0
-  max(@last_order, highest) + 1
+  max(@last_order, highest).checked_add(1) else out_of_numbers()
 }
+
+fn out_of_numbers() -> never { panic("no order can follow the number that's saved") }
 
 // Returns the holds that were released.
 pub fn Saved.release(edit self, base: Hall, names: [Text]) -> List<Machine> {
@@ -167,8 +178,10 @@ pub fn Saved.release_order(edit self, base: Hall, number: OrderNumber) -> List<M
     if (old self).has(hold) { @has(hold) or result.has(hold) }
   }
 
-  members = @placed_in(base).holds().filter(it => it.order == number)
-  @release(base, members.map(it => it.server.name))
+  hall = @placed_in(base)
+  proof holds_come_back(hall, base, before)
+  proof names_pick_out_order(base, before, number)
+  @release(base, hall.holds().filter(it => it.order == number).map(it => it.server.name))
 }
 
 // Erases holds that were left out, once the operator has seen them.

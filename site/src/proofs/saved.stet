@@ -41,3 +41,34 @@ proof fn one_more_released(base: Hall, holds: [Machine], names: [Text], name: Te
 
   lemmas.filter_twice(holds, it => not names.has(it.server.name), it => outlasts(it, name))
 }
+
+// If machines keep the rules together, so do the first few of them.
+proof fn start_is_sound(racks: Racks, present: [Machine], added: [Machine], count: Size) {
+  require count <= added.size
+  claim if is_sound(racks, present + added) { is_sound(racks, present + added[..count]) }
+
+  // By induction, leave off the last machine.
+  if count < added.size and is_sound(racks, present + added) {
+    earlier = added[..added.size - 1]
+    prove present + added == present + earlier + [added[added.size - 1]]
+    lemmas.one_fewer(racks, present + earlier, added[added.size - 1])
+    start_is_sound(racks, present, earlier, count)
+  }
+}
+
+// No two holds have one name, so the names of an order's servers pick out no other.
+proof fn names_pick_out_order(base: Hall, holds: [Machine], number: OrderNumber) {
+  require is_sound(base.racks, base.machines + holds)
+
+  spec names = holds.filter(it => it.order == number).map(it => it.server.name)
+  claim holds.filter(it => names.has(it.server.name)) == holds.filter(it => it.order == number)
+  claim without(holds, names) == holds.filter(it => it.order != number)
+
+  prove every later in 0..holds.size {
+    every earlier in 0..later { holds[earlier].server.name != holds[later].server.name }
+  } by {
+    prove (base.machines + holds)[base.machines.size + later] == holds[later]
+  }
+
+  prove every hold in holds { names.has(hold.server.name) == (hold.order == number) }
+}
