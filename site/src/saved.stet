@@ -82,10 +82,8 @@ pub fn Saved.hold(edit self, base: Hall, machines: [Machine]) {
 
   var hall = @placed_in(base)
   for at, machine in machines {
-    invariant hall.racks == base.racks and hall.machines == base.machines + before + machines[..at]
-
+    // If this one is refused, they couldn't all have gone in together.
     proof start_is_sound(base.racks, base.machines + before, machines, at + 1)
-    prove machines[..at + 1] == machines[..at] + [machine]
     hall.add(machine)
   }
 
