@@ -1,4 +1,5 @@
 import test_tabs { css, open_tab }
+import ./steps { ask_for }
 
 with test_tabs
 
@@ -15,6 +16,22 @@ test "the page and a rack's dialog fit a phone, a tablet and a laptop" {
   expect not tab.overflows_horizontally(css("html"))
   tab.click("Inspect D7")
   expect not tab.overflows_horizontally(css("dialog"))
+}
+
+test "a plan with long lists of marks, and its order, fit a phone and a laptop" {
+  set_time_limit(120s)
+  tab = open_tab("/")
+  tab.resize(each(360, 1280), 800)
+  ask_for(tab, "Web", 40, limit: "1")
+  tab.type("Name", "a-server-with-a-name")
+  tab.type("Copper", "0")
+  expect not tab.overflows_horizontally(css("html"))
+  (panel, marks) = (tab.bounding_box(css(".plan")), tab.bounding_box(css("tr:last-child .marks")))
+  expect marks.x + marks.width <= panel.x + panel.width
+
+  tab.click("Lower “How many” to 27")
+  tab.click("Hold order")
+  expect tab.count(css(".hold")) == 27 and not tab.overflows_horizontally(css(".hold-list"))
 }
 
 test "a toast that quotes a long word fits a phone" {

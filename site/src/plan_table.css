@@ -1,0 +1,1 @@
+.marks { white-space: normal; }
