@@ -75,7 +75,9 @@ view LeftOut(lost: List<Machine>) {
   <div class="alert warning left-out" role="alert">
     <p>"These saved holds broke one of the hall's rules, and no longer count."</p>
     <ul>
-      for at, hold in lost key at { <li>"{hold.server.name} at {wording.position_of(hold)}"</li> }
+      for at, hold in lost key at {
+        <li><span class="name">{hold.server.name}</span>" at {wording.position_of(hold)}"</li>
+      }
     </ul>
     <button class="small" aria-label="Discard these holds" on.click={holds.discard(lost)}>
       "Discard"
@@ -87,33 +89,37 @@ view HoldRow(hold: Machine) {
   name = hold.server.name
 
   <li class="hold">
-    <div>
-      <strong>{name}</strong>
+    <strong class="name">{name}</strong>
+    <small class="muted">"{wording.position_of(hold)} · {hold.server.draw.with_commas()} W"</small>
+    if not hold.server.apart_from.is_empty() {
       <small class="muted">
-        "{wording.position_of(hold)} · {hold.server.draw.with_commas()} W"
+        "Apart from "
+        for at, rival in hold.server.apart_from key at {
+          if at > 0 { ", " }
+          <span class="name">{rival}</span>
+        }
       </small>
-      if not hold.server.apart_from.is_empty() {
-        <small class="muted">"Apart from {hold.server.apart_from.join(", ")}"</small>
-      }
+    }
+    <div class="buttons">
+      <button
+        class="ghost icon small"
+        aria-label="Place a twin of {name}"
+        data-tip="Place a twin, kept apart from this one"
+        on.click={
+          desk.start_twin_of(hold.server)
+          Window.scroll_into_view("results")
+        }
+      >
+        <Icon name={icons.copy_plus}/>
+      </button>
+      <button
+        class="ghost icon small"
+        aria-label="Release {name}"
+        data-tip="Release"
+        on.click={holds.release([name])}
+      >
+        <Icon name={icons.x}/>
+      </button>
     </div>
-    <button
-      class="ghost icon small"
-      aria-label="Place a twin of {name}"
-      data-tip="Place a twin, kept apart from this one"
-      on.click={
-        desk.start_twin_of(hold.server)
-        Window.scroll_into_view("results")
-      }
-    >
-      <Icon name={icons.copy_plus}/>
-    </button>
-    <button
-      class="ghost icon small"
-      aria-label="Release {name}"
-      data-tip="Release"
-      on.click={holds.release([name])}
-    >
-      <Icon name={icons.x}/>
-    </button>
   </li>
 }

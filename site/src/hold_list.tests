@@ -283,3 +283,20 @@ test "Release order spares a hold that has taken one of its names in another tab
   tab.click("Release order")
   expect listed(tab) == ["db-50"]
 }
+
+test "each name in the list is on one line, on a phone and a laptop" {
+  set_time_limit(120s)
+  tab = open_tab("/")
+  tab.resize(each(360, 1280), 800)
+  ask_for(tab, "Web", 5, limit: "1")
+  tab.type("Name", "www-london-north-001")
+  tab.click("Hold order")
+  line = tab.bounding_box(css(".hold:first-child small")).height
+  expect tab.bounding_box(css(".hold:last-child strong")).height < 1.5 * line
+  expect not tab.overflows_horizontally(css(".hold:last-child strong"))
+  for at in 1..=4 {
+    expect tab.bounding_box(css(".hold:last-child span:nth-child({at})")).height < 1.5 * line
+  }
+
+  expect not tab.overflows_horizontally(css(".hold-list"))
+}
