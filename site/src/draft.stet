@@ -61,7 +61,7 @@ pub fn Draft.limit(self) -> Count? {
 pub fn Draft.is_limit_wrong(self) -> Bool { @limit() is none and not @most_lost.is_blank() }
 
 // Names are host names, so "DB-01" is the same machine as "db-01".
-fn host_name(typed: Str) -> Text { typed.trim().lower_ascii() }
+pub fn host_name(typed: Str) -> Text { typed.trim().lower_ascii() }
 
 // The machine that's been named in full, if there is one.
 pub fn typed_rival(typed: Str, hall: Hall) -> Text? {
@@ -122,8 +122,10 @@ pub fn Draft.suggestions(self, typed: Str, hall: Hall) -> List<Text> {
   if @apart_from.has(named) { [] } else { [named] + names.filter(name => name != named) }
 }
 
-pub fn Draft.name_problem(self, hall: Hall) -> Text? {
-  name = host_name(@name)
+pub fn Draft.name_problem(self, hall: Hall) -> Text? { problem_with(host_name(@name), hall) }
+
+// Why a server can't be given this name, whether it's new or is being renamed.
+pub fn problem_with(name: Str, hall: Hall) -> Text? {
   if name.is_empty() { return "Give the server a name." }
   if not name.bytes.all(c => name_letters.has(c)) {
     return "Use only the letters a to z, digits, dots, hyphens and underscores."

@@ -34,3 +34,11 @@ pub fn Machine.depends_on(self, rack: RackId) -> Bool {
 pub fn Machine.uses_switch(self, switch: RackId) -> Bool {
   @cables.any(cable => cable.switch == switch) or (@kind == :switch and @rack == switch)
 }
+
+pub fn Machine.with_marks(self, take names: List<Text>) -> Machine {
+  Machine { ..self, server: Server { ..@server, apart_from: names } }
+}
+
+// A name alone won't tell, since it may have passed to another hold. The marks aren't compared,
+// since they change when a rival is renamed.
+pub fn Machine.is_same_as(self, other: Machine) -> Bool { @with_marks([]) == other.with_marks([]) }

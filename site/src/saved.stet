@@ -1,9 +1,11 @@
 // Holds are saved without the hall around them, and are checked again whenever they're read.
 import json { Json }
-import ./floor { Racks }
+import ./draft { host_name, problem_with }
+import ./floor { RackId, Racks }
 import ./hall { Hall }
 import ./lemmas
 import ./machine { Machine, OrderNumber }
+import ./renaming { Rename }
 import ./rules { is_sound }
 
 part proofs/saved
@@ -180,6 +182,23 @@ pub fn Saved.release_order(edit self, base: Hall, number: OrderNumber) -> List<M
   proof holds_come_back(hall, base, before)
   proof names_pick_out_order(base, before, number)
   @release(base, hall.holds().filter(it => it.order == number).map(it => it.server.name))
+}
+
+pub type NotRenamed = gone | bad_name(problem: Text) | too_close(rival: Text, rack: RackId)
+
+// Another tab may have released or renamed the hold since it was seen.
+pub fn Saved.rename(edit self, base: Hall, seen: Machine, typed: Str) {
+  require base.holds().is_empty()
+
+  hall = @placed_in(base)
+  hold = hall.holds().first_where(it => it.is_same_as(seen)) else fail NotRenamed.gone
+  rename = Rename { from: hold.server.name, to: host_name(typed) }
+  if rename.to == rename.from { return }
+  if problem_with(rename.to, hall) is some(problem) { fail NotRenamed.bad_name(problem) }
+  if rename.clash(hold, hall) is some((rival, rack)) { fail NotRenamed.too_close(rival, rack) }
+
+  @set_aside = @left_out(base)
+  @holds = hall.holds().map(it => rename.hold_after(it))
 }
 
 // Erases holds that were left out, once the operator has seen them.
