@@ -1,10 +1,11 @@
-// The holds so far, each of which can be released or given a twin.
+// The holds so far, each of which can be renamed, released or given a twin.
 import browser
 import icons { Icon }
 import ./desk
 import ./groups { Group, groups }
 import ./holds
 import ./machine { Machine, OrderNumber }
+import ./rename_field { RenameField }
 import ./wording
 import ./work_order { work_order }
 
@@ -86,10 +87,10 @@ view LeftOut(lost: List<Machine>) {
 }
 
 view HoldRow(hold: Machine) {
-  name = hold.server.name
+  live is_renaming = rename_field.is_open_for(hold)
 
   <li class="hold">
-    <strong class="name">{name}</strong>
+    <strong class="name">{hold.server.name}</strong>
     <small class="muted">"{wording.position_of(hold)} · {hold.server.draw.with_commas()} W"</small>
     if not hold.server.apart_from.is_empty() {
       <small class="muted">
@@ -100,26 +101,41 @@ view HoldRow(hold: Machine) {
         }
       </small>
     }
-    <div class="buttons">
-      <button
-        class="ghost icon small"
-        aria-label="Place a twin of {name}"
-        data-tip="Place a twin, kept apart from this one"
-        on.click={
-          desk.start_twin_of(hold.server)
-          Window.scroll_into_view("results")
-        }
-      >
-        <Icon name={icons.copy_plus}/>
-      </button>
-      <button
-        class="ghost icon small"
-        aria-label="Release {name}"
-        data-tip="Release"
-        on.click={holds.release([name])}
-      >
-        <Icon name={icons.x}/>
-      </button>
-    </div>
+    if @is_renaming { <RenameField hold={hold}/> } else { <HoldButtons hold={hold}/> }
   </li>
+}
+
+view HoldButtons(hold: Machine) {
+  name = hold.server.name
+
+  <div class="buttons">
+    <button
+      id={rename_field.button_id(hold)}
+      class="ghost icon small"
+      aria-label="Rename {name}"
+      data-tip="Rename"
+      on.click={rename_field.open(hold)}
+    >
+      <Icon name={icons.pencil}/>
+    </button>
+    <button
+      class="ghost icon small"
+      aria-label="Place a twin of {name}"
+      data-tip="Place a twin, kept apart from this one"
+      on.click={
+        desk.start_twin_of(hold.server)
+        Window.scroll_into_view("results")
+      }
+    >
+      <Icon name={icons.copy_plus}/>
+    </button>
+    <button
+      class="ghost icon small"
+      aria-label="Release {name}"
+      data-tip="Release"
+      on.click={holds.release([name])}
+    >
+      <Icon name={icons.x}/>
+    </button>
+  </div>
 }

@@ -43,6 +43,10 @@ fn refusal(machine: Machine) -> Text {
   "{machine.server.name} can't be held at {wording.position_of(machine)}, because the hall has changed."
 }
 
+pub fn rename(hold: Machine, typed: Text) {
+  @store.change(saved => saved.rename(sample_hall, hold, typed))
+}
+
 pub action release(names: List<Text>) {
   overlap if running
 

@@ -1,4 +1,4 @@
-// Steps and questions that the page tests of orders share.
+// Steps and questions that the page tests share.
 import csv
 import test_tabs { BrowserTab, css }
 
@@ -12,6 +12,12 @@ pub fn ask_for(tab: BrowserTab, preset: Str, count: Int, limit: Str = "") {
 
 pub fn planned(tab: BrowserTab) -> List<Text> {
   tab.texts(css(".plan :is(.server, .place)")).chunks(2).map(row => row.join(" at "))
+}
+
+pub fn rename(tab: BrowserTab, from: Str, to: Str) {
+  tab.click("Rename {from}")
+  tab.type("New name for {from}", to)
+  tab.press("enter")
 }
 
 // The work order's rows, each cut down to these columns.
