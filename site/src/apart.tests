@@ -1,5 +1,6 @@
 // What keeping two machines apart means, as the page shows it.
 import test_tabs { BrowserTab, css, open_tab }
+import ./steps { rename, work_order_rows }
 
 with test_tabs
 
@@ -75,4 +76,114 @@ test "a saved twin that would fail with its original is left out until it's disc
   tab.click("Discard these holds")
   tab.reload()
   expect tab.texts(css(".hold strong")) == ["gpu-43", "gpu-44"] and tab.count(css(".left-out")) == 0
+}
+
+fn marks_of_holds(tab: BrowserTab) -> List<Text> {
+  work_order_rows(tab, ["Name", "Keep apart from"]).sorted()
+}
+
+// gpu-43 is in D8 and plugged into D7, and the form is its twin's, which fits only in D2.
+fn tab_with_twin_in_form() -> BrowserTab {
+  tab = open_tab("/")
+  tab.click("GPU")
+  tab.click("Hold D8 U9–14")
+  tab.click("Place a twin of gpu-43")
+  tab
+}
+
+test "a twin stays apart from its renamed original, and not from the next with the old name" {
+  tab = tab_with_twin_in_form()
+  tab.click("Hold D2 U13–18")
+  rename(tab, "gpu-43", "ml-01")
+  tab.reload()
+  expect tab.texts(css(".hold small")).last() == "Apart from ml-01"
+  expect marks_of_holds(tab) == ["gpu-44|ml-01", "ml-01|"]
+
+  tab.click("Web")
+  tab.type("Name", "gpu-43")
+  tab.type("Draw", "50")  // That's all the power that D2 has left.
+  tab.click(css("#rack-25"))
+  expect tab.is_visible("Why gpu-43 fits")
+}
+
+test "the form's mark follows a hold that's renamed, in this tab or another" {
+  tab = tab_with_twin_in_form()
+  renamer = if each(false, true) { tab } else { open_tab("/") }
+  rename(renamer, "gpu-43", "spare")
+  rename(renamer, "spare", "ml-01")
+  expect tab.texts(css(".chip small")) == ["in D8"] and tab.value("Name") == "gpu-44"
+  expect tab.texts(css(".position")) == ["D2 U13–18"]
+  tab.click("Hold D2 U13–18")
+  expect marks_of_holds(tab) == ["gpu-44|ml-01", "ml-01|"]
+}
+
+test "a name that was typed and not picked becomes a mark when its hold is renamed" {
+  tab = tab_with_twin_in_form()
+  tab.click("GPU")
+  tab.type("Keep apart from", "GPU-43")
+  tab.press_in("Rename gpu-43", "enter")
+  tab.type("New name for gpu-43", "ml-01")
+  tab.press("enter")
+  expect tab.texts(css(".chip small")) == ["in D8"] and tab.value("Keep apart from") == ""
+  expect tab.texts(css(".position")) == ["D2 U13–18"] and tab.is_focused("Rename ml-01")
+}
+
+test "Undo brings a hold back apart from one that's been renamed since, in this tab or another" {
+  tab = tab_with_twin_in_form()
+  tab.click("Hold D2 U13–18")
+  tab.click("Release gpu-44")
+  rename(if each(false, true) { tab } else { open_tab("/") }, "gpu-43", "ml-01")
+  tab.click("Undo")
+  expect marks_of_holds(tab) == ["gpu-44|ml-01", "ml-01|"]
+}
+
+fn rename_unheard(tab: BrowserTab, from: Str, to: Str) {
+  elsewhere = open_tab("/", browser: "elsewhere")
+  elsewhere.store(:local, "holds", tab.stored(:local, "holds"))
+  rename(elsewhere, from, to)
+  tab.store(:local, "holds", elsewhere.stored(:local, "holds"), is_heard: false)
+}
+
+test "a tab that hasn't heard of a rename still holds a server apart from the renamed one" {
+  tab = tab_with_twin_in_form()
+  rename_unheard(tab, "gpu-43", "ml-01")
+  tab.click("Hold D2 U13–18")
+  expect marks_of_holds(tab) == ["gpu-44|ml-01", "ml-01|"]
+  expect tab.texts(css(".chip small")) == ["in D8", "in D2"]
+}
+
+test "a tab that hasn't heard of a rename still holds an order apart from the renamed one" {
+  tab = open_tab("/")
+  tab.click("Web")
+  tab.click("Hold A2 U31")
+  tab.click("Place a twin of web-124")
+  tab.type("How many", "2")
+  rename_unheard(tab, "web-124", "www")
+  tab.click("Hold order")
+  expect marks_of_holds(tab) == ["web-125|www", "web-126|www; web-125", "www|"]
+}
+
+test "a tab that hasn't heard of a rename releases the hold that it showed" {
+  tab = tab_with_twin_in_form()
+  tab.click("Hold D2 U13–18")
+  rename_unheard(tab, "gpu-43", "ml-01")
+  rename_unheard(tab, "gpu-44", "gpu-43")
+  tab.click("Release gpu-43")
+  expect tab.is_visible("Released ml-01.")
+  expect tab.texts(css(".hold small")) == ["D2 U13–18 · 5,600 W", "Apart from ml-01"]
+}
+
+test "a hold can't take a name that a machine in its rack is still kept apart from" {
+  tab = tab_with_twin_in_form()
+  tab.click("Hold D2 U13–18")
+  tab.click("Release gpu-43")
+  tab.click("Web")
+  tab.type("Draw", "50")  // That's all the power that D2 has left.
+  tab.click(css("#rack-25"))
+  tab.click("Hold here")
+  rename(tab, "web-124", "gpu-43")
+  expect tab.texts(css(".rename .problem"))
+    == ["gpu-44 is kept apart from any machine called gpu-43, and both would depend on rack D2."]
+  tab.reload()
+  expect tab.texts(css(".hold strong")) == ["gpu-44", "web-124"]
 }

@@ -1,7 +1,7 @@
 // The server or the order that's being placed, and what the search makes of it.
 import widgets/toasts
 import ./diagnosis { diagnose }
-import ./draft { Draft, Field, free_name, is_understood }
+import ./draft { Draft, Field, free_name, host_name, is_understood }
 import ./floor { RackId }
 import ./holds
 import ./machine { Machine }
@@ -18,6 +18,23 @@ pub var rival_query = ""
 
 // That field keeps its own copy of the text, and starts over empty whenever this changes.
 pub var times_filled = 0
+
+// The saved holds as they were when the form's marks were last brought up to date.
+var marked_against = holds.last_seen
+
+// The form stays apart from a hold that's renamed, in this tab or another.
+task follow_renames {
+  restart on holds.last_seen
+
+  (now, before) = (holds.last_seen, @marked_against)
+  @marked_against = now
+  @draft.apart_from = now.names_now(@draft.apart_from, before)
+
+  // The field's own copy of its text can't be rewritten, so a name that was typed becomes a mark.
+  typed = host_name(@rival_query)
+  renamed = now.name_now(typed, before)
+  if renamed != typed { fill_form(@draft.with_mark(renamed)) }
+}
 
 live order = @draft.with_typed_rival(@rival_query, holds.hall).order(holds.hall)
 

@@ -87,7 +87,7 @@ pub fn Draft.with_typed_rival(self, typed: Str, hall: Hall) -> Draft {
   @with_mark(name)
 }
 
-fn Draft.with_mark(self, name: Text) -> Draft {
+pub fn Draft.with_mark(self, name: Text) -> Draft {
   if @apart_from.has(name) { self } else { Draft { ..self, apart_from: @apart_from + [name] } }
 }
 

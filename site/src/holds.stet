@@ -10,6 +10,9 @@ import ./wording
 
 live store = storage.slot("holds", Saved {})
 
+// A change is made to the newest saved holds, which may have been renamed since this tab saw them.
+pub live last_seen = @store.value
+
 pub live hall = @store.value.placed_in(sample_hall)
 pub live all = @hall.holds()
 pub live left_out = @store.value.left_out(sample_hall)
@@ -18,7 +21,8 @@ pub live is_unreadable = @store.is_unreadable
 // Holds one server, or brings back several of an order together. Returns false, and says so, if any
 // of their positions has gone.
 pub fn add(machines: [Machine]) -> ignorable Bool {
-  @store.change(saved => saved.hold(sample_hall, machines)) catch refused {
+  seen = @last_seen
+  @store.change(saved => saved.hold(sample_hall, saved.with_marks_now(machines, seen))) catch refused {
     preface = match refused.machine.order {
       some(number) if machines.size > 1 => "None of order {number} came back. "
       else => ""
@@ -33,7 +37,10 @@ pub fn add(machines: [Machine]) -> ignorable Bool {
 
 // Returns none, and says so, if any of the plan's positions has gone.
 pub fn add_order(plan: Plan) -> OrderNumber? {
-  @store.change(saved => saved.hold_order(sample_hall, plan.placed)) catch refused {
+  seen = @last_seen
+  @store.change(saved => {
+    saved.hold_order(sample_hall, saved.with_marks_now(plan.placed, seen))
+  }) catch refused {
     toasts.show("None of the order was held. {refusal(refused.machine)}", kind: :error)
     return none
   }
@@ -50,7 +57,8 @@ pub fn rename(hold: Machine, typed: Text) {
 pub action release(names: List<Text>) {
   overlap if running
 
-  released = @store.change(saved => saved.release(sample_hall, names))
+  seen = @last_seen
+  released = @store.change(saved => saved.release(sample_hall, saved.names_now(names, seen)))
   what = match released {
     [] => return
     [only] => only.server.name
@@ -68,8 +76,9 @@ pub action release_order(number: OrderNumber) {
 }
 
 fn offer_undo(released: [Machine], what: Str) {
+  seen = @last_seen
   if await toasts.show_with_button("Released {what}.", "Undo") {
-    for group in groups(released) { add(group.holds) }
+    for group in groups(released) { add(@last_seen.with_marks_now(group.holds, seen)) }
   }
 }
 

@@ -1,10 +1,12 @@
 // What a new name does to the holds. Keeping apart goes by name, so the marks have to follow it.
+import json { Json }
 import ./floor { RackId, rack_count }
 import ./hall { Hall }
 import ./machine { Machine }
 import ./server { Server }
 
 pub data Rename { from: Text, to: Text }
+pub Rename is Json
 
 pub fn Rename.name_after(self, name: Text) -> Text {
   if name == @from { @to } else { name }

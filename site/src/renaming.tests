@@ -67,3 +67,23 @@ test "freeing a name doesn't bring back a hold that was left out for having it" 
   expect saved.placed_in(base).holds() == [marking("new", [], 0)]
   expect saved.left_out(base) == [second]
 }
+
+test "names that were seen earlier follow their holds, even through a swap" {
+  var saved = Saved { holds: [marking("old", [], 0), marking("b", [], 1)] }
+  saved.rename(base, saved.holds[0], "a")
+  seen = copy saved
+  saved.rename(base, saved.holds[0], "spare")
+  saved.rename(base, saved.holds[1], "a")
+  saved.rename(base, saved.holds[0], "b")
+  expect saved.names_now(["a", "b", "spare", "old"], seen) == ["b", "a", "spare", "old"]
+  expect Saved {}.names_now(["a", "b"], seen) == ["a", "b"]
+}
+
+test "holds that were released together keep their marks on each other" {
+  var saved = Saved { holds: [marking("a", [], 0), marking("b", ["a"], 1), marking("c", [], 2)] }
+  released = saved.release(base, ["a", "b"])
+  seen = copy saved
+  saved.rename(base, saved.holds[0], "a")
+  saved.rename(base, saved.holds[0], "c")
+  expect saved.with_marks_now(released, seen) == released
+}

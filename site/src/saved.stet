@@ -17,6 +17,8 @@ pub data Saved {
   set_aside: List<Machine> = [],
   // This outlasts the order's holds, so that its number isn't given out again.
   last_order: Int where it >= 0 = 0,
+  // Every rename so far, oldest first. A form or an Undo in any tab may still have the old names.
+  renames: List<Rename> = [],
 }
 
 pub Saved is Json
@@ -199,6 +201,27 @@ pub fn Saved.rename(edit self, base: Hall, seen: Machine, typed: Str) {
 
   @set_aside = @left_out(base)
   @holds = hall.holds().map(it => rename.hold_after(it))
+  @renames.push(rename)
+}
+
+// What the hold that had this name in `seen` is called now. Any other name stays as it is.
+pub fn Saved.name_now(self, name: Text, seen: Saved) -> Text {
+  // There are fewer renames than were seen if the saved text has been erased since.
+  if @renames.size <= seen.renames.size { return name }
+  if not seen.holds.any(it => it.server.name == name) { return name }
+
+  var current = copy name
+  for rename in @renames[seen.renames.size..] { current = rename.name_after(current) }
+  current
+}
+
+pub fn Saved.names_now(self, names: [Text], seen: Saved) -> List<Text> {
+  Set.of(names.map(it => @name_now(it, seen))).keys()
+}
+
+// Machines that are about to be held, with their marks brought up to date since `seen`.
+pub fn Saved.with_marks_now(self, machines: [Machine], seen: Saved) -> List<Machine> {
+  machines.map(it => it.with_marks(@names_now(it.server.apart_from, seen)))
 }
 
 // Erases holds that were left out, once the operator has seen them.
