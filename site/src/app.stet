@@ -11,7 +11,8 @@ import ./rack_dialog { RackDialog }
 import ./results { Results }
 import ./server_form { ServerForm }
 
-// Whatever a handler does, the saved holds change only by holding, renaming, releasing or discarding.
+// Whatever a handler does, the saved holds change only by holding, renaming, releasing or
+// discarding.
 claim never uses Storage.set except [
   holds.add,
   holds.add_order,

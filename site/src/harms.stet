@@ -164,3 +164,9 @@ pub proof fn no_hold_is_offered_again(saved: Saved, base: Hall, server: Server, 
   filter_sum(promised, it => it.rack == offered.rack, it => it.server.draw)
   filter_sum(promised, it => it.rack == offered.rack, it => it.server.weight)
 }
+
+// No name ever stands for two machines.
+pub proof fn no_name_is_given_twice(hall: Hall, one: Size, other: Size) {
+  require one < hall.machines.size, other < hall.machines.size, one != other
+  claim hall.machines[one].server.name != hall.machines[other].server.name
+}

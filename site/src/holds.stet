@@ -22,7 +22,9 @@ pub live is_unreadable = @store.is_unreadable
 // of their positions has gone.
 pub fn add(machines: [Machine]) -> ignorable Bool {
   seen = @last_seen
-  @store.change(saved => saved.hold(sample_hall, saved.with_marks_now(machines, seen))) catch refused {
+  @store.change(
+    saved => saved.hold(sample_hall, saved.with_marks_now(machines, seen))
+  ) catch refused {
     preface = match refused.machine.order {
       some(number) if machines.size > 1 => "None of order {number} came back. "
       else => ""

@@ -3,6 +3,7 @@ import json { Json }
 import ./floor { RackId, rack_count }
 import ./hall { Hall }
 import ./machine { Machine }
+import ./rules
 import ./server { Server }
 
 pub data Rename { from: Text, to: Text }
@@ -14,17 +15,37 @@ pub fn Rename.name_after(self, name: Text) -> Text {
 
 // The renamed hold's own marks stay as they are, since each was meant for some other machine.
 pub fn Rename.hold_after(self, hold: Machine) -> Machine {
+  require @from != @to
+
+  spec marks = hold.server.apart_from
+  claim result.server.name == if hold.server.name == @from { @to } else { hold.server.name }
+  claim every name: Text {
+    result.server.apart_from.has(name)
+      == if hold.server.name == @from {
+        marks.has(name)
+      } else {
+        (marks.has(name) and name != @from) or (marks.has(@from) and name == @to)
+      }
+  }
+
   server = hold.server
   if server.name == @from {
     return Machine { ..hold, server: Server { ..server, name: @to } }
   }
 
-  hold.with_marks(Set.of(server.apart_from.map(it => @name_after(it))).keys())
+  // A machine that had marked both names needs only one mark now.
+  if server.apart_from.has(@to) {
+    return hold.with_marks(server.apart_from.filter(it => it != @from))
+  }
+
+  hold.with_marks(server.apart_from.map(it => @name_after(it)))
 }
 
 // A released hold may have left marks on the new name. This finds a machine that has one, and a
 // rack that both it and the hold depend on.
 pub fn Rename.clash(self, hold: Machine, hall: Hall) -> (Text, RackId)? {
+  claim (result is none) == hall.machines.all(other => not @would_meet(hold, other))
+
   for other in hall.machines {
     if other.server.name == @from or not other.server.apart_from.has(@to) { continue }
     for rack in 0..rack_count {
@@ -33,4 +54,33 @@ pub fn Rename.clash(self, hold: Machine, hall: Hall) -> (Text, RackId)? {
   }
 
   none
+}
+
+pub spec fn Rename.would_meet(self, hold: Machine, other: Machine) -> Bool {
+  other.server.name != @from
+    and other.server.apart_from.has(@to)
+    and rules.depend_on_same_rack(other, hold)
+}
+
+// These two are worded from the operator's side, and say nothing of how a rename is done.
+
+// No hold has come, gone, moved, been rewired, or changed its figures, order or place in the list.
+pub spec fn is_undisturbed(before: [Machine], after: [Machine]) -> Bool {
+  after.size == before.size and every at in 0..before.size {
+    (was, now) = (before[at], after[at])
+    now == Machine { ..was, server: now.server }
+      and now.server
+        == Server { ..was.server, name: now.server.name, apart_from: now.server.apart_from }
+  }
+}
+
+// A hold that had marked another machine still has, whatever either is called now.
+pub spec fn are_still_apart(base: Hall, before: [Machine], after: [Machine]) -> Bool {
+  after.size == before.size and every one in 0..before.size {
+    (had, has) = (before[one].server.apart_from, after[one].server.apart_from)
+    base.machines.all(it => if had.has(it.server.name) { has.has(it.server.name) })
+      and every other in 0..before.size {
+        if other != one and had.has(before[other].server.name) { has.has(after[other].server.name) }
+      }
+  }
 }

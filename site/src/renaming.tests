@@ -26,7 +26,7 @@ test "a renamed hold keeps its place and its order, and the marks on it follow" 
 test "a machine that had marked both names is left with one mark" {
   var saved = Saved { holds: [marking("a", [], 0), marking("b", ["a", "x", "new"], 1)] }
   saved.rename(base, saved.holds[0], "new")
-  expect saved.holds[1].server.apart_from == ["new", "x"]
+  expect saved.holds[1].server.apart_from == ["x", "new"]
 }
 
 test "a name is refused if a machine on the same rack or switch is kept apart from it" {

@@ -4,7 +4,7 @@ import ./draft { host_name, problem_with }
 import ./floor { RackId, Racks }
 import ./hall { Hall }
 import ./lemmas
-import ./machine { Machine, OrderNumber }
+import ./machine { Cable, Machine, OrderNumber }
 import ./renaming { Rename }
 import ./rules { is_sound }
 
@@ -192,13 +192,41 @@ pub type NotRenamed = gone | bad_name(problem: Text) | too_close(rival: Text, ra
 pub fn Saved.rename(edit self, base: Hall, seen: Machine, typed: Str) {
   require base.holds().is_empty()
 
+  spec before = standing(old @holds, base)
+  spec from = seen.server.name
+  spec to = host_name(typed)
+  claim never panics
+
+  // It's refused just if the hold has gone, the form would refuse the name, or rivals would meet.
+  spec is_there = before.any(it => it.is_same_as(seen))
+  spec is_good_name = problem_with(to, (old self).placed_in(base)) is none
+  spec has_clash = (base.machines + before).any(it => Rename { from, to }.would_meet(seen, it))
+  claim succeeds == (is_there and (to == from or (is_good_name and not has_clash)))
+
+  claim if fails or to == from { identical(self, old self) }
+  claim if succeeds and to != from {
+    @holds == before.map(it => Rename { from, to }.hold_after(it))
+      and @is_intact(base)
+      and @set_aside == (old self).left_out(base)
+      and @renames == old @renames + [Rename { from, to }]
+  }
+
+  claim @last_order == old @last_order
+
+  // Whatever comes of it, nobody finds the hall disturbed when it's next read.
+  claim renaming.is_undisturbed(before, standing(@holds, base))
+  claim renaming.are_still_apart(base, before, standing(@holds, base))
+
   hall = @placed_in(base)
+  proof holds_come_back(hall, base, before)
   hold = hall.holds().first_where(it => it.is_same_as(seen)) else fail NotRenamed.gone
   rename = Rename { from: hold.server.name, to: host_name(typed) }
   if rename.to == rename.from { return }
   if problem_with(rename.to, hall) is some(problem) { fail NotRenamed.bad_name(problem) }
   if rename.clash(hold, hall) is some((rival, rack)) { fail NotRenamed.too_close(rival, rack) }
 
+  proof renamed_holds_stand(base, before, hold, rename)
+  proof marks_follow(base, before, hold, rename)
   @set_aside = @left_out(base)
   @holds = hall.holds().map(it => rename.hold_after(it))
   @renames.push(rename)

@@ -72,3 +72,68 @@ proof fn names_pick_out_order(base: Hall, holds: [Machine], number: OrderNumber)
 
   prove every hold in holds { names.has(hold.server.name) == (hold.order == number) }
 }
+
+// Under a name that's free, and that brings no rivals together, the holds are all read back.
+proof fn renamed_holds_stand(base: Hall, holds: [Machine], hold: Machine, rename: Rename) {
+  require is_sound(base.racks, base.machines + holds), holds.all(it => it.kind == :held)
+  require holds.has(hold), hold.server.name == rename.from, rename.from != rename.to
+  require (base.machines + holds).all(it => {
+    it.server.name != rename.to and not rename.would_meet(hold, it)
+  })
+
+  spec renamed = holds.map(it => rename.hold_after(it))
+  claim standing(renamed, base) == renamed
+
+  spec (before, after) = (base.machines + holds, base.machines + renamed)
+  prove every rack: RackId { rules.bears_weight(base.racks, after, rack) }
+  prove every rack: RackId { rules.survives_either_feed(base.racks, after, rack) }
+  prove every cable: Cable { rules.has_enough_ports(base.racks, after, cable) }
+  prove after.all(it => rules.fits_frame(base.racks, it) and rules.is_cabled(it))
+  prove every at in 0..before.size {
+    if before[at].server.name == rename.from { at >= base.machines.size and before[at] == hold }
+  }
+
+  prove every later in 0..after.size {
+    every earlier in 0..later { rules.get_along(after[earlier], after[later]) }
+  } by {
+    prove rules.get_along(before[earlier], before[later])
+    still_get_along(before[earlier], before[later], after[earlier], after[later], hold, rename)
+  }
+
+  sound_holds_stand(renamed, base)
+}
+
+// An installed machine stays as it is, and a hold is rewritten.
+spec fn becomes(was: Machine, now: Machine, hold: Machine, rename: Rename) -> Bool {
+  was.server.name != rename.to
+    and not rename.would_meet(hold, was)
+    and (if was.server.name == rename.from { was == hold })
+    and (now == rename.hold_after(was) or (now == was and was.server.name != rename.from))
+}
+
+proof fn still_get_along(
+  one: Machine,
+  other: Machine,
+  one_after: Machine,
+  other_after: Machine,
+  hold: Machine,
+  rename: Rename,
+) {
+  require rules.get_along(one, other), rename.from != rename.to
+  require becomes(one, one_after, hold, rename), becomes(other, other_after, hold, rename)
+  claim rules.get_along(one_after, other_after)
+}
+
+proof fn marks_follow(base: Hall, holds: [Machine], hold: Machine, rename: Rename) {
+  require is_sound(base.racks, base.machines + holds)
+  require holds.has(hold), hold.server.name == rename.from, rename.from != rename.to
+  claim renaming.are_still_apart(base, holds, holds.map(it => rename.hold_after(it)))
+
+  prove every later in 0..holds.size {
+    every earlier in 0..later { holds[earlier].server.name != holds[later].server.name }
+  } by {
+    prove (base.machines + holds)[base.machines.size + later] == holds[later]
+  }
+
+  prove base.machines.all(it => it.server.name != rename.from)
+}
