@@ -128,12 +128,4 @@ proof fn marks_follow(base: Hall, holds: [Machine], hold: Machine, rename: Renam
   require is_sound(base.racks, base.machines + holds)
   require holds.has(hold), hold.server.name == rename.from, rename.from != rename.to
   claim renaming.are_still_apart(base, holds, holds.map(it => rename.hold_after(it)))
-
-  prove every later in 0..holds.size {
-    every earlier in 0..later { holds[earlier].server.name != holds[later].server.name }
-  } by {
-    prove (base.machines + holds)[base.machines.size + later] == holds[later]
-  }
-
-  prove base.machines.all(it => it.server.name != rename.from)
 }
