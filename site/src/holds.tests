@@ -77,7 +77,7 @@ test "when two tabs hold orders at the same time, they get different numbers" {
     == ["web-124|1", "web-125|1", "gpu-43|2", "gpu-44|2"]
 }
 
-type Deed = hold | release | release_and_undo | reload
+type Deed = hold | rename | release | release_and_undo | reload
 data Row { name: Text, position: Text }
 
 // Opening tabs is slow, so this has a few long sessions in place of many generated ones.
@@ -94,6 +94,11 @@ test "two tabs agree with a plain list of holds, whatever is done in either" {
         position = finalists[dice.below(finalists.size)]
         tab.click("Hold {position}")
         model.push(Row { name: "new-{number}", position })
+      }
+      :rename => {
+        edit row = model[dice.below(model.size)]
+        steps.rename(tab, row.name, "renamed-{number}")
+        row.name = "renamed-{number}"
       }
       :release => tab.click("Release {model.remove(dice.below(model.size)).name}")
       :release_and_undo => {
