@@ -77,7 +77,13 @@ pub view RenameField(hold: Machine) {
       on.mount={element.select()}
     />
     if @problem is some(reason) {
-      <small id="new-name-problem" class="problem" role="alert">{reason}</small>
+      <small id="new-name-problem" class="problem" role="alert">
+        // Each word stays whole, so that a name doesn't break at its hyphens.
+        for at, word in reason.split(' ').list() key at {
+          if at > 0 { " " }
+          <span>{word}</span>
+        }
+      </small>
     }
     <div class="row">
       <button class="primary small">"Save"</button>

@@ -178,3 +178,11 @@ test "the field and its reason fit a phone" {
   tab.tap("Save")
   expect names(tab) == ["www-01"]
 }
+
+test "a name in a reason is on one line too" {
+  tab = tab_with_web_servers(["A2 U31"])
+  tab.resize(1280, 800)
+  rename(tab, "web-124", "db-15")
+  expect tab.bounding_box(css(".problem span", text: "db-15.")).height
+    == tab.bounding_box(css(".problem span", text: "machine")).height
+}
