@@ -1,6 +1,6 @@
 // What keeping two machines apart means, as the page shows it.
 import test_tabs { BrowserTab, css, open_tab }
-import ./steps { rename, work_order_rows }
+import ./steps { marks_of_holds, rename }
 
 with test_tabs
 
@@ -76,10 +76,6 @@ test "a saved twin that would fail with its original is left out until it's disc
   tab.click("Discard these holds")
   tab.reload()
   expect tab.texts(css(".hold strong")) == ["gpu-43", "gpu-44"] and tab.count(css(".left-out")) == 0
-}
-
-fn marks_of_holds(tab: BrowserTab) -> List<Text> {
-  work_order_rows(tab, ["Name", "Keep apart from"]).sorted()
 }
 
 // gpu-43 is in D8 and plugged into D7, and the form is its twin's, which fits only in D2.

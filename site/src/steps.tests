@@ -1,6 +1,6 @@
 // Steps and questions that the page tests share.
 import csv
-import test_tabs { BrowserTab, css }
+import test_tabs { BrowserTab, css, open_tab }
 
 pub const limit_field = "Most lost with one rack"
 
@@ -27,4 +27,20 @@ pub fn work_order_rows(tab: BrowserTab, columns: [Str]) -> List<Text> {
   rows = csv.rows(file.text(), ',')
   wanted = columns.map(title => rows[0].find_where(it => it == title) else panic("no such column"))
   rows[1..].map(row => wanted.map(at => copy row[at]).join("|"))
+}
+
+// web-124 is at A2 U31, and its twin web-125 is at A7 U5.
+pub fn tab_with_pair() -> BrowserTab {
+  tab = open_tab("/")
+  tab.click("Web")
+  tab.click("Hold A2 U31")
+  tab.click("Place a twin of web-124")
+  tab.click("Hold A7 U5")
+  tab
+}
+
+pub fn finalists(tab: BrowserTab) -> List<Text> { tab.texts(css(".position")) }
+
+pub fn marks_of_holds(tab: BrowserTab) -> List<Text> {
+  work_order_rows(tab, ["Name", "Keep apart from"]).sorted()
 }

@@ -1,0 +1,52 @@
+// A free name that a listed hold marks is kept for the server that had it.
+import test_tabs { css, open_tab }
+import ./steps { finalists, marks_of_holds, planned, rename, tab_with_pair }
+
+with test_tabs
+
+test "a released server's name isn't suggested for another, and no hold can be renamed to it" {
+  tab = tab_with_pair()
+  tab.click("Release web-124")
+  tab.click("Web")
+  expect tab.value("Name") == "web-126"
+  tab.click("Hold B2 U7")
+  for name in ["web-126", "web-125"] {
+    rename(tab, name, " WEB-124 ")
+    expect tab.texts(css(".rename .problem"))
+      == ["web-124 is reserved, because web-125 is kept apart from it."]
+    tab.click("Cancel")
+  }
+
+  rename(tab, "web-126", "mail-01")
+  expect marks_of_holds(tab) == ["mail-01|", "web-125|web-124"]
+}
+
+test "an order, a twin and the next server skip a reserved name, which can still be typed" {
+  tab = open_tab("/")
+  tab.click("Web")
+  tab.type("Name", "mx-2")
+  tab.click("Hold A2 U31")
+  tab.click("Place a twin of mx-2")
+  tab.click("Hold A7 U5")
+  tab.click("Release mx-2")
+  tab.click("Web")
+  tab.type("Name", "mx-1")
+  tab.type("How many", "3")
+  expect planned(tab) == ["mx-1 at A2 U31", "mx-4 at A7 U11", "mx-5 at B2 U7"]
+
+  tab.type("How many", "1")
+  tab.type("Name", "mx-2")
+  expect finalists(tab) == ["A2 U31", "B2 U7", "B5 U16"]
+
+  tab.type("Name", "mx-1")
+  if each(false, true) {
+    tab.click("Hold A2 U31")
+    expect tab.value("Name") == "mx-4"
+    tab.click("Place a twin of mx-1")
+    expect tab.value("Name") == "mx-4"
+  } else {
+    tab.click("Release mx-3")
+    tab.type("How many", "3")
+    expect tab.texts(css(".plan .server")) == ["mx-1", "mx-2", "mx-3"]
+  }
+}
