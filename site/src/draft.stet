@@ -192,6 +192,9 @@ pub fn Draft.order(self, hall: Hall) -> Order? {
 pub fn free_name(name: Str, hall: Hall) -> Text {
   claim not hall.has_name(result)
 
+  // A server that's given this name comes under no mark that was meant for another.
+  claim hall.machines.all(it => not it.server.apart_from.has(result))
+
   if not hall.has_name(name) { return name }
   (stem, digits) = split_number(name)
   var number = digits.to_int() else 1

@@ -45,6 +45,11 @@ pub fn Plan.new(hall: Hall, order: Order) -> Plan {
 
   claim if result.placed.first() is some(it) { it.server.name == order.first.name }
 
+  // None of the others comes under a mark that was meant for a released server.
+  claim every at in 1..result.placed.size {
+    hall.machines.all(it => not it.server.apart_from.has(result.placed[at].server.name))
+  }
+
   // It stops only if no position of the next server would keep both the rules and the limit.
   claim if result.unplaced is some(next)
       and order.server_after(result.placed, next.name) returns server {

@@ -62,7 +62,7 @@ pub spec fn Rename.would_meet(self, hold: Machine, other: Machine) -> Bool {
     and rules.depend_on_same_rack(other, hold)
 }
 
-// These two are worded from the operator's side, and say nothing of how a rename is done.
+// These are worded from the operator's side, and say nothing of how a rename is done.
 
 // No hold has come, gone, moved, been rewired, or changed its figures, order or place in the list.
 pub spec fn is_undisturbed(before: [Machine], after: [Machine]) -> Bool {
@@ -81,6 +81,23 @@ pub spec fn are_still_apart(base: Hall, before: [Machine], after: [Machine]) -> 
     base.machines.all(it => if had.has(it.server.name) { has.has(it.server.name) })
       and every other in 0..before.size {
         if other != one and had.has(before[other].server.name) { has.has(after[other].server.name) }
+      }
+  }
+}
+
+// No mark has passed to another server. One that was waiting for a released server still is.
+pub spec fn moves_no_mark(base: Hall, before: [Machine], after: [Machine]) -> Bool {
+  after.size == before.size and every one in 0..before.size {
+    (had, has) = (before[one].server.apart_from, after[one].server.apart_from)
+    (every other in 0..before.size {
+      if other != one {
+        had.has(before[other].server.name) == has.has(after[other].server.name)
+      }
+    })
+      and every name in had {
+        if (base.machines + before).all(it => it.server.name != name) {
+          has.has(name) and after.all(it => it.server.name != name)
+        }
       }
   }
 }

@@ -216,6 +216,7 @@ pub fn Saved.rename(edit self, base: Hall, seen: Machine, typed: Str) {
   // Whatever comes of it, nobody finds the hall disturbed when it's next read.
   claim renaming.is_undisturbed(before, standing(@holds, base))
   claim renaming.are_still_apart(base, before, standing(@holds, base))
+  claim renaming.moves_no_mark(base, before, standing(@holds, base))
 
   hall = @placed_in(base)
   proof holds_come_back(hall, base, before)
