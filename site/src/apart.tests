@@ -179,7 +179,7 @@ test "a hold can't take a name that a machine in its rack is still kept apart fr
   tab.click("Hold here")
   rename(tab, "web-124", "gpu-43")
   expect tab.texts(css(".rename .problem"))
-    == ["gpu-44 is kept apart from any machine called gpu-43, and both would depend on rack D2."]
+    == ["gpu-43 is reserved, because gpu-44 is kept apart from it."]
   tab.reload()
   expect tab.texts(css(".hold strong")) == ["gpu-44", "web-124"]
 }

@@ -188,22 +188,26 @@ pub fn Draft.order(self, hall: Hall) -> Order? {
   Order { first: try @server(hall), count: try @count(), limit: @limit() }
 }
 
-// The name itself if nothing has it, and otherwise the next free one in its series.
+// The name itself if it's free and isn't reserved, and otherwise the next such name in its series.
 pub fn free_name(name: Str, hall: Hall) -> Text {
   claim not hall.has_name(result)
 
   // A server that's given this name comes under no mark that was meant for another.
   claim hall.machines.all(it => not it.server.apart_from.has(result))
 
-  if not hall.has_name(name) { return name }
+  if is_unused(name, hall) { return name }
   (stem, digits) = split_number(name)
   var number = digits.to_int() else 1
   loop {
     number += 1
     ending = if digits.is_empty() { "-{number}" } else { number.zero_pad(digits.size) }
     candidate = "{stem.first_bytes(max_name_length - ending.size)}{ending}"
-    if not hall.has_name(candidate) { return candidate }
+    if is_unused(candidate, hall) { return candidate }
   }
+}
+
+fn is_unused(name: Str, hall: Hall) -> Bool {
+  not hall.has_name(name) and hall.first_to_mark(name) is none
 }
 
 // Only the last six digits are counted, so that a long serial number can't overflow.

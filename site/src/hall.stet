@@ -25,6 +25,17 @@ pub fn Hall.holds(self) -> List<Machine> { @machines.filter(it => it.kind == :he
 
 pub fn Hall.has_name(self, name: Str) -> Bool { @machines.any(it => it.server.name == name) }
 
+// A machine that has marked this name. If the name is free, that reserves it for the server that
+// had it, since the page can't tell whether another is the one that was meant.
+pub fn Hall.first_to_mark(self, name: Text) -> Text? {
+  claim (result is none) == @machines.all(it => not it.server.apart_from.has(name))
+  claim if result is some(marker) {
+    @machines.any(it => it.server.name == marker and it.server.apart_from.has(name))
+  }
+
+  @machines.first_where(it => it.server.apart_from.has(name))?.server.name
+}
+
 pub fn Hall.rivals_of(self, server: Server) -> List<Machine> {
   @machines.filter(it => it.server.is_rival_of(server))
 }

@@ -68,7 +68,8 @@ test "the rule holds for a machine that an earlier hold named" {
   tab.click("Hold D8 U9–14")
   tab.click("Release gpu-43")
   tab.click("GPU")
-  expect tab.value("Name") == "gpu-43" and tab.count(css(".chip")) == 0
+  expect tab.value("Name") == "gpu-45" and tab.count(css(".chip")) == 0
+  tab.type("Name", "gpu-43")
   expect tab.texts(css(".position")) == ["D2 U13–18"]
   expect tab.texts(css(".finalist dd")).last() == "gpu-44"
 }

@@ -30,17 +30,18 @@ test "only the order's own servers count toward its limit" {
   expect plan.unplaced == plain("new-3")
 }
 
-test "a hold that named one of the order's names keeps just that server away" {
+test "a hold that named the order's first name keeps just that server away" {
   var hall = hall_of([plain_rack, plain_rack])
-  hall.add(held(Server { ..plain("old"), apart_from: ["m2"] }, 0, 1))
+  hall.add(held(Server { ..plain("old"), apart_from: ["m1", "m2"] }, 0, 1))
   plan = Plan(hall, Order { first: plain("m1"), count: 3 })
-  expect positions_of(plan) == ["A1 U3–4", "A2 U1–2", "A1 U5–6"]
+  expect plan.placed.map(it => it.server.name) == ["m1", "m3", "m4"]
+  expect positions_of(plan) == ["A2 U1–2", "A1 U3–4", "A1 U5–6"]
 }
 
 test "a limit of 1 doesn't mark a name twice" {
   first = Server { ..plain("m1"), apart_from: ["m2", "x"] }
   plan = Plan(hall_of([plain_rack, plain_rack, plain_rack]), Order { first, count: 3, limit: 1 })
-  expect plan.placed.map(it => it.server.apart_from.join(" ")) == ["m2 x", "m2 x m1", "m2 x m1"]
+  expect plan.placed.map(it => it.server.apart_from.join(" ")) == ["m2 x", "m2 x m1", "m2 x m1 m3"]
 }
 
 fn needs(machine: Machine, rack: Int) -> Bool {
@@ -74,7 +75,10 @@ fn slow_plan(hall: Hall, order: Order) -> List<Machine> {
       server.apart_from.push(copy server.name)
     }
 
-    server.name = free_name(server.name, shown)
+    used = shown.machines.flat_map(it => it.server.apart_from + [it.server.name])
+    var number = server.name[1..].to_int() else panic("the names are m1, m2 and so on")
+    while used.has("m{number}") { number += 1 }
+    server.name = "m{number}"
   }
 
   placed

@@ -1,7 +1,6 @@
 // The field in which a hold is given a new name.
 import browser
 import widgets/toasts
-import ./floor { rack_name }
 import ./draft { host_name }
 import ./holds
 import ./machine { Machine }
@@ -51,9 +50,8 @@ pub view RenameField(hold: Machine) {
       match refusal {
         :gone => give_up()
         :bad_name(reason) => refuse(reason)
-        :too_close(rival, rack) => refuse(
-          "{rival} is kept apart from any machine called {host_name(@typed)}, and both would depend on rack {rack_name(rack)}."
-        )
+        :reserved(marker) =>
+          refuse("{host_name(@typed)} is reserved, because {marker} is kept apart from it.")
       }
 
       return

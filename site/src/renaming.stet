@@ -1,9 +1,7 @@
 // What a new name does to the holds. Keeping apart goes by name, so the marks have to follow it.
 import json { Json }
-import ./floor { RackId, rack_count }
 import ./hall { Hall }
 import ./machine { Machine }
-import ./rules
 import ./server { Server }
 
 pub data Rename { from: Text, to: Text }
@@ -33,33 +31,7 @@ pub fn Rename.hold_after(self, hold: Machine) -> Machine {
     return Machine { ..hold, server: Server { ..server, name: @to } }
   }
 
-  // A machine that had marked both names needs only one mark now.
-  if server.apart_from.has(@to) {
-    return hold.with_marks(server.apart_from.filter(it => it != @from))
-  }
-
   hold.with_marks(server.apart_from.map(it => @name_after(it)))
-}
-
-// A released hold may have left marks on the new name. This finds a machine that has one, and a
-// rack that both it and the hold depend on.
-pub fn Rename.clash(self, hold: Machine, hall: Hall) -> (Text, RackId)? {
-  claim (result is none) == hall.machines.all(other => not @would_meet(hold, other))
-
-  for other in hall.machines {
-    if other.server.name == @from or not other.server.apart_from.has(@to) { continue }
-    for rack in 0..rack_count {
-      if other.depends_on(rack) and hold.depends_on(rack) { return (other.server.name, rack) }
-    }
-  }
-
-  none
-}
-
-pub spec fn Rename.would_meet(self, hold: Machine, other: Machine) -> Bool {
-  other.server.name != @from
-    and other.server.apart_from.has(@to)
-    and rules.depend_on_same_rack(other, hold)
 }
 
 // These are worded from the operator's side, and say nothing of how a rename is done.

@@ -1,5 +1,5 @@
 import ./fixtures { copper, hall_of, held, plain, plain_rack }
-import ./floor { Slot }
+import ./floor { RackId, Slot }
 import ./saved { NotRenamed, Saved }
 
 const base = hall_of([plain_rack, plain_rack, plain_rack])
@@ -23,10 +23,11 @@ test "a renamed hold keeps its place and its order, and the marks on it follow" 
   expect saved.holds == before
 }
 
-test "a machine that had marked both names is left with one mark" {
-  var saved = Saved { holds: [marking("a", [], 0), marking("b", ["a", "x", "new"], 1)] }
-  saved.rename(base, saved.holds[0], "new")
-  expect saved.holds[1].server.apart_from == ["x", "new"]
+test "a name that any hold has marked is refused, wherever that hold is" {
+  var saved = Saved { holds: [marking("a", [], 0), marking("b", ["a", "new"], each(1, 2))] }
+  before = saved
+  expect saved.rename(base, before.holds[each(0, 1)], "new") fails NotRenamed.reserved("b")
+  expect saved == before
 }
 
 test "a name is refused if a machine on the same rack or switch is kept apart from it" {
@@ -34,17 +35,8 @@ test "a name is refused if a machine on the same rack or switch is kept apart fr
   rack: RackId = each(0, 1)
   var saved = Saved { holds: [plugged_in, marking("b", ["new"], rack, slot: 9)] }
   before = saved
-  expect saved.rename(base, plugged_in, "new") fails NotRenamed.too_close("b", rack)
+  expect saved.rename(base, plugged_in, "new") fails NotRenamed.reserved("b")
   expect saved == before
-}
-
-test "a hold can take a name that it had marked, and still has that mark when it's renamed back" {
-  original = marking("b", ["a"], 0)
-  var saved = Saved { holds: [original] }
-  saved.rename(base, original, "a")
-  expect saved.placed_in(base).holds() == [marking("a", ["a"], 0)]
-  saved.rename(base, saved.holds[0], "b")
-  expect saved.holds == [original]
 }
 
 test "a hold that has only taken the name of the one that was seen isn't renamed" {

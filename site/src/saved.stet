@@ -186,7 +186,7 @@ pub fn Saved.release_order(edit self, base: Hall, number: OrderNumber) -> List<M
   @release(base, hall.holds().filter(it => it.order == number).map(it => it.server.name))
 }
 
-pub type NotRenamed = gone | bad_name(problem: Text) | too_close(rival: Text, rack: RackId)
+pub type NotRenamed = gone | bad_name(problem: Text) | reserved(marked_by: Text)
 
 // Another tab may have released or renamed the hold since it was seen.
 pub fn Saved.rename(edit self, base: Hall, seen: Machine, typed: Str) {
@@ -197,11 +197,11 @@ pub fn Saved.rename(edit self, base: Hall, seen: Machine, typed: Str) {
   spec to = host_name(typed)
   claim never panics
 
-  // It's refused just if the hold has gone, the form would refuse the name, or rivals would meet.
+  // It's refused just if the hold has gone, the form would refuse the name, or it's reserved.
   spec is_there = before.any(it => it.is_same_as(seen))
   spec is_good_name = problem_with(to, (old self).placed_in(base)) is none
-  spec has_clash = (base.machines + before).any(it => Rename { from, to }.would_meet(seen, it))
-  claim succeeds == (is_there and (to == from or (is_good_name and not has_clash)))
+  spec is_marked = (base.machines + before).any(it => it.server.apart_from.has(to))
+  claim succeeds == (is_there and (to == from or (is_good_name and not is_marked)))
 
   claim if fails or to == from { identical(self, old self) }
   claim if succeeds and to != from {
@@ -224,10 +224,11 @@ pub fn Saved.rename(edit self, base: Hall, seen: Machine, typed: Str) {
   rename = Rename { from: hold.server.name, to: host_name(typed) }
   if rename.to == rename.from { return }
   if problem_with(rename.to, hall) is some(problem) { fail NotRenamed.bad_name(problem) }
-  if rename.clash(hold, hall) is some((rival, rack)) { fail NotRenamed.too_close(rival, rack) }
+  if hall.first_to_mark(rename.to) is some(marker) { fail NotRenamed.reserved(marker) }
 
   proof renamed_holds_stand(base, before, hold, rename)
   proof marks_follow(base, before, hold, rename)
+  proof marks_stay(base, before, hold, rename)
   @set_aside = @left_out(base)
   @holds = hall.holds().map(it => rename.hold_after(it))
   @renames.push(rename)

@@ -73,12 +73,12 @@ proof fn names_pick_out_order(base: Hall, holds: [Machine], number: OrderNumber)
   prove every hold in holds { names.has(hold.server.name) == (hold.order == number) }
 }
 
-// Under a name that's free, and that brings no rivals together, the holds are all read back.
+// Under a name that's free, and that nothing has marked, the holds are all read back.
 proof fn renamed_holds_stand(base: Hall, holds: [Machine], hold: Machine, rename: Rename) {
   require is_sound(base.racks, base.machines + holds), holds.all(it => it.kind == :held)
   require holds.has(hold), hold.server.name == rename.from, rename.from != rename.to
   require (base.machines + holds).all(it => {
-    it.server.name != rename.to and not rename.would_meet(hold, it)
+    it.server.name != rename.to and not it.server.apart_from.has(rename.to)
   })
 
   spec renamed = holds.map(it => rename.hold_after(it))
@@ -106,7 +106,7 @@ proof fn renamed_holds_stand(base: Hall, holds: [Machine], hold: Machine, rename
 // An installed machine stays as it is, and a hold is rewritten.
 spec fn becomes(was: Machine, now: Machine, hold: Machine, rename: Rename) -> Bool {
   was.server.name != rename.to
-    and not rename.would_meet(hold, was)
+    and not was.server.apart_from.has(rename.to)
     and (if was.server.name == rename.from { was == hold })
     and (now == rename.hold_after(was) or (now == was and was.server.name != rename.from))
 }
@@ -128,4 +128,11 @@ proof fn marks_follow(base: Hall, holds: [Machine], hold: Machine, rename: Renam
   require is_sound(base.racks, base.machines + holds)
   require holds.has(hold), hold.server.name == rename.from, rename.from != rename.to
   claim renaming.are_still_apart(base, holds, holds.map(it => rename.hold_after(it)))
+}
+
+proof fn marks_stay(base: Hall, holds: [Machine], hold: Machine, rename: Rename) {
+  require holds.has(hold), hold.server.name == rename.from, rename.from != rename.to
+  require is_sound(base.racks, base.machines + holds)
+  require holds.all(it => it.server.name != rename.to and not it.server.apart_from.has(rename.to))
+  claim renaming.moves_no_mark(base, holds, holds.map(it => rename.hold_after(it)))
 }
