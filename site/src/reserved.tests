@@ -50,3 +50,35 @@ test "an order, a twin and the next server skip a reserved name, which can still
     expect tab.texts(css(".plan .server")) == ["mx-1", "mx-2", "mx-3"]
   }
 }
+
+test "a server that's placed again as its twin's twin isn't apart from itself" {
+  tab = tab_with_pair()
+  tab.click("Release web-124")
+  tab.click("Place a twin of web-125")
+  tab.type("Name", "web-124")
+  tab.click("Hold A2 U31")
+  expect tab.texts(css(".hold > small"))
+    == ["A7 U5 · 250 W", "Apart from web-124", "A2 U31 · 250 W", "Apart from web-125"]
+  expect marks_of_holds(tab) == ["web-124|web-125", "web-125|web-124"]
+}
+
+test "nor is the first of an order, though the others are apart from it" {
+  tab = tab_with_pair()
+  tab.click("Release web-124")
+  tab.click("Place a twin of web-125")
+  tab.type("Name", "web-124")
+  tab.type("How many", "2")
+  expect tab.texts(css(".marks")) == ["web-125", "web-124, web-125"]
+  tab.click("Hold order")
+  expect marks_of_holds(tab) == ["web-124|web-125", "web-125|web-124", "web-126|web-124; web-125"]
+}
+
+test "a hold that was saved apart from itself opens without that mark" {
+  tab = tab_with_pair()
+  text = tab.stored(:local, "holds") else panic("the holds were saved")
+  tab.store(:local, "holds", text.replace(`["web-124"]`, `["web-125","web-124"]`))
+  tab.reload()
+  expect marks_of_holds(tab) == ["web-124|", "web-125|web-124"] and tab.count(css(".left-out")) == 0
+  rename(tab, "web-125", "mail-01")
+  expect marks_of_holds(tab) == ["mail-01|web-124", "web-124|"]
+}
