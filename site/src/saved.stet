@@ -48,6 +48,9 @@ pub fn Saved.placed_in(self, base: Hall) -> Hall {
   claim result.racks == base.racks
   claim result.machines == base.machines + standing(@holds, base)
 
+  // Whatever was saved, no hold is apart from itself.
+  claim every hold in standing(@holds, base) { not hold.server.apart_from.has(hold.server.name) }
+
   var hall = copy base
   for hold in @holds {
     hall.add(Machine { ..copy hold, kind: :held }) catch _ { continue }
