@@ -39,6 +39,20 @@ pub fn Machine.with_marks(self, take names: List<Text>) -> Machine {
   Machine { ..self, server: Server { ..@server, apart_from: names } }
 }
 
+// The machine as it's kept among the holds. A server that's placed again may have had its own name
+// among the form's marks.
+pub fn Machine.as_hold(self) -> Machine {
+  spec marks = @server.apart_from
+  claim result.is_hold() and if @is_hold() { result == self }
+  claim every name: Text {
+    result.server.apart_from.has(name) == (marks.has(name) and name != @server.name)
+  }
+
+  Machine { ..@with_marks(@server.apart_from.filter(it => it != @server.name)), kind: :held }
+}
+
+pub fn Machine.is_hold(self) -> Bool { @kind == :held and not @server.apart_from.has(@server.name) }
+
 // A name alone won't tell, since it may have passed to another hold. The marks aren't compared,
 // since they change when a rival is renamed.
 pub fn Machine.is_same_as(self, other: Machine) -> Bool { @with_marks([]) == other.with_marks([]) }

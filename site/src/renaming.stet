@@ -62,9 +62,7 @@ pub spec fn moves_no_mark(base: Hall, before: [Machine], after: [Machine]) -> Bo
   after.size == before.size and every one in 0..before.size {
     (had, has) = (before[one].server.apart_from, after[one].server.apart_from)
     (every other in 0..before.size {
-      if other != one {
-        had.has(before[other].server.name) == has.has(after[other].server.name)
-      }
+      had.has(before[other].server.name) == has.has(after[other].server.name)
     })
       and every name in had {
         if (base.machines + before).all(it => it.server.name != name) {

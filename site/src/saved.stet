@@ -25,11 +25,11 @@ pub Saved is Json
 
 // The saved holds that count. Each does, unless it breaks a rule beside those that came before it.
 pub spec fn standing(holds: [Machine], base: Hall) -> [Machine] {
-  claim every hold in result { hold.kind == :held }
+  claim every hold in result { hold.is_hold() }
 
   last = holds.last() else return []
   earlier = standing(holds[..holds.size - 1], base)
-  hold = Machine { ..last, kind: :held }
+  hold = last.as_hold()
   if is_sound(base.racks, base.machines + earlier + [hold]) { earlier + [hold] } else { earlier }
 }
 
@@ -38,7 +38,7 @@ pub spec fn Saved.is_intact(self, base: Hall) -> Bool { standing(@holds, base) =
 
 // The hold is saved, whether or not it counts.
 pub spec fn Saved.has(self, hold: Machine) -> Bool {
-  (@set_aside + @holds).any(it => Machine { ..it, kind: :held } == hold)
+  (@set_aside + @holds).any(it => it.as_hold() == hold)
 }
 
 // The hall with the saved holds in it. One that breaks a rule is left out, which only happens if
@@ -53,7 +53,7 @@ pub fn Saved.placed_in(self, base: Hall) -> Hall {
 
   var hall = copy base
   for hold in @holds {
-    hall.add(Machine { ..copy hold, kind: :held }) catch _ { continue }
+    hall.add(hold.as_hold()) catch _ { continue }
   }
 
   hall
@@ -67,13 +67,13 @@ pub fn Saved.left_out(self, base: Hall) -> List<Machine> {
   }
 
   hall = @placed_in(base)
-  all = (@set_aside + @holds).map(it => Machine { ..it, kind: :held })
+  all = (@set_aside + @holds).map(it => it.as_hold())
   all.filter(it => not hall.machines.has(it))
 }
 
 // Holds all of the machines or none. Another tab may have taken a position since it was offered.
 pub fn Saved.hold(edit self, base: Hall, machines: [Machine]) {
-  require base.holds().is_empty() and machines.all(it => it.kind == :held)
+  require base.holds().is_empty() and machines.all(it => it.is_hold())
 
   spec before = standing(old @holds, base)
   claim never panics
@@ -101,7 +101,7 @@ pub fn Saved.hold(edit self, base: Hall, machines: [Machine]) {
 
 // Holds the machines as a new order, and returns its number.
 pub fn Saved.hold_order(edit self, base: Hall, machines: [Machine]) -> OrderNumber {
-  require base.holds().is_empty() and machines.all(it => it.kind == :held)
+  require base.holds().is_empty() and machines.all(it => it.is_hold())
 
   // An order is held whole, just as it was given, or not at all.
   spec before = standing(old @holds, base)
@@ -254,7 +254,7 @@ pub fn Saved.names_now(self, names: [Text], seen: Saved) -> List<Text> {
 
 // Machines that are about to be held, with their marks brought up to date since `seen`.
 pub fn Saved.with_marks_now(self, machines: [Machine], seen: Saved) -> List<Machine> {
-  machines.map(it => it.with_marks(@names_now(it.server.apart_from, seen)))
+  machines.map(it => it.with_marks(@names_now(it.server.apart_from, seen)).as_hold())
 }
 
 // Erases holds that were left out, once the operator has seen them.

@@ -2,7 +2,7 @@ part of saved
 
 // Holds that keep the rules together are all read back.
 proof fn sound_holds_stand(holds: [Machine], base: Hall) {
-  require is_sound(base.racks, base.machines + holds), holds.all(it => it.kind == :held)
+  require is_sound(base.racks, base.machines + holds), holds.all(it => it.is_hold())
   claim standing(holds, base) == holds
 
   // By induction, leave off the last hold.
@@ -16,7 +16,7 @@ proof fn sound_holds_stand(holds: [Machine], base: Hall) {
 
 // The holds that were added to a hall can be picked out of it, and would all go back in.
 proof fn holds_come_back(hall: Hall, base: Hall, holds: [Machine]) {
-  require base.machines.all(it => it.kind != :held), holds.all(it => it.kind == :held)
+  require base.machines.all(it => it.kind != :held), holds.all(it => it.is_hold())
   require hall.racks == base.racks, hall.machines == base.machines + holds
   claim hall.machines.filter(it => it.kind == :held) == holds
   claim standing(holds, base) == holds
@@ -35,7 +35,7 @@ spec fn outlasts(machine: Machine, released: Text) -> Bool {
 }
 
 proof fn one_more_released(base: Hall, holds: [Machine], names: [Text], name: Text) {
-  require base.machines.all(it => it.kind != :held), holds.all(it => it.kind == :held)
+  require base.machines.all(it => it.kind != :held), holds.all(it => it.is_hold())
   claim (base.machines + without(holds, names)).filter(it => outlasts(it, name))
     == base.machines + without(holds, names + [name])
 
@@ -75,7 +75,7 @@ proof fn names_pick_out_order(base: Hall, holds: [Machine], number: OrderNumber)
 
 // Under a name that's free, and that nothing has marked, the holds are all read back.
 proof fn renamed_holds_stand(base: Hall, holds: [Machine], hold: Machine, rename: Rename) {
-  require is_sound(base.racks, base.machines + holds), holds.all(it => it.kind == :held)
+  require is_sound(base.racks, base.machines + holds), holds.all(it => it.is_hold())
   require holds.has(hold), hold.server.name == rename.from, rename.from != rename.to
   require (base.machines + holds).all(it => {
     it.server.name != rename.to and not it.server.apart_from.has(rename.to)
@@ -133,6 +133,7 @@ proof fn marks_follow(base: Hall, holds: [Machine], hold: Machine, rename: Renam
 proof fn marks_stay(base: Hall, holds: [Machine], hold: Machine, rename: Rename) {
   require holds.has(hold), hold.server.name == rename.from, rename.from != rename.to
   require is_sound(base.racks, base.machines + holds)
+  require holds.all(it => it.is_hold())
   require holds.all(it => it.server.name != rename.to and not it.server.apart_from.has(rename.to))
   claim renaming.moves_no_mark(base, holds, holds.map(it => rename.hold_after(it)))
 }
