@@ -1,5 +1,8 @@
 // What the page says while the browser won't save the holds.
+import json
+import random
 import test_tabs { BrowserTab, css, open_tab, wait }
+import ./saved { Saved }
 import ./steps { ask_for, rename }
 
 with test_tabs
@@ -44,4 +47,57 @@ test "an empty list says so too, and on a phone nothing covers Undo" {
   expect undo.y + undo.height <= 700.0
   tab.click("Undo")
   expect tab.count(css(".hold")) == 1
+}
+
+type Deed = hold | hold_order | rename | release | release_and_undo | release_all | reload
+
+fn Deed.play(self, tab: BrowserTab, new_name: Str) {
+  first = tab.texts(css(".hold strong")).first()
+  match (self, first) {
+    (:reload, _) => tab.reload()
+    (:rename, some(name)) => rename(tab, name, new_name)
+    (:release, some(name)) => tab.click("Release {name}")
+    (:release_and_undo, some(name)) => {
+      tab.click("Release {name}")
+      tab.click("Undo")
+    }
+    (:release_all, _) if tab.is_visible("Release all") => tab.click("Release all")
+    else => {
+      tab.type("Name", new_name)
+      tab.type("How many", if self == :hold_order { "2" } else { "1" })
+      tab.click(if self == :hold_order { "Hold order" } else { css(".best header button") })
+    }
+  }
+}
+
+// Opening tabs is slow, so this has a few long sessions in place of many generated ones.
+test "whatever is done, the list warns just while its latest change didn't reach storage" {
+  set_time_limit(120s)
+  var dice = random.new(each(1, 2, 3))
+  tab = open_tab("/")
+  for number in 0..20 {
+    (deed, is_full) = (Deed.all[dice.below(Deed.all.size)], dice.below(2) == 0)
+    tab.set_storage_full(is_full)
+    deed.play(tab, "new-{number}-1")
+    wait(1m)
+    if tab.is_visible("Dismiss") { tab.click("Dismiss") }
+    expect is_warned(tab) == (is_full and deed != :reload)
+    if not is_warned(tab) {
+      saved = json.decode<Saved>(tab.stored(:local, "holds") else "\{}")
+      expect tab.texts(css(".hold strong")).sorted()
+        == saved.holds.map(it => it.server.name).sorted()
+    }
+  }
+}
+
+test "a tab that has stopped saving goes on saying so, since another has saved meanwhile" {
+  (tab, other) = (open_tab("/"), open_tab("/"))
+  tab.set_storage_full(true)
+  tab.click("Hold D7 U39–41")
+  tab.set_storage_full(false)
+  other.click("Web")
+  other.click("Hold A2 U31")
+  expect tab.texts(css(".hold strong")) == ["db-49"] and is_warned(tab) and not is_warned(other)
+  tab.click("Hold B6 U36–38")
+  expect other.texts(css(".hold strong")) == ["web-124"] and is_warned(tab)
 }
