@@ -6,6 +6,7 @@ import ./groups { Group, groups }
 import ./holds
 import ./machine { Machine, OrderNumber }
 import ./rename_field { RenameField }
+import ./unsaved_warning { UnsavedWarning }
 import ./wording
 import ./work_order { work_order }
 
@@ -19,6 +20,7 @@ pub view HoldList() {
         </button>
       }
     </header>
+    <UnsavedWarning role="alert"/>
     if holds.is_unreadable {
       <p class="alert warning" role="alert">
         "The saved holds were damaged, so they've been left out."

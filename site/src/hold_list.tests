@@ -131,7 +131,7 @@ test "a hold that can't be saved still counts, the page says so, and the next sa
   tab = open_tab("/")
   tab.set_storage_full(true)
   tab.click("Hold D7 U39–41")
-  expect tab.has_text(css("body"), "Your changes couldn't be saved on this device.")
+  expect tab.has_text(css(".hold-list"), "Your latest changes to the holds aren't saved.")
   expect tab.texts(css(".position"))[0] == "B6 U36–38"
   tab.set_storage_full(false)
   tab.click("Hold B6 U36–38")

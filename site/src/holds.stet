@@ -8,7 +8,8 @@ import ./sample_hall { sample_hall }
 import ./saved { Saved }
 import ./wording
 
-live store = storage.slot("holds", Saved {})
+// The slot's own notice covers buttons, and doesn't come back once it's dismissed.
+live store = storage.slot("holds", Saved {}, shows_notice: false)
 
 // A change is made to the newest saved holds, which may have been renamed since this tab saw them.
 pub live last_seen = @store.value
@@ -17,6 +18,7 @@ pub live hall = @store.value.placed_in(sample_hall)
 pub live all = @hall.holds()
 pub live left_out = @store.value.left_out(sample_hall)
 pub live is_unreadable = @store.is_unreadable
+pub live is_unsaved = @store.has_failed
 
 // Holds one server, or brings back several of an order together. Returns false, and says so, if any
 // of their positions has gone.

@@ -11,6 +11,7 @@ import ./rack_dialog { inspect }
 import ./ranking { finalist_count }
 import ./server { Server }
 import ./space { typical_draw, typical_height, typical_weight }
+import ./unsaved_warning { UnsavedWarning }
 
 pub view Results() {
   <section id="results" class="results" aria-label="Results" tabindex="-1">
@@ -21,6 +22,8 @@ pub view Results() {
         "({typical_height}U, {typical_draw} W, {typical_weight} kg) couldn't use."
       </p>
     </header>
+    // The list of holds has this too, but is often out of view when Hold is pressed.
+    <UnsavedWarning/>
     if desk.server is none {
       <p class="panel waiting">
         "Fix the fields that are marked, and the search will run by itself."

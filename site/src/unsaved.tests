@@ -21,7 +21,7 @@ test "the list says that its changes aren't saved, until they are" {
   if tab.is_visible("Dismiss") { tab.click("Dismiss") }
   ask_for(tab, "Storage", 8)
   tab.click("Hold order")
-  expect is_warned(tab)
+  expect is_warned(tab) and tab.has_text(css(".results"), warning)
 
   tab.click("Release web-124")
   tab.set_storage_full(false)
@@ -81,12 +81,14 @@ test "whatever is done, the list warns just while its latest change didn't reach
     deed.play(tab, "new-{number}-1")
     wait(1m)
     if tab.is_visible("Dismiss") { tab.click("Dismiss") }
+    saved = json.decode<Saved>(tab.stored(:local, "holds") else "\{}")
+    is_as_stored =
+      tab.texts(css(".hold strong")).sorted() == saved.holds.map(it => it.server.name).sorted()
+    expect is_as_stored or is_warned(tab)
+
+    // Undo can put back just what's stored, which leaves nothing to save.
+    if is_full and is_as_stored and deed == :release_and_undo { continue }
     expect is_warned(tab) == (is_full and deed != :reload)
-    if not is_warned(tab) {
-      saved = json.decode<Saved>(tab.stored(:local, "holds") else "\{}")
-      expect tab.texts(css(".hold strong")).sorted()
-        == saved.holds.map(it => it.server.name).sorted()
-    }
   }
 }
 

@@ -1,0 +1,1 @@
+.unsaved { margin: 0; }
