@@ -1,6 +1,6 @@
 // What keeping two machines apart means, as the page shows it.
 import test_tabs { BrowserTab, css, open_tab }
-import ./steps { marks_of_holds, rename }
+import ./steps { marks_of_holds, rename, unheard }
 
 with test_tabs
 
@@ -133,12 +133,7 @@ test "Undo brings a hold back apart from one that's been renamed since, in this 
   expect marks_of_holds(tab) == ["gpu-44|ml-01", "ml-01|"]
 }
 
-fn rename_unheard(tab: BrowserTab, from: Str, to: Str) {
-  elsewhere = open_tab("/", browser: "elsewhere")
-  elsewhere.store(:local, "holds", tab.stored(:local, "holds"))
-  rename(elsewhere, from, to)
-  tab.store(:local, "holds", elsewhere.stored(:local, "holds"), is_heard: false)
-}
+fn rename_unheard(tab: BrowserTab, from: Str, to: Str) { unheard(tab, other => rename(other, from, to)) }
 
 test "a tab that hasn't heard of a rename still holds a server apart from the renamed one" {
   tab = tab_with_twin_in_form()

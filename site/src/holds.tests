@@ -1,6 +1,6 @@
 import random
 import test_tabs { BrowserTab, css, open_tab, wait }
-import ./steps { ask_for, work_order_rows }
+import ./steps { ask_for, unheard, work_order_rows }
 
 with test_tabs
 
@@ -44,6 +44,60 @@ test "Release all leaves a hold that the tab hasn't shown yet" {
   tab.store(:local, "holds", text.replace("db-50", "other"), is_heard: false)
   tab.click("Release all")
   expect hold_rows(tab) == ["other at B6 U36–38 · 900 W"]
+}
+
+const none_released = "Nothing was released, because what you chose had already gone."
+
+fn tab_with_two_web_servers() -> BrowserTab {
+  tab = open_tab("/")
+  tab.click("Web")
+  tab.click("Hold A2 U31")
+  tab.click("Hold A7 U5")
+  tab
+}
+
+test "Release takes the hold in its row, and not one that has been given its name" {
+  tab = tab_with_two_web_servers()
+  unheard(tab, other => {
+    other.click("Release web-124")
+    steps.rename(other, "web-125", "web-124")
+  })
+
+  button = each("Release web-124", "Release web-125", "Release all")
+  tab.click(button)
+  if button == "Release web-124" {
+    expect hold_rows(tab) == ["web-124 at A7 U5 · 250 W"]
+    expect tab.is_visible(none_released) and not tab.is_visible("Undo")
+  } else {
+    expect hold_rows(tab).is_empty() and tab.is_visible("Released web-124.")
+    expect not tab.is_visible(none_released)
+  }
+}
+
+test "Release spares a new hold that has the name, figures and position of one that has gone" {
+  tab = tab_with_two_web_servers()
+  unheard(tab, other => {
+    other.click("Release all")
+    other.click("Web")
+    other.click("Hold A2 U31")
+  })
+
+  tab.click(each("Release web-124", "Release all"))
+  expect hold_rows(tab) == ["web-124 at A2 U31 · 250 W"] and tab.is_visible(none_released)
+}
+
+test "Release order spares another order that got its number after the holds were erased" {
+  tab = open_tab("/")
+  ask_for(tab, "Web", 2)
+  tab.click("Hold order")
+  unheard(tab, other => {
+    other.store(:local, "holds", none)
+    ask_for(other, "GPU", 2)
+    other.click("Hold order")
+  })
+
+  tab.click("Release order")
+  expect tab.texts(css(".hold strong")) == ["gpu-43", "gpu-44"] and tab.is_visible(none_released)
 }
 
 test "if another tab has taken one of an order's positions, none of it is held" {

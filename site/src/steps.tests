@@ -44,3 +44,11 @@ pub fn finalists(tab: BrowserTab) -> List<Text> { tab.texts(css(".position")) }
 pub fn marks_of_holds(tab: BrowserTab) -> List<Text> {
   work_order_rows(tab, ["Name", "Keep apart from"]).sorted()
 }
+
+// Another tab takes these steps, and this one doesn't hear of them.
+pub fn unheard(tab: BrowserTab, steps: fn(BrowserTab)) {
+  elsewhere = open_tab("/", browser: "elsewhere")
+  elsewhere.store(:local, "holds", tab.stored(:local, "holds"))
+  steps(elsewhere)
+  tab.store(:local, "holds", elsewhere.stored(:local, "holds"), is_heard: false)
+}
