@@ -133,7 +133,9 @@ test "Undo brings a hold back apart from one that's been renamed since, in this 
   expect marks_of_holds(tab) == ["gpu-44|ml-01", "ml-01|"]
 }
 
-fn rename_unheard(tab: BrowserTab, from: Str, to: Str) { unheard(tab, other => rename(other, from, to)) }
+fn rename_unheard(tab: BrowserTab, from: Str, to: Str) {
+  unheard(tab, other => rename(other, from, to))
+}
 
 test "a tab that hasn't heard of a rename still holds a server apart from the renamed one" {
   tab = tab_with_twin_in_form()

@@ -99,7 +99,7 @@ fn fill_form(take filled: Draft) {
 // Returns false, and leaves the form as it was, if the hold is refused.
 pub fn hold(machine: Machine) -> Bool {
   if not check_rival_query() { return false }
-  if not holds.add([machine]) { return false }
+  if not holds.add(machine) { return false }
   toasts.show("Holding {wording.position_of(machine)} for {machine.server.name}.", kind: :success)
   @draft = @draft.after_holding(machine.server.name, holds.hall)
   true

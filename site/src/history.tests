@@ -24,7 +24,7 @@ data History {
 fn History.play(edit self, deed: Deed) {
   match deed {
     :hold(name, place) => {
-      machine = held(plain(name.name), 0, 1 + 2 * place)
+      machine = @saved.stamp([held(plain(name.name), 0, 1 + 2 * place)])[0]
       @saved.hold(base, [machine]) catch _ { return }
       @listed.push(@servers.size)
       @servers.push(machine)
@@ -32,7 +32,7 @@ fn History.play(edit self, deed: Deed) {
     :release(choice) => {
       if @listed.is_empty() { return }
       number = @listed.remove(choice % @listed.size)
-      _ = @saved.release(base, [@servers[number].server.name])
+      _ = @saved.release_shown(base, [@servers[number]])
       @released.push(number)
     }
     :undo(choice) => {
@@ -69,8 +69,7 @@ test "a tab that's out of date releases just the servers that were chosen in it"
   chosen = tab.listed.filter(number => is_chosen[number % 3])
   shown = chosen.map(number => tab.servers[number])
 
-  names = now.saved.names_now(shown.map(it => it.server.name), tab.saved)
-  released = now.saved.release(base, names)
+  released = now.saved.release_shown(base, shown)
   expect released == now.listed.filter(it => chosen.has(it)).map(it => now.servers[it])
   expect now.saved.holds == now.listed.filter(it => not chosen.has(it)).map(it => now.servers[it])
 }

@@ -15,9 +15,7 @@ pub view HoldList() {
     <header>
       <h2 id="holds-title">"Holds"</h2>
       if holds.all.size > 1 {
-        <button class="ghost small" on.click={holds.release(holds.all.map(it => it.server.name))}>
-          "Release all"
-        </button>
+        <button class="ghost small" on.click={holds.release(holds.all)}>"Release all"</button>
       }
     </header>
     <UnsavedWarning role="alert"/>
@@ -63,7 +61,7 @@ view OrderRows(number: OrderNumber, members: [Machine]) {
       <button
         class="ghost small"
         aria-describedby="order-{number}"
-        on.click={holds.release_order(number)}
+        on.click={holds.release_order(number, members)}
       >
         "Release order"
       </button>
@@ -135,7 +133,7 @@ view HoldButtons(hold: Machine) {
       class="ghost icon small"
       aria-label="Release {name}"
       data-tip="Release"
-      on.click={holds.release([name])}
+      on.click={holds.release([hold])}
     >
       <Icon name={icons.x}/>
     </button>

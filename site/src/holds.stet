@@ -20,19 +20,14 @@ pub live left_out = @store.value.left_out(sample_hall)
 pub live is_unreadable = @store.is_unreadable
 pub live is_unsaved = @store.has_failed
 
-// Holds one server, or brings back several of an order together. Returns false, and says so, if any
-// of their positions has gone.
-pub fn add(machines: [Machine]) -> ignorable Bool {
+// Returns false, and says so, if the position has gone.
+pub fn add(machine: Machine) -> Bool {
   seen = @last_seen
-  @store.change(
-    saved => saved.hold(sample_hall, saved.with_marks_now(machines, seen))
-  ) catch refused {
-    preface = match refused.machine.order {
-      some(number) if machines.size > 1 => "None of order {number} came back. "
-      else => ""
-    }
-
-    toasts.show("{preface}{refusal(refused.machine)}", kind: :error)
+  @store.change(saved => {
+    stamped = saved.stamp(saved.with_marks_now([machine], seen))
+    saved.hold(sample_hall, stamped)
+  }) catch refused {
+    toasts.show(refusal(refused.machine), kind: :error)
     return false
   }
 
@@ -43,7 +38,8 @@ pub fn add(machines: [Machine]) -> ignorable Bool {
 pub fn add_order(plan: Plan) -> OrderNumber? {
   seen = @last_seen
   @store.change(saved => {
-    saved.hold_order(sample_hall, saved.with_marks_now(plan.placed, seen))
+    stamped = saved.stamp(saved.with_marks_now(plan.placed, seen))
+    saved.hold_order(sample_hall, stamped)
   }) catch refused {
     toasts.show("None of the order was held. {refusal(refused.machine)}", kind: :error)
     return none
@@ -58,31 +54,47 @@ pub fn rename(hold: Machine, typed: Text) {
   @store.change(saved => saved.rename(sample_hall, hold, typed))
 }
 
-pub action release(names: List<Text>) {
+pub action release(shown: List<Machine>) {
   overlap if running
 
+  released = @store.change(saved => saved.release_shown(sample_hall, shown))
+  what = if released is [only] { only.server.name } else { "{released.size} holds" }
+  await report_release(released, what)
+}
+
+// If none of the order that was shown remains, its number may be another's, since numbering starts
+// again when the saved holds are erased.
+pub action release_order(number: OrderNumber, shown: List<Machine>) {
+  overlap if running
+
+  released = @store.change(saved => {
+    if saved.has_any_of(shown) { saved.release_order(sample_hall, number) } else { [] }
+  })
+
+  await report_release(released, "order {number}")
+}
+
+fn report_release(released: [Machine], what: Str) {
   seen = @last_seen
-  released = @store.change(saved => saved.release(sample_hall, saved.names_now(names, seen)))
-  what = match released {
-    [] => return
-    [only] => only.server.name
-    else => "{released.size} holds"
+  if released.is_empty() {
+    toasts.show("Nothing was released, because what you chose had already gone.", kind: :error)
+  } else if await toasts.show_with_button("Released {what}.", "Undo") {
+    for group in groups(released) { bring_back(@last_seen.with_marks_now(group.holds, seen)) }
   }
-
-  await offer_undo(released, what)
 }
 
-pub action release_order(number: OrderNumber) {
-  overlap if running
-
-  released = @store.change(saved => saved.release_order(sample_hall, number))
-  if not released.is_empty() { await offer_undo(released, "order {number}") }
-}
-
-fn offer_undo(released: [Machine], what: Str) {
+// Brings back one hold, or several of an order together, unless any of their positions has gone.
+fn bring_back(machines: [Machine]) {
   seen = @last_seen
-  if await toasts.show_with_button("Released {what}.", "Undo") {
-    for group in groups(released) { add(@last_seen.with_marks_now(group.holds, seen)) }
+  @store.change(
+    saved => saved.hold(sample_hall, saved.with_marks_now(machines, seen))
+  ) catch refused {
+    preface = match refused.machine.order {
+      some(number) if machines.size > 1 => "None of order {number} came back. "
+      else => ""
+    }
+
+    toasts.show("{preface}{refusal(refused.machine)}", kind: :error)
   }
 }
 

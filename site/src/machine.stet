@@ -19,9 +19,20 @@ pub data Machine {
   cables: List<Cable>,
   kind: Kind,
   order: OrderNumber? = none,  // A machine has this only if it was held as part of an order.
+  serial: Serial = 0,
 }
 
 pub Machine is Json
+
+// Each press of Hold or Hold order has the next serial. It's 0 for a machine that isn't held, and
+// for a hold that was saved before there were serials.
+pub type Serial = Int where it >= 0
+
+// A hold keeps this through any rename, release or Undo, and no other hold ever has it.
+pub data HoldId { serial: Serial, rack: RackId, slot: Slot }
+pub HoldId is Json
+
+pub fn Machine.id(self) -> HoldId { HoldId { serial: @serial, rack: @rack, slot: @slot } }
 
 pub fn Machine.top(self) -> Int { @slot + @server.height - 1 }
 
@@ -55,4 +66,6 @@ pub fn Machine.is_hold(self) -> Bool { @kind == :held and not @server.apart_from
 
 // A name alone won't tell, since it may have passed to another hold. The marks aren't compared,
 // since they change when a rival is renamed.
-pub fn Machine.is_same_as(self, other: Machine) -> Bool { @with_marks([]) == other.with_marks([]) }
+pub fn Machine.is_same_as(self, other: Machine) -> Bool {
+  @id() == other.id() and @with_marks([]) == other.with_marks([])
+}

@@ -1,10 +1,11 @@
 // What a new name does to the holds. Keeping apart goes by name, so the marks have to follow it.
 import json { Json }
 import ./hall { Hall }
-import ./machine { Machine }
+import ./machine { HoldId, Machine }
 import ./server { Server }
 
-pub data Rename { from: Text, to: Text }
+// `hold` is none in a rename that was saved before holds had ids.
+pub data Rename { from: Text, to: Text, hold: HoldId? = none }
 pub Rename is Json
 
 pub fn Rename.name_after(self, name: Text) -> Text {

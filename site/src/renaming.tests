@@ -73,7 +73,7 @@ test "names that were seen earlier follow their holds, even through a swap" {
 
 test "holds that were released together keep their marks on each other" {
   var saved = Saved { holds: [marking("a", [], 0), marking("b", ["a"], 1), marking("c", [], 2)] }
-  released = saved.release(base, ["a", "b"])
+  released = saved.release_shown(base, saved.holds[..2].list())
   seen = copy saved
   saved.rename(base, saved.holds[0], "a")
   saved.rename(base, saved.holds[0], "c")

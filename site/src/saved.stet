@@ -4,9 +4,10 @@ import ./draft { host_name, problem_with }
 import ./floor { RackId, Racks }
 import ./hall { Hall }
 import ./lemmas
-import ./machine { Cable, Machine, OrderNumber }
+import ./machine { Cable, Machine, OrderNumber, Serial }
 import ./renaming { Rename }
 import ./rules { is_sound }
+import ./server { Server }
 
 part proofs/saved
 
@@ -19,6 +20,7 @@ pub data Saved {
   last_order: Int where it >= 0 = 0,
   // Every rename so far, oldest first. A form or an Undo in any tab may still have the old names.
   renames: List<Rename> = [],
+  last_serial: Serial = 0,
 }
 
 pub Saved is Json
@@ -69,6 +71,16 @@ pub fn Saved.left_out(self, base: Hall) -> List<Machine> {
   hall = @placed_in(base)
   all = (@set_aside + @holds).map(it => it.as_hold())
   all.filter(it => not hall.machines.has(it))
+}
+
+// Gives machines that are about to be held a serial that no earlier hold has had.
+pub fn Saved.stamp(edit self, machines: [Machine]) -> List<Machine> {
+  claim @last_serial > old @last_serial
+  claim identical(self, Saved { ..old self, last_serial: @last_serial })
+  claim result == machines.map(it => Machine { ..it, serial: @last_serial })
+
+  @last_serial = @last_serial.checked_add(1) else out_of_numbers()
+  machines.map(it => Machine { ..it, serial: @last_serial })
 }
 
 // Holds all of the machines or none. Another tab may have taken a position since it was offered.
@@ -134,10 +146,49 @@ fn Saved.next_order(self) -> OrderNumber {
   max(@last_order, highest).checked_add(1) else out_of_numbers()
 }
 
-fn out_of_numbers() -> never { panic("no order can follow the number that's saved") }
+fn out_of_numbers() -> never { panic("no number can follow the one that's saved") }
 
-// Returns the holds that were released.
-pub fn Saved.release(edit self, base: Hall, names: [Text]) -> List<Machine> {
+// Releases those that remain of the holds that a tab showed, and returns them.
+pub fn Saved.release_shown(edit self, base: Hall, shown: [Machine]) -> List<Machine> {
+  require base.holds().is_empty()
+
+  spec before = standing(old @holds, base)
+  spec chosen = shown.map(it => (old self).under_latest_name(it))
+  claim never panics
+  claim result == before.filter(it => is_among(it, chosen))
+  claim @holds == before.filter(it => not is_among(it, chosen))
+  claim @is_intact(base) and @last_order == old @last_order
+  claim every hold: Machine {
+    if (old self).has(hold) { @has(hold) or result.has(hold) }
+  }
+
+  // Whatever names have changed hands, no other hold is taken.
+  claim every hold in result {
+    shown.any(it => it.serial == hold.serial and it.rack == hold.rack and it.slot == hold.slot)
+  }
+
+  hall = @placed_in(base)
+  wanted = shown.map(it => @under_latest_name(it))
+  proof holds_come_back(hall, base, before)
+  proof names_pick_out(base, before, it => is_among(it, wanted))
+  @release(base, hall.holds().filter(it => is_among(it, wanted)).map(it => it.server.name))
+}
+
+pub fn Saved.has_any_of(self, shown: [Machine]) -> Bool {
+  shown.any(it => is_among(@under_latest_name(it), @holds))
+}
+
+fn is_among(hold: Machine, holds: [Machine]) -> Bool { holds.any(it => it.is_same_as(hold)) }
+
+fn Saved.under_latest_name(self, hold: Machine) -> Machine {
+  claim result.id() == hold.id()
+
+  rename = @renames.last_where(it => it.hold == hold.id()) else return hold
+  Machine { ..hold, server: Server { ..hold.server, name: rename.to } }
+}
+
+// This is private, since the names that a tab has may have passed to other holds.
+fn Saved.release(edit self, base: Hall, names: [Text]) -> List<Machine> {
   require base.holds().is_empty()
 
   spec before = standing(old @holds, base)
@@ -185,7 +236,7 @@ pub fn Saved.release_order(edit self, base: Hall, number: OrderNumber) -> List<M
 
   hall = @placed_in(base)
   proof holds_come_back(hall, base, before)
-  proof names_pick_out_order(base, before, number)
+  proof names_pick_out(base, before, it => it.order == number)
   @release(base, hall.holds().filter(it => it.order == number).map(it => it.server.name))
 }
 
@@ -211,7 +262,7 @@ pub fn Saved.rename(edit self, base: Hall, seen: Machine, typed: Str) {
     @holds == before.map(it => Rename { from, to }.hold_after(it))
       and @is_intact(base)
       and @set_aside == (old self).left_out(base)
-      and @renames == old @renames + [Rename { from, to }]
+      and @renames == old @renames + [Rename { from, to, hold: seen.id() }]
   }
 
   claim @last_order == old @last_order
@@ -224,7 +275,7 @@ pub fn Saved.rename(edit self, base: Hall, seen: Machine, typed: Str) {
   hall = @placed_in(base)
   proof holds_come_back(hall, base, before)
   hold = hall.holds().first_where(it => it.is_same_as(seen)) else fail NotRenamed.gone
-  rename = Rename { from: hold.server.name, to: host_name(typed) }
+  rename = Rename { from: hold.server.name, to: host_name(typed), hold: hold.id() }
   if rename.to == rename.from { return }
   if problem_with(rename.to, hall) is some(problem) { fail NotRenamed.bad_name(problem) }
   if hall.first_to_mark(rename.to) is some(marker) { fail NotRenamed.reserved(marker) }

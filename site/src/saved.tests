@@ -66,3 +66,14 @@ test "holds that were saved before there were orders open as single holds" {
     + `,"rack":0,"slot":1,"cables":[],"kind":"held"}],"set_aside":[]}`
   expect json.decode<Saved>(text) == Saved { holds: [held(plain("a"), 0, 1)] }
 }
+
+test "a hold that was saved before there were serials is told from one that takes its place" {
+  (base, shown) = (hall_of([plain_rack]), held(plain("a"), 0, 1))
+  var saved = Saved { holds: [shown] }
+  saved.rename(base, shown, "b")
+  expect saved.release_shown(base, [shown]) == [held(plain("b"), 0, 1)]
+
+  again = saved.stamp([held(plain(each("a", "b")), 0, 1)])
+  saved.hold(base, again)
+  expect saved.release_shown(base, [shown]).is_empty() and saved.holds == again
+}

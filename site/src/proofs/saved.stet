@@ -56,13 +56,13 @@ proof fn start_is_sound(racks: Racks, present: [Machine], added: [Machine], coun
   }
 }
 
-// No two holds have one name, so the names of an order's servers pick out no other.
-proof fn names_pick_out_order(base: Hall, holds: [Machine], number: OrderNumber) {
+// No two holds have one name, so the names of some of them pick out no other.
+proof fn names_pick_out(base: Hall, holds: [Machine], is_chosen: fn(Machine) -> Bool) {
   require is_sound(base.racks, base.machines + holds)
 
-  spec names = holds.filter(it => it.order == number).map(it => it.server.name)
-  claim holds.filter(it => names.has(it.server.name)) == holds.filter(it => it.order == number)
-  claim without(holds, names) == holds.filter(it => it.order != number)
+  spec names = holds.filter(is_chosen).map(it => it.server.name)
+  claim holds.filter(it => names.has(it.server.name)) == holds.filter(is_chosen)
+  claim without(holds, names) == holds.filter(it => not is_chosen(it))
 
   prove every later in 0..holds.size {
     every earlier in 0..later { holds[earlier].server.name != holds[later].server.name }
@@ -70,7 +70,7 @@ proof fn names_pick_out_order(base: Hall, holds: [Machine], number: OrderNumber)
     prove (base.machines + holds)[base.machines.size + later] == holds[later]
   }
 
-  prove every hold in holds { names.has(hold.server.name) == (hold.order == number) }
+  prove every hold in holds { names.has(hold.server.name) == is_chosen(hold) }
 }
 
 // Under a name that's free, and that nothing has marked, the holds are all read back.
