@@ -1,19 +1,9 @@
 import test_tabs { BrowserTab, css, open_tab }
-import ./steps { ask_for, limit_field, planned, work_order_rows }
+import ./steps { ask_for, limit_field, marks, planned, tab_with_twin_form, work_order_rows }
 
 with test_tabs
 
 fn hold_best(tab: BrowserTab) { tab.click(css(".best header button")) }
-
-fn marks(tab: BrowserTab) -> List<Text> { tab.texts(css(".chip")).map(chip => chip.cut(' ').0) }
-
-fn tab_with_twin_form() -> BrowserTab {
-  tab = open_tab("/")
-  tab.click("Web")
-  tab.click("Hold A2 U31")
-  tab.click("Place a twin of web-124")
-  tab
-}
 
 test "each twin is kept apart from those before it, until a preset is chosen" {
   tab = tab_with_twin_form()

@@ -1,6 +1,6 @@
 // Steps and questions that the page tests share.
 import csv
-import test_tabs { BrowserTab, css, open_tab }
+import test_tabs { BrowserTab, css, open_tab, wait }
 
 pub const limit_field = "Most lost with one rack"
 
@@ -29,15 +29,23 @@ pub fn work_order_rows(tab: BrowserTab, columns: [Str]) -> List<Text> {
   rows[1..].map(row => wanted.map(at => copy row[at]).join("|"))
 }
 
-// web-124 is at A2 U31, and its twin web-125 is at A7 U5.
-pub fn tab_with_pair() -> BrowserTab {
+// web-124 is at A2 U31, and the form is its twin's.
+pub fn tab_with_twin_form() -> BrowserTab {
   tab = open_tab("/")
   tab.click("Web")
   tab.click("Hold A2 U31")
   tab.click("Place a twin of web-124")
+  tab
+}
+
+// web-124 is at A2 U31, and its twin web-125 is at A7 U5.
+pub fn tab_with_pair() -> BrowserTab {
+  tab = tab_with_twin_form()
   tab.click("Hold A7 U5")
   tab
 }
+
+pub fn marks(tab: BrowserTab) -> List<Text> { tab.texts(css(".chip")).map(chip => chip.cut(' ').0) }
 
 pub fn finalists(tab: BrowserTab) -> List<Text> { tab.texts(css(".position")) }
 
@@ -51,4 +59,22 @@ pub fn unheard(tab: BrowserTab, steps: fn(BrowserTab)) {
   elsewhere.store(:local, "holds", tab.stored(:local, "holds"))
   steps(elsewhere)
   tab.store(:local, "holds", elsewhere.stored(:local, "holds"), is_heard: false)
+}
+
+// The tab hears of all that it missed at once, as when Back returns to it.
+pub fn come_back(tab: BrowserTab) {
+  tab.hide()
+  tab.show()
+}
+
+// A press that came sooner after another might be taken for half of a double click.
+pub fn release(tab: BrowserTab, name: Str) {
+  wait(1s)
+  tab.click("Release {name}")
+}
+
+pub fn undo(tab: BrowserTab, released: Str) {
+  wait(1s)
+  at = tab.texts(css(".toast")).find_where(it => it.starts_with("Released {released}.")) else panic("there's no such Undo")
+  tab.click(css(".toast:nth-child({at + 1}) button", text: "Undo"))
 }

@@ -1,0 +1,40 @@
+// Marks that are in a form, or awaiting Undo, follow a rename whatever is released in between.
+import test_tabs { css, open_tab }
+import ./steps {
+  come_back, finalists, marks, marks_of_holds, release, rename, tab_with_pair, tab_with_twin_form,
+  undo, unheard,
+}
+
+with test_tabs
+
+test "Undo brings a twin back apart from its original, which came back first and was renamed" {
+  tab = tab_with_pair()
+  release(tab, "web-124")
+  release(tab, "web-125")
+  undo(tab, "web-124")
+  rename(tab, "web-124", "www-01")
+  undo(tab, "web-125")
+  if each(false, true) { tab.reload() }
+  expect tab.texts(css(".hold > small")).last() == "Apart from www-01"
+  expect marks_of_holds(tab) == ["web-125|www-01", "www-01|"]
+  tab.click("Place a twin of www-01")
+  expect finalists(tab) == ["B2 U7", "B5 U16", "B8 U3"]
+}
+
+test "a twin's form follows its original, which came back and was renamed while the tab was away" {
+  tab = tab_with_twin_form()
+  other = open_tab("/", browser: "elsewhere")
+  other.store(:local, "holds", tab.stored(:local, "holds"))
+  release(other, "web-124")
+  tab.store(:local, "holds", other.stored(:local, "holds"))
+  undo(other, "web-124")
+  rename(other, "web-124", "www-01")
+  tab.store(:local, "holds", other.stored(:local, "holds"), is_heard: false)
+  expect marks(tab) == ["web-124"]
+
+  come_back(tab)
+  expect marks(tab) == ["www-01"]
+    and tab.has_text(css(".headline"), "web-125 fits in 286 positions")
+  tab.click(css("#rack-1"))
+  expect tab.is_visible("Why web-125 can't go here")
+}
