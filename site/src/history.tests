@@ -73,3 +73,22 @@ test "a tab that's out of date releases just the servers that were chosen in it"
   expect released == now.listed.filter(it => chosen.has(it)).map(it => now.servers[it])
   expect now.saved.holds == now.listed.filter(it => not chosen.has(it)).map(it => now.servers[it])
 }
+
+test "a mark that's in no listed hold follows its server, whatever is released or brought back" (
+  heard: List<Deed>,
+  unheard: List<Deed>,
+) {
+  tab = history_of_two().after(heard)
+  now = tab.after(unheard)
+  for number, marked in tab.servers {
+    // A name means the listed server that has it, or else the one released server that had it.
+    name = marked.server.name
+    if not tab.listed.has(number) and tab.servers.count(it => it.server.name == name) > 1 {
+      continue
+    }
+
+    // While a server is away, a new hold with its name is taken for it.
+    if not now.listed.has(number) and now.servers.size > tab.servers.size { continue }
+    expect now.saved.name_now(name, tab.saved) == now.servers[number].server.name
+  }
+}
