@@ -1,8 +1,8 @@
 // Marks that are in a form, or awaiting Undo, follow a rename whatever is released in between.
 import test_tabs { css, open_tab }
 import ./steps {
-  come_back, finalists, marks, marks_of_holds, release, rename, tab_with_pair, tab_with_twin_form,
-  undo, unheard,
+  finalists, marks, marks_of_holds, release, rename, tab_with_pair, tab_with_twin_form, undo,
+  unheard,
 }
 
 with test_tabs
@@ -29,10 +29,9 @@ test "a twin's form follows its original, which came back and was renamed while 
   tab.store(:local, "holds", other.stored(:local, "holds"))
   undo(other, "web-124")
   rename(other, "web-124", "www-01")
-  tab.store(:local, "holds", other.stored(:local, "holds"), is_heard: false)
-  expect marks(tab) == ["web-124"]
 
-  come_back(tab)
+  // The tab hears of both at once, as it does when Back returns to it.
+  tab.store(:local, "holds", other.stored(:local, "holds"))
   expect marks(tab) == ["www-01"]
     and tab.has_text(css(".headline"), "web-125 fits in 286 positions")
   tab.click(css("#rack-1"))

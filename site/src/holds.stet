@@ -24,7 +24,7 @@ pub live is_unsaved = @store.has_failed
 pub fn add(machine: Machine) -> Bool {
   seen = @last_seen
   @store.change(saved => {
-    stamped = saved.stamp(saved.with_marks_now([machine], seen))
+    stamped = saved.stamp(saved.with_marks_now([machine], seen, []))
     saved.hold(sample_hall, stamped)
   }) catch refused {
     toasts.show(refusal(refused.machine), kind: :error)
@@ -38,7 +38,7 @@ pub fn add(machine: Machine) -> Bool {
 pub fn add_order(plan: Plan) -> OrderNumber? {
   seen = @last_seen
   @store.change(saved => {
-    stamped = saved.stamp(saved.with_marks_now(plan.placed, seen))
+    stamped = saved.stamp(saved.with_marks_now(plan.placed, seen, plan.placed))
     saved.hold_order(sample_hall, stamped)
   }) catch refused {
     toasts.show("None of the order was held. {refusal(refused.machine)}", kind: :error)
@@ -79,15 +79,14 @@ fn report_release(released: [Machine], what: Str) {
   if released.is_empty() {
     toasts.show("Nothing was released, because what you chose had already gone.", kind: :error)
   } else if await toasts.show_with_button("Released {what}.", "Undo") {
-    for group in groups(released) { bring_back(@last_seen.with_marks_now(group.holds, seen)) }
+    for group in groups(released) { bring_back(group.holds, released, seen) }
   }
 }
 
 // Brings back one hold, or several of an order together, unless any of their positions has gone.
-fn bring_back(machines: [Machine]) {
-  seen = @last_seen
+fn bring_back(machines: [Machine], released: [Machine], seen: Saved) {
   @store.change(
-    saved => saved.hold(sample_hall, saved.with_marks_now(machines, seen))
+    saved => saved.hold(sample_hall, saved.with_marks_now(machines, seen, released))
   ) catch refused {
     preface = match refused.machine.order {
       some(number) if machines.size > 1 => "None of order {number} came back. "

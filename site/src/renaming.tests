@@ -77,5 +77,30 @@ test "holds that were released together keep their marks on each other" {
   seen = copy saved
   saved.rename(base, saved.holds[0], "a")
   saved.rename(base, saved.holds[0], "c")
-  expect saved.with_marks_now(released, seen) == released
+  expect saved.with_marks_now(released, seen, released) == released
+
+  newcomer = saved.stamp([marking("a", [], 2, slot: 9)])
+  saved.hold(base, newcomer)
+  saved.rename(base, newcomer[0], "x")
+  expect saved.with_marks_now(released[1..], seen, released) == released[1..]
+}
+
+test "a mark follows a server that's placed again, unless the first hold comes back too" {
+  first = marking("a", [], 0)
+  var saved = Saved { holds: [first] }, seen = copy saved
+  _ = saved.release_shown(base, [first])
+  if each(false, true) { seen = copy saved }
+  again = saved.stamp([marking("a", [], 1)])
+  saved.hold(base, again)
+  saved.rename(base, again[0], "x")
+  expect saved.name_now("a", seen) == "x"
+
+  saved.hold(base, [first])
+  expect saved.name_now("a", seen) == "a"
+}
+
+test "a mark follows a rename that an earlier page saved" {
+  seen = Saved { holds: [marking("a", [], 0)] }
+  saved = Saved { holds: [marking("x", [], 0)], renames: [Rename { from: "a", to: "x" }] }
+  expect saved.name_now("a", seen) == "x"
 }

@@ -4,7 +4,7 @@ import ./draft { host_name, problem_with }
 import ./floor { RackId, Racks }
 import ./hall { Hall }
 import ./lemmas
-import ./machine { Cable, Machine, OrderNumber, Serial }
+import ./machine { Cable, HoldId, Machine, OrderNumber, Serial }
 import ./renaming { Rename }
 import ./rules { is_sound }
 import ./server { Server }
@@ -288,24 +288,58 @@ pub fn Saved.rename(edit self, base: Hall, seen: Machine, typed: Str) {
   @renames.push(rename)
 }
 
-// What the hold that had this name in `seen` is called now. Any other name stays as it is.
+// What the server that this name meant in `seen` is called now. It may have been released by then,
+// and brought back since. While it's away, a new hold with its name is that server placed again.
 pub fn Saved.name_now(self, name: Text, seen: Saved) -> Text {
   // There are fewer renames than were seen if the saved text has been erased since.
   if @renames.size <= seen.renames.size { return name }
-  if not seen.holds.any(it => it.server.name == name) { return name }
+  renames = @renames[seen.renames.size..]
+  if not renames.any(it => it.from == name) { return name }
 
+  first_names = @first_names_since(seen, renames)
   var current = copy name
-  for rename in @renames[seen.renames.size..] { current = rename.name_after(current) }
+  var meant = first_names.keys().first_where(id => first_names.get(id) == name and not seen.predates(id))
+  for rename in renames {
+    if rename.from != current { continue }
+    if rename.hold is some(id) and id != meant {
+      is_placed_again = seen.predates(id) and first_names.get(id) == current
+      if not is_placed_again or @holds.any(it => it.id() == meant) { continue }
+    }
+
+    (meant, current) = (rename.hold, rename.to)
+  }
+
   current
+}
+
+fn Saved.predates(self, id: HoldId) -> Bool { id.serial > @last_serial }
+
+// The name that each hold had in `seen`, or came into the list with since. Those in `seen` are first.
+fn Saved.first_names_since(self, seen: Saved, renames: [Rename]) -> Map<HoldId, Text> {
+  var names = Map.of(seen.holds, it => (it.id(), it.server.name))
+  for rename in renames {
+    if rename.hold is some(id) and not names.has(id) { names[id] = rename.from }
+  }
+
+  for hold in @holds {
+    if not names.has(hold.id()) { names[hold.id()] = hold.server.name }
+  }
+
+  names
 }
 
 pub fn Saved.names_now(self, names: [Text], seen: Saved) -> List<Text> {
   Set.of(names.map(it => @name_now(it, seen))).keys()
 }
 
-// Machines that are about to be held, with their marks brought up to date since `seen`.
-pub fn Saved.with_marks_now(self, machines: [Machine], seen: Saved) -> List<Machine> {
-  machines.map(it => it.with_marks(@names_now(it.server.apart_from, seen)).as_hold())
+// Machines that are about to be held, with their marks brought up to date since `seen`. A mark on
+// one that was planned or released `together` with them stays, whoever has had its name meanwhile.
+pub fn Saved.with_marks_now(self, machines: [Machine], seen: Saved, together: [Machine]) -> List<Machine> {
+  kept = Set.of(together.map(it => it.server.name))
+  machines.map(machine => {
+    names = machine.server.apart_from.map(it => if kept.has(it) { it } else { @name_now(it, seen) })
+    machine.with_marks(Set.of(names).keys()).as_hold()
+  })
 }
 
 // Erases holds that were left out, once the operator has seen them.

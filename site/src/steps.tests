@@ -61,12 +61,6 @@ pub fn unheard(tab: BrowserTab, steps: fn(BrowserTab)) {
   tab.store(:local, "holds", elsewhere.stored(:local, "holds"), is_heard: false)
 }
 
-// The tab hears of all that it missed at once, as when Back returns to it.
-pub fn come_back(tab: BrowserTab) {
-  tab.hide()
-  tab.show()
-}
-
 // A press that came sooner after another might be taken for half of a double click.
 pub fn release(tab: BrowserTab, name: Str) {
   wait(1s)
