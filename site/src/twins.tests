@@ -1,7 +1,9 @@
 // A twin's form is kept apart from twins that appear after it was filled.
-import test_tabs { BrowserTab, css, open_tab }
+import random
+import test_tabs { BrowserTab, css, open_tab, wait }
 import ./steps {
-  finalists, marks, marks_of_holds, release, tab_with_pair, tab_with_twin_form, undo, unheard,
+  finalists, marks, marks_of_holds, release, rename, tab_with_pair, tab_with_twin_form, undo,
+  unheard,
 }
 
 with test_tabs
@@ -58,4 +60,60 @@ test "so does Hold order" {
   tab.click("Hold order")
   expect marks_of_holds(tab)[2..]
     == ["web-126|web-124; web-125", "web-127|web-124; web-125; web-126"]
+}
+
+type Deed = hold_twin | hold_unrelated | rename | release_and_undo | remove_mark
+data Held { name: Text, is_twin: Bool = true, is_removed: Bool = false }
+
+fn due_marks(model: [Held]) -> List<Text> {
+  model.filter(it => it.is_twin and not it.is_removed).map(it => it.name).sorted()
+}
+
+// Opening tabs is slow, so this has a few long sessions in place of many generated ones.
+test "whatever another tab does, a twin is apart from all the others but those that were removed" {
+  set_time_limit(120s)
+  var dice = random.new(each(1, 2, 3)), model: List<Held> = [Held { name: "web-124" }]
+  (tab, other) = (tab_with_twin_form(), open_tab("/", browser: "elsewhere"))
+  other.store(:local, "holds", tab.stored(:local, "holds"))
+  for number in 0..14 {
+    (at, name) = (dice.below(model.size), "new-{number}")
+    deed = if number is 0 | 13 { Deed.hold_twin } else { Deed.all[dice.below(Deed.all.size)] }
+    match deed {
+      :hold_twin | :hold_unrelated => {
+        other.click(if deed == :hold_twin { "Place a twin of {model[0].name}" } else { "Web" })
+        other.type("Name", name)
+        other.click(css(".finalist:nth-child(3) header button"))
+        model.push(Held { name, is_twin: deed == :hold_twin })
+      }
+      :rename => {
+        rename(other, model[at].name, name)
+        model[at].name = name
+      }
+      :release_and_undo => {
+        release(other, model[at].name)
+        tab.store(:local, "holds", other.stored(:local, "holds"))
+        undo(other, model[at].name)
+      }
+      :remove_mark => {
+        tab.store(:local, "holds", other.stored(:local, "holds"))
+        if marks(tab).has(model[at].name) { tab.click("Remove: {model[at].name}") }
+        model[at].is_removed = true
+      }
+    }
+
+    wait(6s)  // The toasts have gone by now.
+    if number < 13 and dice.below(2) == 0 {
+      tab.store(:local, "holds", other.stored(:local, "holds"))
+      expect marks(tab).sorted() == due_marks(model)
+    }
+  }
+
+  // The first press is refused if a hold that the tab hasn't heard of is in the way.
+  tab.store(:local, "holds", other.stored(:local, "holds"), is_heard: false)
+  for _ in 0..2 {
+    if not tab.is_visible("Release web-125") { tab.click(css(".best header button")) }
+    wait(1s)
+  }
+
+  expect tab.texts(css(".hold:last-child span.name")).sorted() == due_marks(model)
 }
