@@ -23,13 +23,13 @@ claim never uses Storage.set except [
 ]
 
 // Nothing is held until "Keep apart from" is understood.
-claim before holds.add(_) { draft.is_understood returned true }
+claim before holds.add(_, _) { draft.is_understood returned true }
 
 // The same goes for an order, and a plan that falls short is never held.
-claim before holds.add_order(plan) { draft.is_understood returned true and plan.unplaced is none }
+claim before holds.add_order(plan, _) { draft.is_understood returned true and plan.unplaced is none }
 
 // Only Undo brings back an earlier hold.
-claim before holds.bring_back(_) { toasts.show_with_button(_, "Undo") returned true }
+claim before holds.bring_back(_, _, _) { toasts.show_with_button(_, "Undo") returned true }
 
 view Page() {
   <div class="page">

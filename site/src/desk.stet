@@ -1,5 +1,6 @@
 // The server or the order that's being placed, and what the search makes of it.
 import widgets/toasts
+import ./catch_up { caught_up }
 import ./diagnosis { diagnose }
 import ./draft { Draft, Field, free_name, host_name, is_understood }
 import ./floor { RackId }
@@ -22,13 +23,18 @@ pub var times_filled = 0
 // The saved holds as they were when the form's marks were last brought up to date.
 var marked_against = holds.last_seen
 
-// The form stays apart from a hold that's renamed, in this tab or another.
-task follow_renames {
+// The form stays apart from a hold that's renamed, and a twin's from each twin that appears,
+// whichever tab it was done in.
+task follow_holds {
   restart on holds.last_seen
 
+  update_form()
+}
+
+fn update_form() {
   (now, before) = (holds.last_seen, @marked_against)
   @marked_against = now
-  @draft.apart_from = now.names_now(@draft.apart_from, before)
+  @draft = caught_up(@draft, before, now, holds.hall)
 
   // The field's own copy of its text can't be rewritten, so a name that was typed becomes a mark.
   typed = host_name(@rival_query)
@@ -77,7 +83,7 @@ pub fn set_how_many(typed: Str) { @draft.how_many = typed }
 
 pub fn set_most_lost(typed: Str) { @draft.most_lost = typed }
 
-pub fn set_apart_from(names: List<Text>) { @draft.apart_from = names }
+pub fn set_apart_from(names: List<Text>) { @draft = @draft.with_chosen_marks(names) }
 
 pub fn set_rival_query(typed: Str) { @rival_query = typed }
 
@@ -87,7 +93,7 @@ pub fn start_from(preset: Preset) { fill_form(draft_like(preset.server())) }
 pub fn start_twin_of(original: Server) {
   rivals = holds.hall.rivals_of(original).map(it => it.server.name)
   names = Set.of(original.apart_from + rivals + [original.name])
-  fill_form(Draft { ..draft_like(original), apart_from: names.keys(), is_twin: true })
+  fill_form(Draft { ..draft_like(original), apart_from: names.keys(), twin_of: original.name })
 }
 
 fn fill_form(take filled: Draft) {
@@ -99,17 +105,23 @@ fn fill_form(take filled: Draft) {
 // Returns false, and leaves the form as it was, if the hold is refused.
 pub fn hold(machine: Machine) -> Bool {
   if not check_rival_query() { return false }
-  if not holds.add(machine) { return false }
+  if not holds.add(machine, @draft) { return false }
   toasts.show("Holding {wording.position_of(machine)} for {machine.server.name}.", kind: :success)
-  @draft = @draft.after_holding(machine.server.name, holds.hall)
+  move_on_from([machine])
   true
 }
 
 pub fn hold_order(shown: Plan) {
   if shown.unplaced is not none or not check_rival_query() { return }
-  number = holds.add_order(shown) else return
+  number = holds.add_order(shown, @draft) else return
   toasts.show("Holding {shown.placed.size} servers as order {number}.", kind: :success)
-  for machine in shown.placed {
+  move_on_from(shown.placed)
+}
+
+// The form catches up first, so that a new mark doesn't follow a rename that came before it.
+fn move_on_from(held: [Machine]) {
+  update_form()
+  for machine in held {
     @draft = @draft.after_holding(machine.server.name, holds.hall)
   }
 }

@@ -1,6 +1,7 @@
 // What's been typed into the form, which may not describe a server yet.
 import text_search
 import ./hall { Hall }
+import ./machine { Machine }
 import ./order { Count, Order }
 import ./server { Server, max_cables, max_depth, max_draw, max_height, max_reach, max_weight }
 
@@ -22,7 +23,9 @@ pub data Draft {
   name: Text,
   numbers: [Text; 7],  // This has the text of each Field, in order.
   apart_from: List<Text>,
-  is_twin: Bool = false,  // "Place a twin" filled the form, though it may have been edited since.
+  // The original, if "Place a twin" filled the form, though it may have been edited since.
+  twin_of: Text? = none,
+  unmarked: List<Text> = [],  // The operator has removed these marks.
   how_many: Text = "1",
   most_lost: Text = "",
 }
@@ -37,6 +40,8 @@ pub fn Draft.new(server: Server) -> Draft {
     apart_from: server.apart_from,
   }
 }
+
+pub fn Draft.is_twin(self) -> Bool { @twin_of is not none }
 
 pub fn Draft.number(self, field: Field) -> Int? {
   claim if result is some(number) { field.least <= number <= field.most }
@@ -55,7 +60,7 @@ pub fn Draft.count(self) -> Count? { Count.of(try whole_number(@how_many.trim())
 
 // Twins are all kept apart, so their limit is always 1.
 pub fn Draft.limit(self) -> Count? {
-  if @is_twin { 1 } else { Count.of(try whole_number(@most_lost.trim())) }
+  if @is_twin() { 1 } else { Count.of(try whole_number(@most_lost.trim())) }
 }
 
 pub fn Draft.is_limit_wrong(self) -> Bool { @limit() is none and not @most_lost.is_blank() }
@@ -91,17 +96,50 @@ pub fn Draft.with_mark(self, name: Text) -> Draft {
   if @apart_from.has(name) { self } else { Draft { ..self, apart_from: @apart_from + [name] } }
 }
 
+// The operator has picked or removed a mark, which leaves these.
+pub fn Draft.with_chosen_marks(self, names: List<Text>) -> Draft {
+  unmarked = (@unmarked + @apart_from).filter(it => not names.has(it))
+  Draft { ..self, apart_from: names, unmarked }
+}
+
+// Marks the holds that have appeared and that "Place a twin" would mark now, unless they're unmarked.
+pub fn Draft.with_twins(self, appeared: [Machine], hall: Hall) -> Draft {
+  claim result == Draft { ..self, apart_from: result.apart_from }
+  claim every name in @apart_from { result.apart_from.has(name) }
+
+  // No twin is missed, whichever of the two marked the other.
+  claim every hold in appeared {
+    if @twin_of is some(original) and not @unmarked.has(hold.server.name) and are_rivals(hold, original, hall) {
+      result.apart_from.has(hold.server.name)
+    }
+  }
+
+  // A mark that was removed stays removed, and a form that isn't a twin's gains none.
+  claim every name in result.apart_from { @apart_from.has(name) or (@is_twin() and not @unmarked.has(name)) }
+
+  original = @twin_of else return self
+  twins = appeared.filter(it => are_rivals(it, original, hall)).map(it => it.server.name)
+  added = twins.filter(it => not @apart_from.has(it) and not @unmarked.has(it))
+  Draft { ..self, apart_from: @apart_from + added }
+}
+
+// The original is known by its name, since it may have been released.
+fn are_rivals(hold: Machine, original: Text, hall: Hall) -> Bool {
+  hold.server.apart_from.has(original)
+    or hall.machines.any(it => it.server.name == original and it.server.apart_from.has(hold.server.name))
+}
+
 // The form keeps its figures and moves on to the next name, ready for another of the same.
 pub fn Draft.after_holding(self, held: Text, hall: Hall) -> Draft {
-  claim result.numbers == @numbers and result.is_twin == @is_twin
+  claim result.numbers == @numbers and result.twin_of == @twin_of
 
   // A twin's form gains a mark for the held server. No other mark comes or goes.
   claim every name: Text {
-    result.apart_from.has(name) == (@apart_from.has(name) or (@is_twin and name == held))
+    result.apart_from.has(name) == (@apart_from.has(name) or (@is_twin() and name == held))
   }
 
   next = Draft { ..self, name: free_name(held, hall) }
-  if @is_twin { next.with_mark(held) } else { next }
+  if @is_twin() { next.with_mark(held) } else { next }
 }
 
 // The machines that could be marked next. Holds come first, since a new server is most often kept
@@ -181,7 +219,7 @@ pub fn Draft.order(self, hall: Hall) -> Order? {
 
   // A twin's limit is 1, and a limit that's mistyped is never taken for none.
   claim if result is some(it) {
-    if @is_twin { it.limit == 1 } else { it.limit is not none or @most_lost.is_blank() }
+    if @is_twin() { it.limit == 1 } else { it.limit is not none or @most_lost.is_blank() }
   }
 
   if @is_limit_wrong() { return none }

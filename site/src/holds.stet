@@ -1,6 +1,8 @@
 // The tentative holds, which are kept in the browser and shared by its tabs.
 import storage
 import widgets/toasts
+import ./catch_up { as_new_holds }
+import ./draft { Draft }
 import ./groups { groups }
 import ./machine { Machine, OrderNumber }
 import ./plan { Plan }
@@ -21,11 +23,11 @@ pub live is_unreadable = @store.is_unreadable
 pub live is_unsaved = @store.has_failed
 
 // Returns false, and says so, if the position has gone.
-pub fn add(machine: Machine) -> Bool {
+pub fn add(machine: Machine, form: Draft) -> Bool {
   seen = @last_seen
   @store.change(saved => {
-    stamped = saved.stamp(saved.with_marks_now([machine], seen, []))
-    saved.hold(sample_hall, stamped)
+    machines = as_new_holds([machine], form, seen, edit saved, sample_hall)
+    saved.hold(sample_hall, machines)
   }) catch refused {
     toasts.show(refusal(refused.machine), kind: :error)
     return false
@@ -35,11 +37,11 @@ pub fn add(machine: Machine) -> Bool {
 }
 
 // Returns none, and says so, if any of the plan's positions has gone.
-pub fn add_order(plan: Plan) -> OrderNumber? {
+pub fn add_order(plan: Plan, form: Draft) -> OrderNumber? {
   seen = @last_seen
   @store.change(saved => {
-    stamped = saved.stamp(saved.with_marks_now(plan.placed, seen, plan.placed))
-    saved.hold_order(sample_hall, stamped)
+    machines = as_new_holds(plan.placed, form, seen, edit saved, sample_hall)
+    saved.hold_order(sample_hall, machines)
   }) catch refused {
     toasts.show("None of the order was held. {refusal(refused.machine)}", kind: :error)
     return none

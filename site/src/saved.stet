@@ -312,7 +312,8 @@ pub fn Saved.name_now(self, name: Text, seen: Saved) -> Text {
   current
 }
 
-fn Saved.predates(self, id: HoldId) -> Bool { id.serial > @last_serial }
+// Whether the hold was first made after these holds were saved.
+pub fn Saved.predates(self, id: HoldId) -> Bool { id.serial > @last_serial }
 
 // The name that each hold had in `seen`, or came into the list with since. Those in `seen` are first.
 fn Saved.first_names_since(self, seen: Saved, renames: [Rename]) -> Map<HoldId, Text> {

@@ -88,17 +88,17 @@ view LimitField() {
       inputmode="numeric"
       autocomplete="off"
       placeholder="No limit"
-      disabled={desk.draft.is_twin}
+      disabled={desk.draft.is_twin()}
       aria-invalid={@is_wrong}
       aria-describedby="limit-note"
-      value={if desk.draft.is_twin { "1" } else { desk.draft.most_lost }}
+      value={if desk.draft.is_twin() { "1" } else { desk.draft.most_lost }}
       on.input={desk.set_most_lost(value)}
     />
     if @is_wrong {
       <small id="limit-note" class="problem">
         "Use a whole number from 1 to {max_count}, or leave it blank."
       </small>
-    } else if desk.draft.is_twin {
+    } else if desk.draft.is_twin() {
       <small id="limit-note" class="muted">"Twins are all kept apart."</small>
     }
   </div>

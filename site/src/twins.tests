@@ -117,3 +117,23 @@ test "whatever another tab does, a twin is apart from all the others but those t
 
   expect tab.texts(css(".hold:last-child span.name")).sorted() == due_marks(model)
 }
+
+test "a new twin is marked, though it has the name of one whose mark was removed" {
+  tab = tab_with_pair()
+  tab.click("Remove: web-125")
+  other = open_tab("/")
+  release(other, "web-125")
+  hold_twin_in_a7(other)
+  expect marks(tab) == ["web-124", "web-125"]
+}
+
+test "a twin joins while the original is released, and none joins a form that isn't a twin's" {
+  tab = tab_with_pair()
+  release(tab, "web-125")
+  tab.click("Place a twin of web-124")
+  is_twin = each(true, false)
+  if not is_twin { tab.click("Web") }
+  release(tab, "web-124")
+  undo(tab, "web-125")
+  expect marks(tab).join(" ") == if is_twin { "web-124 web-125" } else { "" }
+}

@@ -1,0 +1,29 @@
+// Brings a form up to date with what any tab has done to the holds since it last saw them.
+import ./draft { Draft }
+import ./hall { Hall }
+import ./machine { Machine }
+import ./saved { Saved }
+
+// `hall` has the holds of `now` in it.
+pub fn caught_up(form: Draft, seen: Saved, now: Saved, hall: Hall) -> Draft {
+  known = Set.of(seen.holds.map(it => it.id()))
+  appeared = hall.holds().filter(it => not known.has(it.id()))
+
+  // Removing a mark from one hold says nothing about a new one that takes its name.
+  new_names = appeared.filter(it => seen.predates(it.id())).map(it => it.server.name)
+  renamed = Draft {
+    ..form,
+    apart_from: now.names_now(form.apart_from, seen),
+    twin_of: form.twin_of.map(it => now.name_now(it, seen)),
+    unmarked: now.names_now(form.unmarked, seen).filter(it => not new_names.has(it)),
+  }
+
+  renamed.with_twins(appeared, hall)
+}
+
+// The machines that a form was offered, as they're to be held now.
+pub fn as_new_holds(offered: [Machine], form: Draft, seen: Saved, edit now: Saved, base: Hall) -> List<Machine> {
+  marks = caught_up(form, seen, now, now.placed_in(base)).apart_from
+  machines = now.with_marks_now(offered, seen, offered)
+  now.stamp(machines.map(it => it.with_marks(Set.of(it.server.apart_from + marks).keys()).as_hold()))
+}
