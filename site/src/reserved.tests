@@ -1,6 +1,6 @@
 // A free name that a listed hold marks is kept for the server that had it.
-import test_tabs { css, open_tab }
-import ./steps { finalists, marks_of_holds, planned, rename, tab_with_pair }
+import test_tabs { BrowserTab, css, open_tab }
+import ./steps { ask_for, finalists, marks_of_holds, planned, rename, tab_with_pair, unheard }
 
 with test_tabs
 
@@ -81,4 +81,46 @@ test "a hold that was saved apart from itself opens without that mark" {
   expect marks_of_holds(tab) == ["web-124|", "web-125|web-124"] and tab.count(css(".left-out")) == 0
   rename(tab, "web-125", "mail-01")
   expect marks_of_holds(tab) == ["mail-01|web-124", "web-124|"]
+}
+
+// Leaves a twin in A7 that's apart from this name, which is free again.
+fn reserve(tab: BrowserTab, name: Str) {
+  tab.click("Web")
+  tab.type("Name", name)
+  tab.click("Hold A2 U31")
+  tab.click("Place a twin of {name}")
+  tab.type("Name", "twin")
+  tab.click("Hold A7 U5")
+  tab.click("Release {name}")
+}
+
+test "a suggested name that becomes reserved gives way to the next, and a typed one is held" {
+  tab = open_tab("/")
+  tab.click("Web")
+  (is_typed, is_heard) = (each(false, true), each(false, true))
+  if is_typed { tab.type("Name", "Web-124") }
+  if is_heard {
+    reserve(open_tab("/"), "web-124")
+  } else {
+    unheard(tab, other => reserve(other, "web-124"))
+  }
+
+  tab.click("Hold A2 U31")
+  if not is_typed and not is_heard {
+    expect tab.is_visible("web-124 can't be held at A2 U31, because the hall has changed.")
+    tab.click("Hold A2 U31")
+  }
+
+  expect tab.texts(css(".hold strong")) == ["twin", if is_typed { "web-124" } else { "web-125" }]
+}
+
+test "an order isn't held if one of its later names has been reserved unheard" {
+  tab = open_tab("/")
+  ask_for(tab, "GPU", 2)
+  tab.type("Name", "ml-1")
+  unheard(tab, other => reserve(other, "ml-2"))
+  tab.click("Hold order")
+  expect tab.texts(css(".hold strong")) == ["twin"]
+  tab.click("Hold order")
+  expect tab.texts(css(".hold strong")) == ["twin", "ml-1", "ml-3"]
 }
