@@ -26,7 +26,9 @@ claim never uses Storage.set except [
 claim before holds.add(_, _) { draft.is_understood returned true }
 
 // The same goes for an order, and a plan that falls short is never held.
-claim before holds.add_order(plan, _) { draft.is_understood returned true and plan.unplaced is none }
+claim before holds.add_order(plan, _) {
+  draft.is_understood returned true and plan.unplaced is none
+}
 
 // Only Undo brings back an earlier hold.
 claim before holds.bring_back(_, _, _) { toasts.show_with_button(_, "Undo") returned true }

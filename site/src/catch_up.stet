@@ -1,5 +1,5 @@
 // Brings a form up to date with what any tab has done to the holds since it last saw them.
-import ./draft { Draft }
+import ./draft { Draft, host_name }
 import ./hall { Hall }
 import ./machine { Machine }
 import ./saved { Saved }
@@ -22,8 +22,25 @@ pub fn caught_up(form: Draft, seen: Saved, now: Saved, hall: Hall) -> Draft {
 }
 
 // The machines that a form was offered, as they're to be held now.
-pub fn as_new_holds(offered: [Machine], form: Draft, seen: Saved, edit now: Saved, base: Hall) -> List<Machine> {
+pub fn as_new_holds(
+  offered: [Machine],
+  form: Draft,
+  seen: Saved,
+  edit now: Saved,
+  base: Hall,
+) -> List<Machine> {
+  // No server comes under the marks that were left for another, unless its name was typed.
+  claim if succeeds and (old now).placed_in(base) returns hall {
+    every hold in result {
+      hall.has_name(hold.server.name)
+        or hall.machines.all(it => not it.server.apart_from.has(hold.server.name))
+        or (form.is_name_typed and hold.server.name == host_name(form.name))
+    }
+  }
+
   marks = caught_up(form, seen, now, now.placed_in(base)).apart_from
   machines = now.with_marks_now(offered, seen, offered)
-  now.stamp(machines.map(it => it.with_marks(Set.of(it.server.apart_from + marks).keys()).as_hold()))
+  now.stamp(
+    machines.map(it => it.with_marks(Set.of(it.server.apart_from + marks).keys()).as_hold())
+  )
 }

@@ -75,7 +75,7 @@ pub live planned = @plan?.placed else []
 
 pub fn planned_in(rack: RackId) -> List<Machine> { @planned.filter(it => it.rack == rack) }
 
-pub fn set_name(name: Str) { @draft.name = name }
+pub fn set_name(name: Str) { (@draft.name, @draft.is_name_typed) = (name, true) }
 
 pub fn set_number(field: Field, typed: Str) { @draft.numbers[Int(field)] = typed }
 

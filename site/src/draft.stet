@@ -21,7 +21,8 @@ pub table Field | label: Str | unit: Str | least: Int | most: Int {
 
 pub data Draft {
   name: Text,
-  numbers: [Text; 7],  // This has the text of each Field, in order.
+  is_name_typed: Bool = false,  // Otherwise the page suggested it.
+  numbers: [Text; 7],           // This has the text of each Field, in order.
   apart_from: List<Text>,
   // The original, if "Place a twin" filled the form, though it may have been edited since.
   twin_of: Text? = none,
@@ -102,20 +103,25 @@ pub fn Draft.with_chosen_marks(self, names: List<Text>) -> Draft {
   Draft { ..self, apart_from: names, unmarked }
 }
 
-// Marks the holds that have appeared and that "Place a twin" would mark now, unless they're unmarked.
+// Marks the holds that have appeared and that "Place a twin" would mark now, unless they're
+// unmarked.
 pub fn Draft.with_twins(self, appeared: [Machine], hall: Hall) -> Draft {
   claim result == Draft { ..self, apart_from: result.apart_from }
   claim every name in @apart_from { result.apart_from.has(name) }
 
   // No twin is missed, whichever of the two marked the other.
   claim every hold in appeared {
-    if @twin_of is some(original) and not @unmarked.has(hold.server.name) and are_rivals(hold, original, hall) {
+    if @twin_of is some(original)
+        and not @unmarked.has(hold.server.name)
+        and are_rivals(hold, original, hall) {
       result.apart_from.has(hold.server.name)
     }
   }
 
   // A mark that was removed stays removed, and a form that isn't a twin's gains none.
-  claim every name in result.apart_from { @apart_from.has(name) or (@is_twin() and not @unmarked.has(name)) }
+  claim every name in result.apart_from {
+    @apart_from.has(name) or (@is_twin() and not @unmarked.has(name))
+  }
 
   original = @twin_of else return self
   twins = appeared.filter(it => are_rivals(it, original, hall)).map(it => it.server.name)
@@ -126,7 +132,9 @@ pub fn Draft.with_twins(self, appeared: [Machine], hall: Hall) -> Draft {
 // The original is known by its name, since it may have been released.
 fn are_rivals(hold: Machine, original: Text, hall: Hall) -> Bool {
   hold.server.apart_from.has(original)
-    or hall.machines.any(it => it.server.name == original and it.server.apart_from.has(hold.server.name))
+    or hall.machines.any(
+      it => it.server.name == original and it.server.apart_from.has(hold.server.name)
+    )
 }
 
 // The form keeps its figures and moves on to the next name, ready for another of the same.
@@ -138,7 +146,7 @@ pub fn Draft.after_holding(self, held: Text, hall: Hall) -> Draft {
     result.apart_from.has(name) == (@apart_from.has(name) or (@is_twin() and name == held))
   }
 
-  next = Draft { ..self, name: free_name(held, hall) }
+  next = Draft { ..self, name: free_name(held, hall), is_name_typed: false }
   if @is_twin() { next.with_mark(held) } else { next }
 }
 

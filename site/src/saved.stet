@@ -298,7 +298,8 @@ pub fn Saved.name_now(self, name: Text, seen: Saved) -> Text {
 
   first_names = @first_names_since(seen, renames)
   var current = copy name
-  var meant = first_names.keys().first_where(id => first_names.get(id) == name and not seen.predates(id))
+  var meant =
+    first_names.keys().first_where(id => first_names.get(id) == name and not seen.predates(id))
   for rename in renames {
     if rename.from != current { continue }
     if rename.hold is some(id) and id != meant {
@@ -315,7 +316,8 @@ pub fn Saved.name_now(self, name: Text, seen: Saved) -> Text {
 // Whether the hold was first made after these holds were saved.
 pub fn Saved.predates(self, id: HoldId) -> Bool { id.serial > @last_serial }
 
-// The name that each hold had in `seen`, or came into the list with since. Those in `seen` are first.
+// The name that each hold had in `seen`, or came into the list with since. Those in `seen` are
+// first.
 fn Saved.first_names_since(self, seen: Saved, renames: [Rename]) -> Map<HoldId, Text> {
   var names = Map.of(seen.holds, it => (it.id(), it.server.name))
   for rename in renames {
@@ -335,7 +337,12 @@ pub fn Saved.names_now(self, names: [Text], seen: Saved) -> List<Text> {
 
 // Machines that are about to be held, with their marks brought up to date since `seen`. A mark on
 // one that was planned or released `together` with them stays, whoever has had its name meanwhile.
-pub fn Saved.with_marks_now(self, machines: [Machine], seen: Saved, together: [Machine]) -> List<Machine> {
+pub fn Saved.with_marks_now(
+  self,
+  machines: [Machine],
+  seen: Saved,
+  together: [Machine],
+) -> List<Machine> {
   kept = Set.of(together.map(it => it.server.name))
   machines.map(machine => {
     names = machine.server.apart_from.map(it => if kept.has(it) { it } else { @name_now(it, seen) })

@@ -69,6 +69,7 @@ pub fn release(tab: BrowserTab, name: Str) {
 
 pub fn undo(tab: BrowserTab, released: Str) {
   wait(1s)
-  at = tab.texts(css(".toast")).find_where(it => it.starts_with("Released {released}.")) else panic("there's no such Undo")
+  at = tab.texts(css(".toast")).find_where(it => it.starts_with("Released {released}."))
+    else panic("there's no such Undo")
   tab.click(css(".toast:nth-child({at + 1}) button", text: "Undo"))
 }
