@@ -1,6 +1,6 @@
 // Brings a form up to date with what any tab has done to the holds since it last saw them.
-import ./draft { Draft, host_name }
-import ./hall { Hall }
+import ./draft { Draft, free_name, host_name }
+import ./hall { DoesNotFit, Hall }
 import ./machine { Machine }
 import ./saved { Saved }
 
@@ -11,8 +11,10 @@ pub fn caught_up(form: Draft, seen: Saved, now: Saved, hall: Hall) -> Draft {
 
   // Removing a mark from one hold says nothing about a new one that takes its name.
   new_names = appeared.filter(it => seen.predates(it.id())).map(it => it.server.name)
+  keeps_name = form.is_name_typed or not hall.is_reserved(form.name)
   renamed = Draft {
     ..form,
+    name: if keeps_name { form.name } else { free_name(form.name, hall) },
     apart_from: now.names_now(form.apart_from, seen),
     twin_of: form.twin_of.map(it => now.name_now(it, seen)),
     unmarked: now.names_now(form.unmarked, seen).filter(it => not new_names.has(it)),
@@ -38,7 +40,13 @@ pub fn as_new_holds(
     }
   }
 
-  marks = caught_up(form, seen, now, now.placed_in(base)).apart_from
+  hall = now.placed_in(base)
+  for machine in offered {
+    is_typed = form.is_name_typed and machine.server.name == host_name(form.name)
+    if hall.is_reserved(machine.server.name) and not is_typed { fail DoesNotFit { machine } }
+  }
+
+  marks = caught_up(form, seen, now, hall).apart_from
   machines = now.with_marks_now(offered, seen, offered)
   now.stamp(
     machines.map(it => it.with_marks(Set.of(it.server.apart_from + marks).keys()).as_hold())

@@ -253,7 +253,7 @@ pub fn free_name(name: Str, hall: Hall) -> Text {
 }
 
 fn is_unused(name: Str, hall: Hall) -> Bool {
-  not hall.has_name(name) and hall.first_to_mark(name) is none
+  not hall.has_name(name) and not hall.is_reserved(name)
 }
 
 // Only the last six digits are counted, so that a long serial number can't overflow.

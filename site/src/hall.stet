@@ -36,6 +36,10 @@ pub fn Hall.first_to_mark(self, name: Text) -> Text? {
   @machines.first_where(it => it.server.apart_from.has(name))?.server.name
 }
 
+pub fn Hall.is_reserved(self, name: Text) -> Bool {
+  not @has_name(name) and @first_to_mark(name) is not none
+}
+
 pub fn Hall.rivals_of(self, server: Server) -> List<Machine> {
   @machines.filter(it => it.server.is_rival_of(server))
 }
