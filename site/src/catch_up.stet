@@ -31,12 +31,19 @@ pub fn as_new_holds(
   edit now: Saved,
   base: Hall,
 ) -> List<Machine> {
+  claim if succeeds {
+    result.size == offered.size
+      and every at, machine in offered { result[at].server.name == machine.server.name }
+  }
+
   // No server comes under the marks that were left for another, unless its name was typed.
-  claim if succeeds and (old now).placed_in(base) returns hall {
-    every hold in result {
-      hall.has_name(hold.server.name)
-        or hall.machines.all(it => not it.server.apart_from.has(hold.server.name))
-        or (form.is_name_typed and hold.server.name == host_name(form.name))
+  spec present = base.machines + saved.standing((old now).holds, base)
+  claim every machine in offered {
+    name = machine.server.name
+    if succeeds
+        and present.all(it => it.server.name != name)
+        and present.any(it => it.server.apart_from.has(name)) {
+      form.is_name_typed and name == host_name(form.name)
     }
   }
 

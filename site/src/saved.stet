@@ -135,6 +135,7 @@ pub fn Saved.hold_order(edit self, base: Hall, machines: [Machine]) -> OrderNumb
   }
 
   number = @next_order()
+  proof order_changes_no_rule(base.racks, base.machines + before, machines, number)
   @hold(base, machines.map(it => Machine { ..it, order: number }))
   @last_order = number
   number
@@ -169,9 +170,15 @@ pub fn Saved.release_shown(edit self, base: Hall, shown: [Machine]) -> List<Mach
 
   hall = @placed_in(base)
   wanted = shown.map(it => @under_latest_name(it))
+  prove wanted == chosen
   proof holds_come_back(hall, base, before)
   proof names_pick_out(base, before, it => is_among(it, wanted))
-  @release(base, hall.holds().filter(it => is_among(it, wanted)).map(it => it.server.name))
+  names = hall.holds().filter(it => is_among(it, wanted)).map(it => it.server.name)
+  prove before.filter(it => names.has(it.server.name)) == before.filter(it => is_among(it, wanted))
+  prove before.filter(it => is_among(it, wanted)) == before.filter(it => is_among(it, chosen))
+  prove before.filter(it => not is_among(it, wanted))
+    == before.filter(it => not is_among(it, chosen))
+  @release(base, names)
 }
 
 pub fn Saved.has_any_of(self, shown: [Machine]) -> Bool {
@@ -343,6 +350,9 @@ pub fn Saved.with_marks_now(
   seen: Saved,
   together: [Machine],
 ) -> List<Machine> {
+  claim result.size == machines.size
+  claim every at, machine in machines { result[at].server.name == machine.server.name }
+
   kept = Set.of(together.map(it => it.server.name))
   machines.map(machine => {
     names = machine.server.apart_from.map(it => if kept.has(it) { it } else { @name_now(it, seen) })

@@ -56,6 +56,20 @@ proof fn start_is_sound(racks: Racks, present: [Machine], added: [Machine], coun
   }
 }
 
+// The rules take no notice of which order a machine is in.
+proof fn order_changes_no_rule(
+  racks: Racks,
+  present: [Machine],
+  added: [Machine],
+  number: OrderNumber,
+) {
+  spec (plain, numbered) =
+    (present + added, present + added.map(it => Machine { ..it, order: number }))
+  claim is_sound(racks, plain) == is_sound(racks, numbered)
+
+  prove rules.all_get_along(plain) == rules.all_get_along(numbered)
+}
+
 // No two holds have one name, so the names of some of them pick out no other.
 proof fn names_pick_out(base: Hall, holds: [Machine], is_chosen: fn(Machine) -> Bool) {
   require is_sound(base.racks, base.machines + holds)
