@@ -153,3 +153,12 @@ test "a preset or a twin resets the count and the limit, and a twin's limit is f
   expect (tab.value("How many"), tab.value(limit_field)) == ("1", "")
   expect not tab.is_disabled(limit_field)
 }
+
+test "the order's two fields are level, even when the side panel scrolls or a label wraps" {
+  set_time_limit(120s)
+  tab = open_tab("/")
+  tab.resize(each(1280, 320, 240), 500)
+  if each(false, true) { tab.type("How many", "0") }
+  expect tab.bounding_box(css("#count")).y == tab.bounding_box(css("#limit")).y
+  expect tab.bounding_box(css("[for=count]")).height == tab.bounding_box(css("[for=name]")).height
+}
