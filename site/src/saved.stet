@@ -51,7 +51,9 @@ pub fn Saved.placed_in(self, base: Hall) -> Hall {
   claim result.machines == base.machines + standing(@holds, base)
 
   // Whatever was saved, no hold is apart from itself.
-  claim every hold in standing(@holds, base) { not hold.server.apart_from.has(hold.server.name) }
+  claim every hold in result.machines[base.machines.size..] {
+    not hold.server.apart_from.has(hold.server.name)
+  }
 
   var hall = copy base
   for hold in @holds {
