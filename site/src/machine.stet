@@ -59,6 +59,7 @@ pub fn Machine.as_hold(self) -> Machine {
     result.server.apart_from.has(name) == (marks.has(name) and name != @server.name)
   }
 
+  if @is_hold() { return self }
   Machine { ..@with_marks(@server.apart_from.filter(it => it != @server.name)), kind: :held }
 }
 
@@ -67,5 +68,5 @@ pub fn Machine.is_hold(self) -> Bool { @kind == :held and not @server.apart_from
 // A name alone won't tell, since it may have passed to another hold. The marks aren't compared,
 // since they change when a rival is renamed.
 pub fn Machine.is_same_as(self, other: Machine) -> Bool {
-  @id() == other.id() and @with_marks([]) == other.with_marks([])
+  @slot == other.slot and @rack == other.rack and @with_marks([]) == other.with_marks([])
 }

@@ -355,9 +355,12 @@ pub fn Saved.with_marks_now(
   claim result.size == machines.size
   claim every at, machine in machines { result[at].server.name == machine.server.name }
 
-  kept = Set.of(together.map(it => it.server.name))
   machines.map(machine => {
-    names = machine.server.apart_from.map(it => if kept.has(it) { it } else { @name_now(it, seen) })
+    names = machine.server.apart_from.map(mark => {
+      renamed = @name_now(mark, seen)
+      if renamed == mark or together.any(it => it.server.name == mark) { mark } else { renamed }
+    })
+
     machine.with_marks(Set.of(names).keys()).as_hold()
   })
 }
