@@ -59,6 +59,7 @@ test "a hold is drawn as a rival of the server that it named" {
   tab.click("Hold B6 U36–38")
   tab.click("Release db-49")
   tab.click("Database")
+  tab.type("Name", "db-49")
   tab.click(css("#rack-13"))
   expect tab.texts(css("dialog [data-look=rival]")) == ["db-50"]
 }
