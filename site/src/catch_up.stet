@@ -23,7 +23,8 @@ pub fn caught_up(form: Draft, seen: Saved, now: Saved, hall: Hall) -> Draft {
   renamed.with_twins(appeared, hall)
 }
 
-// The machines that a form was offered, as they're to be held now.
+// The machines that a form was offered, as they're to be held now: with a new serial, and with the
+// marks that the form would have if it had heard of every change.
 pub fn as_new_holds(
   offered: [Machine],
   form: Draft,

@@ -3,6 +3,7 @@ import text_search
 import ./hall { Hall }
 import ./machine { Machine }
 import ./order { Count, Order }
+import ./rules
 import ./server { Server, max_cables, max_depth, max_draw, max_height, max_reach, max_weight }
 
 const most_suggestions = 40
@@ -111,11 +112,12 @@ pub fn Draft.with_twins(self, appeared: [Machine], hall: Hall) -> Draft {
 
   // No twin is missed, whichever of the two marked the other.
   claim every hold in appeared {
-    if @twin_of is some(original)
-        and not @unmarked.has(hold.server.name)
-        and are_rivals(hold, original, hall) {
-      result.apart_from.has(hold.server.name)
-    }
+    is_twin = @twin_of is some(original)
+      and (hold.server.apart_from.has(original) or hall.machines.any(it => {
+        it.server.name == original and rules.must_be_apart(it.server, hold.server)
+      }))
+
+    if is_twin and not @unmarked.has(hold.server.name) { result.apart_from.has(hold.server.name) }
   }
 
   // A mark that was removed stays removed, and a form that isn't a twin's gains none.
