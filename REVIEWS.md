@@ -1,5 +1,8 @@
 # Reviews
 
+Bugs 1 to 5 below have been fixed, and README.md's "Reserved names" answers each review's first
+question for the owner.
+
 ## 2027-01-09, at 1d4b84b
 
 I used the built page in Chromium, at desktop and phone sizes. An independent model, written from
