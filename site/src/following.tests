@@ -37,3 +37,20 @@ test "a twin's form follows its original, which came back and was renamed while 
   tab.click(css("#rack-1"))
   expect tab.is_visible("Why web-125 can't go here")
 }
+
+test "a server that's placed again unheard is kept apart from its namesake, which was renamed" {
+  tab = tab_with_twin_form()
+  before_release = tab.stored(:local, "holds")
+  release(tab, "web-124")
+  tab.type("Name", "web-124")
+  tab.type("How many", "2")
+  tab.type("Depth", "1000")  // That keeps the plan out of row A, where the namesake comes back.
+  unheard(tab, other => {
+    other.store(:local, "holds", before_release)
+    rename(other, "web-124", "www-01")
+  })
+
+  // The second server's mark on the first stays, and the form's mark follows the rename too.
+  tab.click("Hold order")
+  expect marks_of_holds(tab) == ["web-124|www-01", "web-125|web-124; www-01", "www-01|"]
+}

@@ -1,6 +1,6 @@
 import csv
 import test_tabs { BrowserTab, css, open_tab, wait }
-import ./steps { ask_for, planned }
+import ./steps { ask_for, finalists, limit_field, planned, rename, work_order_rows }
 
 with test_tabs
 
@@ -300,4 +300,72 @@ test "each name in the list is on one line, on a phone and a laptop" {
   }
 
   expect not tab.overflows_horizontally(css(".hold-list"))
+}
+
+test "a limit counts only the servers of one order" {
+  tab = open_tab("/")
+  ask_for(tab, "Database", 9, limit: "2")
+  tab.click("Hold order")
+  expect work_order_rows(tab, ["Rack"]).count(it => it == "D7") == 2
+  tab.type("How many", "1")
+  expect (tab.value("Name"), tab.value(limit_field)) == ("db-58", "2")
+  expect finalists(tab) == ["D7 U21–23", "B5 U29–31", "D4 U37–39"]
+  tab.click("Hold D7 U21–23")
+  expect tab.is_visible("Holding D7 U21–23 for db-58.")
+}
+
+test "an Undo that's refused can't be tried again" {
+  tab = open_tab("/")
+  tab.click("Web")
+  tab.click("Hold A2 U31")
+  tab.click("Release web-124")
+  tab.click("Hold A2 U31")
+  tab.click("Undo")
+  expect tab.is_visible("web-124 can't be held at A2 U31, because the hall has changed.")
+  expect not tab.is_visible("Undo") and tab.texts(css(".hold strong")) == ["web-125"]
+}
+
+test "Release order takes a server that came back unheard, and Release all leaves it" {
+  tab = open_tab("/")
+  ask_for(tab, "Web", 3)
+  tab.click("Hold order")
+  whole = tab.stored(:local, "holds")
+  tab.click("Release web-125")
+  wait(11s)  // That release's Undo has gone by now.
+  tab.store(:local, "holds", whole, is_heard: false)
+  expect listed(tab) == ["Order 1 web-124 web-126"]
+  if each(false, true) {
+    tab.click("Release order")
+    expect listed(tab).is_empty()
+  } else {
+    tab.click("Release all")
+    expect tab.is_visible("Released 2 holds.") and listed(tab) == ["Order 1 web-125"]
+    expect tab.texts(css(".hold small")) == ["A7 U5 · 250 W"]
+  }
+}
+
+// The page saved this once it had orders, renames and serials.
+const order_with_reserved_name = [
+  `{"holds":[{"server":{"name":"web-125","height":1,"depth":600,"weight":11,"draw":250,`,
+  `"copper":2,"fiber":0,"reach":3,"apart_from":["www-01"]},"rack":6,"slot":5,"cables":[`,
+  `{"switch":6,"medium":"copper"},{"switch":6,"medium":"copper"}],"kind":"held","order":1,`,
+  `"serial":1}],"set_aside":[],"last_order":1,"renames":[{"from":"web-124","to":"www-01",`,
+  `"hold":{"serial":1,"rack":1,"slot":31}}],"last_serial":1}`,
+].join("")
+
+test "saved holds open with their order, their marks and the last order's number" {
+  tab = open_tab("/")
+  tab.store(:local, "holds", order_with_reserved_name)
+  tab.reload()
+  expect tab.texts(css(".order :is(h3, strong, small)"))
+    == ["Order 1", "web-125", "A7 U5 · 250 W", "Apart from www-01"]
+  rename(tab, "web-125", "www-01")
+  expect tab.texts(css(".rename .problem"))
+    == ["www-01 is reserved, because web-125 is kept apart from it."]
+  tab.click("Cancel")
+
+  ask_for(tab, "Web", 2)
+  expect planned(tab) == ["web-124 at A2 U31", "web-126 at A7 U11"]
+  tab.click("Hold order")
+  expect tab.is_visible("Holding 2 servers as order 2.")
 }

@@ -1,6 +1,8 @@
 // A free name that a listed hold marks is kept for the server that had it.
 import test_tabs { BrowserTab, css, open_tab }
-import ./steps { ask_for, finalists, marks_of_holds, planned, rename, tab_with_pair, unheard }
+import ./steps {
+  ask_for, finalists, marks, marks_of_holds, planned, rename, tab_with_pair, unheard,
+}
 
 with test_tabs
 
@@ -123,4 +125,39 @@ test "an order isn't held if one of its later names has been reserved unheard" {
   expect tab.texts(css(".hold strong")) == ["twin"]
   tab.click("Hold order")
   expect tab.texts(css(".hold strong")) == ["twin", "ml-1", "ml-3"]
+}
+
+test "the next name counts up the last digits, whatever they stand for" {
+  tab = open_tab("/")
+  ask_for(tab, "Web", 3)
+  tab.type("Name", "web-01.lon1")
+  expect planned(tab) == ["web-01.lon1 at A2 U31", "web-01.lon2 at A7 U5", "web-01.lon3 at A7 U11"]
+  tab.click("Hold order")
+  expect tab.value("Name") == "web-01.lon4"
+}
+
+test "a server that's placed again has only the form's marks" {
+  tab = tab_with_pair()
+  tab.click("Release web-125")
+  tab.click("Web")
+  expect marks(tab).is_empty()
+  expect tab.texts(css(".headline")) == ["web-125 fits in 300 positions, in 27 racks"]
+  tab.click(css("#rack-1"))
+  tab.click("Hold here")
+  expect tab.texts(css(".hold :is(strong, small)"))
+    == ["web-124", "A2 U31 · 250 W", "web-125", "A2 U34 · 250 W"]
+}
+
+test "a mark that's only in a form reserves nothing, and goes to whichever hold takes the name" {
+  tab = open_tab("/")
+  tab.click("Web")
+  tab.click("Hold A2 U31")
+  tab.click("Hold A7 U5")
+  tab.click("Place a twin of web-124")
+  tab.click("Release web-124")
+  expect tab.texts(css(".chip")) == ["web-124 not in the hall ×"]
+  rename(tab, "web-125", "web-124")
+  expect tab.texts(css(".chip")) == ["web-124 in A7 ×"]
+  rename(tab, "web-124", "mail-01")
+  expect tab.texts(css(".chip")) == ["mail-01 in A7 ×"]
 }

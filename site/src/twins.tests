@@ -3,7 +3,7 @@ import random
 import test_tabs { BrowserTab, css, open_tab, wait }
 import ./steps {
   finalists, marks, marks_of_holds, release, rename, tab_with_pair, tab_with_twin_form, undo,
-  unheard,
+  unheard, work_order_rows,
 }
 
 with test_tabs
@@ -136,4 +136,18 @@ test "a twin joins while the original is released, and none joins a form that is
   release(tab, "web-124")
   undo(tab, "web-125")
   expect marks(tab).join(" ") == if is_twin { "web-124 web-125" } else { "" }
+}
+
+test "holds that are already made gain no marks when a twin comes back" {
+  tab = tab_with_pair()
+  release(tab, "web-125")
+  tab.click("Place a twin of web-124")
+  tab.type("Name", "web-126")
+  tab.click("Inspect A7")
+  tab.type("Position", "U11: Wins back 1U")
+  tab.click("Hold here")
+  undo(tab, "web-125")
+  expect work_order_rows(tab, ["Name", "Rack", "Lowest slot", "Keep apart from"])
+    == ["web-124|A2|31|", "web-125|A7|5|web-124", "web-126|A7|11|web-124"]
+  expect marks(tab) == ["web-124", "web-126", "web-125"]
 }
