@@ -2,22 +2,23 @@
 import ./draft { Draft, free_name, host_name }
 import ./hall { DoesNotFit, Hall }
 import ./machine { Machine }
+import ./renaming { Since }
 import ./saved { Saved }
 
-// `hall` has the holds of `now` in it.
-pub fn caught_up(form: Draft, seen: Saved, now: Saved, hall: Hall) -> Draft {
-  known = Set.of(seen.holds.map(it => it.id()))
+// `hall` has the holds as they are now.
+pub fn caught_up(form: Draft, since: Since, hall: Hall) -> Draft {
+  known = Set.of(since.holds_then.map(it => it.id()))
   appeared = hall.holds().filter(it => not known.has(it.id()))
 
   // Removing a mark from one hold says nothing about a new one that takes its name.
-  new_names = appeared.filter(it => seen.predates(it.id())).map(it => it.server.name)
+  new_names = appeared.filter(it => since.is_new(it.id())).map(it => it.server.name)
   keeps_name = form.is_name_typed or not hall.is_reserved(form.name)
   renamed = Draft {
     ..form,
     name: if keeps_name { form.name } else { free_name(form.name, hall) },
-    apart_from: now.names_now(form.apart_from, seen),
-    twin_of: form.twin_of.map(it => now.name_now(it, seen)),
-    unmarked: now.names_now(form.unmarked, seen).filter(it => not new_names.has(it)),
+    apart_from: since.names_now(form.apart_from),
+    twin_of: form.twin_of.map(it => since.name_now(it)),
+    unmarked: since.names_now(form.unmarked).filter(it => not new_names.has(it)),
   }
 
   renamed.with_twins(appeared, hall)
@@ -49,14 +50,19 @@ pub fn as_new_holds(
   }
 
   hall = now.placed_in(base)
+  refuse_reserved_names(offered, form, hall)
+  machines = with_missed_marks(offered, form, now.since(seen), hall)
+  now.stamp(machines)
+}
+
+fn refuse_reserved_names(offered: [Machine], form: Draft, hall: Hall) {
   for machine in offered {
     is_typed = form.is_name_typed and machine.server.name == host_name(form.name)
     if hall.is_reserved(machine.server.name) and not is_typed { fail DoesNotFit { machine } }
   }
+}
 
-  marks = caught_up(form, seen, now, hall).apart_from
-  machines = now.with_marks_now(offered, seen, offered)
-  now.stamp(
-    machines.map(it => it.with_marks(Set.of(it.server.apart_from + marks).keys()).as_hold())
-  )
+// The form may have gained marks since it was offered these machines, such as one for a new twin.
+fn with_missed_marks(offered: [Machine], form: Draft, since: Since, hall: Hall) -> List<Machine> {
+  since.with_marks_now(offered, offered, gained: caught_up(form, since, hall).apart_from)
 }

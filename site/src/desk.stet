@@ -34,11 +34,12 @@ task follow_holds {
 fn update_form() {
   (now, before) = (holds.last_seen, @marked_against)
   @marked_against = now
-  @draft = caught_up(@draft, before, now, holds.hall)
+  since = now.since(before)
+  @draft = caught_up(@draft, since, holds.hall)
 
   // The field's own copy of its text can't be rewritten, so a name that was typed becomes a mark.
   typed = host_name(@rival_query)
-  renamed = now.name_now(typed, before)
+  renamed = since.name_now(typed)
   if renamed != typed { fill_form(@draft.with_mark(renamed)) }
 }
 

@@ -89,6 +89,6 @@ test "a mark that's in no listed hold follows its server, whatever is released o
 
     // While a server is away, a new hold with its name is taken for it.
     if not now.listed.has(number) and now.servers.size > tab.servers.size { continue }
-    expect now.saved.name_now(name, tab.saved) == now.servers[number].server.name
+    expect now.saved.since(tab.saved).name_now(name) == now.servers[number].server.name
   }
 }

@@ -88,7 +88,7 @@ fn report_release(released: [Machine], what: Str) {
 // Brings back one hold, or several of an order together, unless any of their positions has gone.
 fn bring_back(machines: [Machine], released: [Machine], seen: Saved) {
   @store.change(
-    saved => saved.hold(sample_hall, saved.with_marks_now(machines, seen, released))
+    saved => saved.hold(sample_hall, saved.since(seen).with_marks_now(machines, released))
   ) catch refused {
     preface = match refused.machine.order {
       some(number) if machines.size > 1 => "None of order {number} came back. "

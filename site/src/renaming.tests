@@ -67,8 +67,8 @@ test "names that were seen earlier follow their holds, even through a swap" {
   saved.rename(base, saved.holds[0], "spare")
   saved.rename(base, saved.holds[1], "a")
   saved.rename(base, saved.holds[0], "b")
-  expect saved.names_now(["a", "b", "spare", "old"], seen) == ["b", "a", "spare", "old"]
-  expect Saved {}.names_now(["a", "b"], seen) == ["a", "b"]
+  expect saved.since(seen).names_now(["a", "b", "spare", "old"]) == ["b", "a", "spare", "old"]
+  expect Saved {}.since(seen).names_now(["a", "b"]) == ["a", "b"]
 }
 
 test "holds that were released together keep their marks on each other" {
@@ -77,12 +77,12 @@ test "holds that were released together keep their marks on each other" {
   seen = copy saved
   saved.rename(base, saved.holds[0], "a")
   saved.rename(base, saved.holds[0], "c")
-  expect saved.with_marks_now(released, seen, released) == released
+  expect saved.since(seen).with_marks_now(released, released) == released
 
   newcomer = saved.stamp([marking("a", [], 2, slot: 9)])
   saved.hold(base, newcomer)
   saved.rename(base, newcomer[0], "x")
-  expect saved.with_marks_now(released[1..], seen, released) == released[1..]
+  expect saved.since(seen).with_marks_now(released[1..], released) == released[1..]
 }
 
 test "a mark follows a server that's placed again, unless the first hold comes back too" {
@@ -93,14 +93,14 @@ test "a mark follows a server that's placed again, unless the first hold comes b
   again = saved.stamp([marking("a", [], 1)])
   saved.hold(base, again)
   saved.rename(base, again[0], "x")
-  expect saved.name_now("a", seen) == "x"
+  expect saved.since(seen).name_now("a") == "x"
 
   saved.hold(base, [first])
-  expect saved.name_now("a", seen) == "a"
+  expect saved.since(seen).name_now("a") == "a"
 }
 
 test "a mark follows a rename that an earlier page saved" {
   seen = Saved { holds: [marking("a", [], 0)] }
   saved = Saved { holds: [marking("x", [], 0)], renames: [Rename { from: "a", to: "x" }] }
-  expect saved.name_now("a", seen) == "x"
+  expect saved.since(seen).name_now("a") == "x"
 }

@@ -4,10 +4,9 @@ import ./draft { host_name, problem_with }
 import ./floor { RackId, Racks }
 import ./hall { Hall }
 import ./lemmas
-import ./machine { Cable, HoldId, Machine, OrderNumber, Serial }
-import ./renaming { Rename }
+import ./machine { Cable, Machine, OrderNumber, Serial }
+import ./renaming { Rename, Since, under_latest_name }
 import ./rules { is_sound }
-import ./server { Server }
 
 part proofs/saved
 
@@ -156,7 +155,7 @@ pub fn Saved.release_shown(edit self, base: Hall, shown: [Machine]) -> List<Mach
   require base.holds().is_empty()
 
   spec before = standing(old @holds, base)
-  spec chosen = shown.map(it => (old self).under_latest_name(it))
+  spec chosen = shown.map(it => under_latest_name(it, old @renames))
   claim never panics
   claim result == before.filter(it => is_among(it, chosen))
   claim @holds == before.filter(it => not is_among(it, chosen))
@@ -171,7 +170,7 @@ pub fn Saved.release_shown(edit self, base: Hall, shown: [Machine]) -> List<Mach
   }
 
   hall = @placed_in(base)
-  wanted = shown.map(it => @under_latest_name(it))
+  wanted = shown.map(it => under_latest_name(it, @renames))
   prove wanted == chosen
   proof holds_come_back(hall, base, before)
   proof names_pick_out(base, before, it => is_among(it, wanted))
@@ -184,17 +183,10 @@ pub fn Saved.release_shown(edit self, base: Hall, shown: [Machine]) -> List<Mach
 }
 
 pub fn Saved.has_any_of(self, shown: [Machine]) -> Bool {
-  shown.any(it => is_among(@under_latest_name(it), @holds))
+  shown.any(it => is_among(under_latest_name(it, @renames), @holds))
 }
 
 fn is_among(hold: Machine, holds: [Machine]) -> Bool { holds.any(it => it.is_same_as(hold)) }
-
-fn Saved.under_latest_name(self, hold: Machine) -> Machine {
-  claim result.id() == hold.id()
-
-  rename = @renames.last_where(it => it.hold == hold.id()) else return hold
-  Machine { ..hold, server: Server { ..hold.server, name: rename.to } }
-}
 
 // This is private, since the names that a tab has may have passed to other holds.
 fn Saved.release(edit self, base: Hall, names: [Text]) -> List<Machine> {
@@ -297,72 +289,11 @@ pub fn Saved.rename(edit self, base: Hall, seen: Machine, typed: Str) {
   @renames.push(rename)
 }
 
-// What the server that this name meant in `seen` is called now. It may have been released by then,
-// and brought back since. While it's away, a new hold with its name is that server placed again.
-pub fn Saved.name_now(self, name: Text, seen: Saved) -> Text {
+// What has become of the holds since a tab saw them as they are in `seen`.
+pub fn Saved.since(self, seen: Saved) -> Since {
   // There are fewer renames than were seen if the saved text has been erased since.
-  if @renames.size <= seen.renames.size { return name }
-  renames = @renames[seen.renames.size..]
-  if not renames.any(it => it.from == name) { return name }
-
-  first_names = @first_names_since(seen, renames)
-  var current = copy name
-  var meant =
-    first_names.keys().first_where(id => first_names.get(id) == name and not seen.predates(id))
-  for rename in renames {
-    if rename.from != current { continue }
-    if rename.hold is some(id) and id != meant {
-      is_placed_again = seen.predates(id) and first_names.get(id) == current
-      if not is_placed_again or @holds.any(it => it.id() == meant) { continue }
-    }
-
-    (meant, current) = (rename.hold, rename.to)
-  }
-
-  current
-}
-
-// Whether the hold was first made after these holds were saved.
-pub fn Saved.predates(self, id: HoldId) -> Bool { id.serial > @last_serial }
-
-// The name that each hold had in `seen`, or came into the list with since. Those in `seen` are
-// first.
-fn Saved.first_names_since(self, seen: Saved, renames: [Rename]) -> Map<HoldId, Text> {
-  var names = Map.of(seen.holds, it => (it.id(), it.server.name))
-  for rename in renames {
-    if rename.hold is some(id) and not names.has(id) { names[id] = rename.from }
-  }
-
-  for hold in @holds {
-    if not names.has(hold.id()) { names[hold.id()] = hold.server.name }
-  }
-
-  names
-}
-
-pub fn Saved.names_now(self, names: [Text], seen: Saved) -> List<Text> {
-  Set.of(names.map(it => @name_now(it, seen))).keys()
-}
-
-// Machines that are about to be held, with their marks brought up to date since `seen`. A mark on
-// one that was planned or released `together` with them stays, whoever has had its name meanwhile.
-pub fn Saved.with_marks_now(
-  self,
-  machines: [Machine],
-  seen: Saved,
-  together: [Machine],
-) -> List<Machine> {
-  claim result.size == machines.size
-  claim every at, machine in machines { result[at].server.name == machine.server.name }
-
-  machines.map(machine => {
-    names = machine.server.apart_from.map(mark => {
-      renamed = @name_now(mark, seen)
-      if renamed == mark or together.any(it => it.server.name == mark) { mark } else { renamed }
-    })
-
-    machine.with_marks(Set.of(names).keys()).as_hold()
-  })
+  renames = @renames[min(seen.renames.size, @renames.size)..]
+  Since { holds_then: seen.holds, last_serial_then: seen.last_serial, renames, holds_now: @holds }
 }
 
 // Erases holds that were left out, once the operator has seen them.
