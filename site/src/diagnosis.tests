@@ -95,7 +95,7 @@ test "the checks and the search still agree as holds use up a hall" (arrivals: L
       apart_from: ["m{it.rival}"],
     }
 
-    hall.release(server.name)
+    hall.release(earlier => earlier.server.name == server.name)
     found = positions(hall, server)
     racks = diagnose(hall, server)
     passing = racks.filter(rack => rack.failures().is_empty())

@@ -127,10 +127,10 @@ pub fn Hall.add(edit self, machine: Machine) {
 }
 
 // Only a hold can be released. Nothing that's installed ever moves.
-pub fn Hall.release(edit self, name: Str) {
-  claim @machines == (old @machines).filter(it => it.kind != :held or it.server.name != name)
+pub fn Hall.release(edit self, is_chosen: fn(Machine) -> Bool) {
+  claim @machines == (old @machines).filter(it => it.kind != :held or not is_chosen(it))
   claim @racks == old @racks
 
-  proof lemmas.any_fewer(@racks, @machines, it => it.kind != :held or it.server.name != name)
-  @machines.retain(it => it.kind != :held or it.server.name != name)
+  proof lemmas.any_fewer(@racks, @machines, it => it.kind != :held or not is_chosen(it))
+  @machines.retain(it => it.kind != :held or not is_chosen(it))
 }

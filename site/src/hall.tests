@@ -77,7 +77,7 @@ test "a name is used once, and only a hold can be released" {
   hall.add(Machine { ..held(plain("a"), 0, 1), kind: :installed })
   hall.add(held(plain("b"), 0, 3))
   expect not hall.allows(held(plain("b"), 0, 20))
-  hall.release("a")
-  hall.release("b")
+  hall.release(it => it.server.name == "a")
+  hall.release(it => it.server.name == "b")
   expect hall.machines.map(it => it.server.name) == ["a"]
 }

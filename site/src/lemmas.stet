@@ -53,11 +53,3 @@ pub proof fn drawn_counts(taken: [Cable], ports: [Cable], is_of_sort: fn(Cable) 
     drawn_counts(taken[..taken.size - 1], ports[..at] + ports[at + 1..], is_of_sort)
   }
 }
-
-pub proof fn filter_twice(
-  machines: [Machine],
-  first: fn(Machine) -> Bool,
-  second: fn(Machine) -> Bool,
-) {
-  claim machines.filter(first).filter(second) == machines.filter(it => first(it) and second(it))
-}

@@ -28,11 +28,24 @@ pub Machine is Json
 // for a hold that was saved before there were serials.
 pub type Serial = Int where it >= 0
 
-// A hold keeps this through any rename, release or Undo, and no other hold ever has it.
+// A name can pass from one hold to another, so there are two ways to tell which hold is which.
+// - To trace a hold through renames, releases and Undo, use its `id`, which none of those changes.
+// - To act on a hold that a tab showed, use `is_same_as`. The id isn't enough for that, since
+//   serials start again if the saved holds are erased, and a new hold can then have an old one's
+//   id.
 pub data HoldId { serial: Serial, rack: RackId, slot: Slot }
 pub HoldId is Json
 
 pub fn Machine.id(self) -> HoldId { HoldId { serial: @serial, rack: @rack, slot: @slot } }
+
+// Whether they have the same id, name, figures, cables and order. The marks may differ, since they
+// change when a rival is renamed.
+pub fn Machine.is_same_as(self, other: Machine) -> Bool {
+  // The second test covers the first, which is only there to rule most holds out without copying.
+  @id() == other.id() and @with_marks([]) == other.with_marks([])
+}
+
+pub fn Machine.is_among(self, holds: [Machine]) -> Bool { holds.any(it => it.is_same_as(self)) }
 
 pub fn Machine.top(self) -> Int { @slot + @server.height - 1 }
 
@@ -50,23 +63,18 @@ pub fn Machine.with_marks(self, take names: List<Text>) -> Machine {
   Machine { ..self, server: Server { ..@server, apart_from: names } }
 }
 
-// The machine as it's kept among the holds. A server that's placed again may have had its own name
-// among the form's marks.
-pub fn Machine.as_hold(self) -> Machine {
+// A machine can be saved among the holds if it's of that kind, and has no mark on its own name.
+pub fn Machine.is_savable(self) -> Bool {
+  @kind == :held and not @server.apart_from.has(@server.name)
+}
+
+pub fn Machine.as_savable(self) -> Machine {
   spec marks = @server.apart_from
-  claim result.is_hold() and if @is_hold() { result == self }
+  claim result.is_savable() and if @is_savable() { result == self }
   claim every name: Text {
     result.server.apart_from.has(name) == (marks.has(name) and name != @server.name)
   }
 
-  if @is_hold() { return self }
-  Machine { ..@with_marks(@server.apart_from.filter(it => it != @server.name)), kind: :held }
-}
-
-pub fn Machine.is_hold(self) -> Bool { @kind == :held and not @server.apart_from.has(@server.name) }
-
-// A name alone won't tell, since it may have passed to another hold. The marks aren't compared,
-// since they change when a rival is renamed.
-pub fn Machine.is_same_as(self, other: Machine) -> Bool {
-  @slot == other.slot and @rack == other.rack and @with_marks([]) == other.with_marks([])
+  if @is_savable() { return self }
+  Machine { ..@with_marks(@server.marks_on_others()), kind: :held }
 }

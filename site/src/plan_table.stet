@@ -16,7 +16,7 @@ fn Row.new(turn: Int, machine: Machine) -> Row {
     name: machine.server.name,
     position: wording.position_of(machine),
     cables: wording.cable_runs(machine),
-    marks: machine.as_hold().server.apart_from.join(", "),
+    marks: machine.server.marks_on_others().join(", "),
   }
 }
 

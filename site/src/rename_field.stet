@@ -16,7 +16,7 @@ pub fn is_open_for(hold: Machine) -> Bool { @opened is some(it) and it.is_same_a
 pub fn button_id(hold: Machine) -> HtmlName { "rename-{hold.rack}-{hold.slot}" }
 
 task close_when_gone {
-  run while @opened is some(hold) and not holds.all.any(it => it.is_same_as(hold))
+  run while @opened is some(hold) and not hold.is_among(holds.all)
 
   give_up()
 }

@@ -127,7 +127,7 @@ pub fn Since.with_marks_now(
 
   machines.map(machine => {
     marks = @names_now(machine.server.apart_from, together) + gained
-    machine.with_marks(Set.of(marks).keys()).as_hold()
+    machine.with_marks(Set.of(marks).keys()).as_savable()
   })
 }
 

@@ -26,11 +26,11 @@ pub Saved is Json
 
 // The saved holds that count. Each does, unless it breaks a rule beside those that came before it.
 pub spec fn standing(holds: [Machine], base: Hall) -> [Machine] {
-  claim every hold in result { hold.is_hold() }
+  claim every hold in result { hold.is_savable() }
 
   last = holds.last() else return []
   earlier = standing(holds[..holds.size - 1], base)
-  hold = last.as_hold()
+  hold = last.as_savable()
   if is_sound(base.racks, base.machines + earlier + [hold]) { earlier + [hold] } else { earlier }
 }
 
@@ -39,7 +39,7 @@ pub spec fn Saved.is_intact(self, base: Hall) -> Bool { standing(@holds, base) =
 
 // The hold is saved, whether or not it counts.
 pub spec fn Saved.has(self, hold: Machine) -> Bool {
-  (@set_aside + @holds).any(it => it.as_hold() == hold)
+  (@set_aside + @holds).any(it => it.as_savable() == hold)
 }
 
 // The hall with the saved holds in it. One that breaks a rule is left out, which only happens if
@@ -56,7 +56,7 @@ pub fn Saved.placed_in(self, base: Hall) -> Hall {
 
   var hall = copy base
   for hold in @holds {
-    hall.add(hold.as_hold()) catch _ { continue }
+    hall.add(hold.as_savable()) catch _ { continue }
   }
 
   hall
@@ -70,7 +70,7 @@ pub fn Saved.left_out(self, base: Hall) -> List<Machine> {
   }
 
   hall = @placed_in(base)
-  all = (@set_aside + @holds).map(it => it.as_hold())
+  all = (@set_aside + @holds).map(it => it.as_savable())
   all.filter(it => not hall.machines.has(it))
 }
 
@@ -86,7 +86,7 @@ pub fn Saved.stamp(edit self, machines: [Machine]) -> List<Machine> {
 
 // Holds all of the machines or none. Another tab may have taken a position since it was offered.
 pub fn Saved.hold(edit self, base: Hall, machines: [Machine]) {
-  require base.holds().is_empty() and machines.all(it => it.is_hold())
+  require base.holds().is_empty() and machines.all(it => it.is_savable())
 
   spec before = standing(old @holds, base)
   claim never panics
@@ -114,7 +114,7 @@ pub fn Saved.hold(edit self, base: Hall, machines: [Machine]) {
 
 // Holds the machines as a new order, and returns its number.
 pub fn Saved.hold_order(edit self, base: Hall, machines: [Machine]) -> OrderNumber {
-  require base.holds().is_empty() and machines.all(it => it.is_hold())
+  require base.holds().is_empty() and machines.all(it => it.is_savable())
 
   // An order is held whole, just as it was given, or not at all.
   spec before = standing(old @holds, base)
@@ -157,8 +157,8 @@ pub fn Saved.release_shown(edit self, base: Hall, shown: [Machine]) -> List<Mach
   spec before = standing(old @holds, base)
   spec chosen = shown.map(it => under_latest_name(it, old @renames))
   claim never panics
-  claim result == before.filter(it => is_among(it, chosen))
-  claim @holds == before.filter(it => not is_among(it, chosen))
+  claim result == before.filter(it => it.is_among(chosen))
+  claim @holds == before.filter(it => not it.is_among(chosen))
   claim @is_intact(base) and @last_order == old @last_order
   claim every hold: Machine {
     if (old self).has(hold) { @has(hold) or result.has(hold) }
@@ -169,33 +169,21 @@ pub fn Saved.release_shown(edit self, base: Hall, shown: [Machine]) -> List<Mach
     shown.any(it => it.serial == hold.serial and it.rack == hold.rack and it.slot == hold.slot)
   }
 
-  hall = @placed_in(base)
   wanted = shown.map(it => under_latest_name(it, @renames))
-  prove wanted == chosen
-  proof holds_come_back(hall, base, before)
-  proof names_pick_out(base, before, it => is_among(it, wanted))
-  names = hall.holds().filter(it => is_among(it, wanted)).map(it => it.server.name)
-  prove before.filter(it => names.has(it.server.name)) == before.filter(it => is_among(it, wanted))
-  prove before.filter(it => is_among(it, wanted)) == before.filter(it => is_among(it, chosen))
-  prove before.filter(it => not is_among(it, wanted))
-    == before.filter(it => not is_among(it, chosen))
-  @release(base, names)
+  @release(base, it => it.is_among(wanted))
 }
 
 pub fn Saved.has_any_of(self, shown: [Machine]) -> Bool {
-  shown.any(it => is_among(under_latest_name(it, @renames), @holds))
+  shown.any(it => under_latest_name(it, @renames).is_among(@holds))
 }
 
-fn is_among(hold: Machine, holds: [Machine]) -> Bool { holds.any(it => it.is_same_as(hold)) }
-
-// This is private, since the names that a tab has may have passed to other holds.
-fn Saved.release(edit self, base: Hall, names: [Text]) -> List<Machine> {
+fn Saved.release(edit self, base: Hall, is_chosen: fn(Machine) -> Bool) -> List<Machine> {
   require base.holds().is_empty()
 
   spec before = standing(old @holds, base)
   claim never panics
-  claim result == before.filter(it => names.has(it.server.name))
-  claim @holds == before.filter(it => not names.has(it.server.name))
+  claim result == before.filter(is_chosen)
+  claim @holds == before.filter(it => not is_chosen(it))
   claim @is_intact(base) and @last_order == old @last_order
 
   // Nothing else that was saved is erased.
@@ -205,17 +193,10 @@ fn Saved.release(edit self, base: Hall, names: [Text]) -> List<Machine> {
 
   var hall = @placed_in(base)
   proof holds_come_back(hall, base, before)
-  released = hall.holds().filter(it => names.has(it.server.name))
-  for at, name in names {
-    invariant hall.racks == base.racks
-    invariant hall.machines == base.machines + without(before, names[..at])
-
-    proof one_more_released(base, before, names[..at], name)
-    prove names[..at + 1] == names[..at] + [name]
-    hall.release(name)
-  }
-
-  proof holds_come_back(hall, base, without(before, names))
+  released = hall.holds().filter(is_chosen)
+  hall.release(is_chosen)
+  proof only_holds_go(base, before, is_chosen)
+  proof holds_come_back(hall, base, before.filter(it => not is_chosen(it)))
   @set_aside = @left_out(base)
   @holds = hall.holds()
   released
@@ -235,10 +216,7 @@ pub fn Saved.release_order(edit self, base: Hall, number: OrderNumber) -> List<M
     if (old self).has(hold) { @has(hold) or result.has(hold) }
   }
 
-  hall = @placed_in(base)
-  proof holds_come_back(hall, base, before)
-  proof names_pick_out(base, before, it => it.order == number)
-  @release(base, hall.holds().filter(it => it.order == number).map(it => it.server.name))
+  @release(base, it => it.order == number)
 }
 
 pub type NotRenamed = gone | bad_name(problem: Text) | reserved(marked_by: Text)

@@ -5,7 +5,7 @@ test "a saved hold that breaks a rule is left out, and doesn't come back later" 
   (first, clashing, last) = (held(plain("a"), 0, 1), held(plain("b"), 0, 2), held(plain("c"), 0, 9))
   var saved = Saved { holds: [first, clashing, last] }
   expect saved.placed_in(base).holds() == [first, last]
-  expect saved.release(base, ["a", "unknown"]) == [first]
+  expect saved.release_shown(base, [first, held(plain("unknown"), 0, 20)]) == [first]
   expect saved.placed_in(base).holds() == [last]
   expect saved.left_out(base) == [clashing]
 }
@@ -23,7 +23,7 @@ test "a saved machine is a hold, whatever kind its text says it is" {
   hold = held(plain("a"), 0, 1)
   var saved = Saved { holds: [Machine { ..hold, kind: each(:installed, :switch) }] }
   expect saved.placed_in(base).holds() == [hold]
-  expect saved.release(base, ["a"]) == [hold]
+  expect saved.release_shown(base, [hold]) == [hold]
 }
 
 test "discarding erases just the left-out holds that were seen" {
@@ -50,7 +50,7 @@ test "an order's number isn't given out again once it's released" {
   var saved = Saved {}
   for number in 1..=3 {
     expect saved.hold_order(base, [held(plain("a"), 0, 1)]) == number
-    expect saved.release(base, ["a"]).size == 1
+    expect saved.release_order(base, number).size == 1
   }
 }
 

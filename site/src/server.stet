@@ -39,6 +39,9 @@ pub fn Server.cables_needed(self, medium: Medium) -> CableCount {
   }
 }
 
+// A server that's placed again may have its own name among the form's marks.
+pub fn Server.marks_on_others(self) -> List<Text> { @apart_from.filter(it => it != @name) }
+
 // It's enough for either server to name the other.
 pub fn Server.is_rival_of(self, other: Server) -> Bool {
   @apart_from.has(other.name) or other.apart_from.has(@name)

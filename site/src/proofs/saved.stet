@@ -2,7 +2,7 @@ part of saved
 
 // Holds that keep the rules together are all read back.
 proof fn sound_holds_stand(holds: [Machine], base: Hall) {
-  require is_sound(base.racks, base.machines + holds), holds.all(it => it.is_hold())
+  require is_sound(base.racks, base.machines + holds), holds.all(it => it.is_savable())
   claim standing(holds, base) == holds
 
   // By induction, leave off the last hold.
@@ -16,7 +16,7 @@ proof fn sound_holds_stand(holds: [Machine], base: Hall) {
 
 // The holds that were added to a hall can be picked out of it, and would all go back in.
 proof fn holds_come_back(hall: Hall, base: Hall, holds: [Machine]) {
-  require base.machines.all(it => it.kind != :held), holds.all(it => it.is_hold())
+  require base.machines.all(it => it.kind != :held), holds.all(it => it.is_savable())
   require hall.racks == base.racks, hall.machines == base.machines + holds
   claim hall.machines.filter(it => it.kind == :held) == holds
   claim standing(holds, base) == holds
@@ -26,20 +26,13 @@ proof fn holds_come_back(hall: Hall, base: Hall, holds: [Machine]) {
   sound_holds_stand(holds, base)
 }
 
-spec fn without(holds: [Machine], names: [Text]) -> [Machine] {
-  holds.filter(it => not names.has(it.server.name))
-}
+// A release leaves all that's installed, and the holds that weren't chosen.
+proof fn only_holds_go(base: Hall, holds: [Machine], is_chosen: fn(Machine) -> Bool) {
+  require base.machines.all(it => it.kind != :held), holds.all(it => it.is_savable())
+  claim (base.machines + holds).filter(it => it.kind != :held or not is_chosen(it))
+    == base.machines + holds.filter(it => not is_chosen(it))
 
-spec fn outlasts(machine: Machine, released: Text) -> Bool {
-  machine.kind != :held or machine.server.name != released
-}
-
-proof fn one_more_released(base: Hall, holds: [Machine], names: [Text], name: Text) {
-  require base.machines.all(it => it.kind != :held), holds.all(it => it.is_hold())
-  claim (base.machines + without(holds, names)).filter(it => outlasts(it, name))
-    == base.machines + without(holds, names + [name])
-
-  lemmas.filter_twice(holds, it => not names.has(it.server.name), it => outlasts(it, name))
+  filter_join(base.machines, holds, it => it.kind != :held or not is_chosen(it))
 }
 
 // If machines keep the rules together, so do the first few of them.
@@ -70,26 +63,9 @@ proof fn order_changes_no_rule(
   prove rules.all_get_along(plain) == rules.all_get_along(numbered)
 }
 
-// No two holds have one name, so the names of some of them pick out no other.
-proof fn names_pick_out(base: Hall, holds: [Machine], is_chosen: fn(Machine) -> Bool) {
-  require is_sound(base.racks, base.machines + holds)
-
-  spec names = holds.filter(is_chosen).map(it => it.server.name)
-  claim holds.filter(it => names.has(it.server.name)) == holds.filter(is_chosen)
-  claim without(holds, names) == holds.filter(it => not is_chosen(it))
-
-  prove every later in 0..holds.size {
-    every earlier in 0..later { holds[earlier].server.name != holds[later].server.name }
-  } by {
-    prove (base.machines + holds)[base.machines.size + later] == holds[later]
-  }
-
-  prove every hold in holds { names.has(hold.server.name) == is_chosen(hold) }
-}
-
 // Under a name that's free, and that nothing has marked, the holds are all read back.
 proof fn renamed_holds_stand(base: Hall, holds: [Machine], hold: Machine, rename: Rename) {
-  require is_sound(base.racks, base.machines + holds), holds.all(it => it.is_hold())
+  require is_sound(base.racks, base.machines + holds), holds.all(it => it.is_savable())
   require holds.has(hold), hold.server.name == rename.from, rename.from != rename.to
   require (base.machines + holds).all(it => {
     it.server.name != rename.to and not it.server.apart_from.has(rename.to)
@@ -147,7 +123,7 @@ proof fn marks_follow(base: Hall, holds: [Machine], hold: Machine, rename: Renam
 proof fn marks_stay(base: Hall, holds: [Machine], hold: Machine, rename: Rename) {
   require holds.has(hold), hold.server.name == rename.from, rename.from != rename.to
   require is_sound(base.racks, base.machines + holds)
-  require holds.all(it => it.is_hold())
+  require holds.all(it => it.is_savable())
   require holds.all(it => it.server.name != rename.to and not it.server.apart_from.has(rename.to))
   claim renaming.moves_no_mark(base, holds, holds.map(it => rename.hold_after(it)))
 }
