@@ -1,7 +1,8 @@
 // Brings a form up to date with what any tab has done to the holds since it last saw them.
-import ./draft { Draft, free_name, host_name }
+import ./draft { Draft }
 import ./hall { DoesNotFit, Hall }
 import ./machine { Machine }
+import ./naming { free_name, host_name }
 import ./renaming { Since }
 import ./saved { Saved }
 

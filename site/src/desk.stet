@@ -2,10 +2,11 @@
 import widgets/toasts
 import ./catch_up { caught_up }
 import ./diagnosis { diagnose }
-import ./draft { Draft, Field, free_name, host_name, is_understood }
+import ./draft { Draft, Field, is_understood }
 import ./floor { RackId }
 import ./holds
 import ./machine { Machine }
+import ./naming { free_name, host_name }
 import ./plan { Plan }
 import ./presets { Preset, first_example }
 import ./ranking

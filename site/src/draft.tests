@@ -1,10 +1,4 @@
-import ./fixtures { hall_of, held, plain, plain_rack }
-
-fn hall_with(names: [Str]) -> Hall {
-  var hall = hall_of([plain_rack])
-  for at, name in names { hall.add(held(plain(name), 0, 1 + at * 2)) }
-  hall
-}
+import ./fixtures { hall_with, plain }
 
 fn read_draw(typed: Str) -> Int? {
   var draft = Draft(plain("a"))
@@ -27,17 +21,6 @@ test "a name is checked without regard to case" {
   expect Draft(plain(" DB-02 ")).server(hall)?.name == "db-02"
   expect Draft(plain("DB-01")).name_problem(hall) == "There's already a machine called db-01."
   expect Draft(plain(each("", "  ", "db 2", "dé", "a".repeat(21)))).server(hall) is none
-}
-
-test "the next name carries on the series" {
-  long = "a".repeat(20)
-  hall = hall_with(["db-08", "db-09", "mail", "x99", long, "9".repeat(20)])
-  expect free_name("db-07", hall) == "db-07"
-  expect free_name("db-08", hall) == "db-10"
-  expect free_name("mail", hall) == "mail-2"
-  expect free_name("x99", hall) == "x100"
-  expect free_name(long, hall) == "{"a".repeat(18)}-2"
-  expect free_name("9".repeat(20), hall).size == 20
 }
 
 test "a whole name is suggested first, and the names that contain it still follow" {

@@ -19,6 +19,13 @@ pub fn hall_of(racks: [Rack]) -> Hall {
   Hall(List.filled_by(rack_count, at => racks.get(at) else unusable))
 }
 
+// A hall of one rack, with a hold for each of these names.
+pub fn hall_with(names: [Str]) -> Hall {
+  var hall = hall_of([plain_rack])
+  for at, name in names { hall.add(held(plain(name), 0, 1 + at * 2)) }
+  hall
+}
+
 pub fn plain(name: Str) -> Server {
   Server { name, height: 2, depth: 700, weight: 20, draw: 400, copper: 0, fiber: 0, reach: 3 }
 }

@@ -1,9 +1,9 @@
 // Places an order's servers in turn. It never goes back, so another arrangement might fit more.
 import ./diagnosis { Diagnosis, diagnose }
-import ./draft { free_name }
 import ./floor { RackId, rack_count }
 import ./hall { Hall }
 import ./machine { Machine }
+import ./naming { free_name }
 import ./order { Order, dependents }
 import ./positions { avoids, is_position }
 import ./ranking { ranked_offers }

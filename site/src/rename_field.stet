@@ -1,9 +1,9 @@
 // The field in which a hold is given a new name.
 import browser
 import widgets/toasts
-import ./draft { host_name }
 import ./holds
 import ./machine { Machine }
+import ./naming { host_name }
 
 // The hold whose field is open, as it was when that opened.
 var opened: Machine? = none

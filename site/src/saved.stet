@@ -1,10 +1,10 @@
 // Holds are saved without the hall around them, and are checked again whenever they're read.
 import json { Json }
-import ./draft { host_name, problem_with }
 import ./floor { RackId, Racks }
 import ./hall { Hall }
 import ./lemmas
 import ./machine { Cable, Machine, OrderNumber, Serial }
+import ./naming { host_name, problem_with }
 import ./renaming { Rename, Since, under_latest_name }
 import ./rules { is_sound }
 
