@@ -2,10 +2,10 @@ import icons { Icon }
 import widgets/toasts { ToastList }
 import widgets/tooltips { Tooltips }
 import ./desk
-import ./draft
 import ./floor_plan { FloorPlan }
 import ./hold_list { HoldList }
 import ./holds
+import ./marks
 import ./offer_table { OfferTable }
 import ./rack_dialog { RackDialog }
 import ./results { Results }
@@ -23,11 +23,11 @@ claim never uses Storage.set except [
 ]
 
 // Nothing is held until "Keep apart from" is understood.
-claim before holds.add(_, _) { draft.is_understood returned true }
+claim before holds.add(_, _) { marks.is_understood returned true }
 
 // The same goes for an order, and a plan that falls short is never held.
 claim before holds.add_order(plan, _) {
-  draft.is_understood returned true and plan.unplaced is none
+  marks.is_understood returned true and plan.unplaced is none
 }
 
 // Only Undo brings back an earlier hold.

@@ -2,24 +2,31 @@
 import ./draft { Draft }
 import ./hall { DoesNotFit, Hall }
 import ./machine { Machine }
+import ./marks { Marks }
 import ./naming { free_name, host_name }
 import ./renaming { Since }
 import ./saved { Saved }
 
 // `hall` has the holds as they are now.
 pub fn caught_up(form: Draft, since: Since, hall: Hall) -> Draft {
+  keeps_name = form.is_name_typed or not hall.is_reserved(form.name)
+  Draft {
+    ..form,
+    name: if keeps_name { form.name } else { free_name(form.name, hall) },
+    marks: caught_up_marks(form.marks, since, hall),
+  }
+}
+
+fn caught_up_marks(marks: Marks, since: Since, hall: Hall) -> Marks {
   known = Set.of(since.holds_then.map(it => it.id()))
   appeared = hall.holds().filter(it => not known.has(it.id()))
 
   // Removing a mark from one hold says nothing about a new one that takes its name.
   new_names = appeared.filter(it => since.is_new(it.id())).map(it => it.server.name)
-  keeps_name = form.is_name_typed or not hall.is_reserved(form.name)
-  renamed = Draft {
-    ..form,
-    name: if keeps_name { form.name } else { free_name(form.name, hall) },
-    apart_from: since.names_now(form.apart_from),
-    twin_of: form.twin_of.map(it => since.name_now(it)),
-    unmarked: since.names_now(form.unmarked).filter(it => not new_names.has(it)),
+  renamed = Marks {
+    names: since.names_now(marks.names),
+    twin_of: marks.twin_of.map(it => since.name_now(it)),
+    removed: since.names_now(marks.removed).filter(it => not new_names.has(it)),
   }
 
   renamed.with_twins(appeared, hall)
@@ -65,5 +72,5 @@ fn refuse_reserved_names(offered: [Machine], form: Draft, hall: Hall) {
 
 // The form may have gained marks since it was offered these machines, such as one for a new twin.
 fn with_missed_marks(offered: [Machine], form: Draft, since: Since, hall: Hall) -> List<Machine> {
-  since.with_marks_now(offered, offered, gained: caught_up(form, since, hall).apart_from)
+  since.with_marks_now(offered, offered, gained: caught_up_marks(form.marks, since, hall).names)
 }

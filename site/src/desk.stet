@@ -2,10 +2,11 @@
 import widgets/toasts
 import ./catch_up { caught_up }
 import ./diagnosis { diagnose }
-import ./draft { Draft, Field, is_understood }
+import ./draft { Draft, Field }
 import ./floor { RackId }
 import ./holds
 import ./machine { Machine }
+import ./marks { Marks, is_understood }
 import ./naming { free_name, host_name }
 import ./plan { Plan }
 import ./presets { Preset, first_example }
@@ -41,7 +42,9 @@ fn update_form() {
   // The field's own copy of its text can't be rewritten, so a name that was typed becomes a mark.
   typed = host_name(@rival_query)
   renamed = since.name_now(typed)
-  if renamed != typed { fill_form(@draft.with_mark(renamed)) }
+  if renamed != typed {
+    fill_form(Draft { ..@draft, marks: @draft.marks.with_mark(renamed) })
+  }
 }
 
 live order = @draft.with_typed_rival(@rival_query, holds.hall).order(holds.hall)
@@ -85,17 +88,14 @@ pub fn set_how_many(typed: Str) { @draft.how_many = typed }
 
 pub fn set_most_lost(typed: Str) { @draft.most_lost = typed }
 
-pub fn set_apart_from(names: List<Text>) { @draft = @draft.with_chosen_marks(names) }
+pub fn set_apart_from(names: List<Text>) { @draft.marks = @draft.marks.with_chosen(names) }
 
 pub fn set_rival_query(typed: Str) { @rival_query = typed }
 
 pub fn start_from(preset: Preset) { fill_form(draft_like(preset.server())) }
 
-// A twin is kept apart from the original, and from all that the original is kept apart from.
 pub fn start_twin_of(original: Server) {
-  rivals = holds.hall.rivals_of(original).map(it => it.server.name)
-  names = Set.of(original.apart_from + rivals + [original.name])
-  fill_form(Draft { ..draft_like(original), apart_from: names.keys(), twin_of: original.name })
+  fill_form(Draft { ..draft_like(original), marks: Marks.for_twin_of(original, holds.hall) })
 }
 
 fn fill_form(take filled: Draft) {

@@ -22,10 +22,3 @@ test "a name is checked without regard to case" {
   expect Draft(plain("DB-01")).name_problem(hall) == "There's already a machine called db-01."
   expect Draft(plain(each("", "  ", "db 2", "dé", "a".repeat(21)))).server(hall) is none
 }
-
-test "a whole name is suggested first, and the names that contain it still follow" {
-  hall = hall_with(["old-db-1", "db-10", "mail", "db-1"])
-  draft = Draft(plain("new"))
-  expect draft.suggestions(" DB-1 ", hall) == ["db-1", "old-db-1", "db-10"]
-  expect draft.suggestions("db", hall) == ["old-db-1", "db-10", "db-1"]
-}

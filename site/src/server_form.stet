@@ -2,8 +2,9 @@
 import widgets/combobox { MultiSelect, Option }
 import ./desk
 import ./holds
-import ./draft { Draft, Field, is_understood, typed_rival }
+import ./draft { Draft, Field }
 import ./floor { rack_name }
+import ./marks { is_understood, typed_rival }
 import ./order { max_count }
 import ./presets { Preset }
 
@@ -145,8 +146,9 @@ view ApartField() {
           "No other machine has that name."
         }
       }
-      chosen={desk.draft.apart_from.map(name => option_for(name))}
-      options={desk.draft.suggestions(desk.rival_query, holds.hall).map(name => option_for(name))}
+      chosen={desk.draft.marks.names.map(name => option_for(name))}
+      options={desk.draft.marks.suggestions(desk.rival_query, holds.hall)
+        .map(name => option_for(name))}
       on.search={desk.set_rival_query(value)}
       on.change={desk.set_apart_from(value.map(option => option.value))}
     >
