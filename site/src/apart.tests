@@ -1,19 +1,13 @@
 // What keeping two machines apart means, as the page shows it.
-import test_tabs { BrowserTab, css, open_tab }
-import ./steps { marks_of_holds, rename, unheard }
+import test_tabs { css, open_tab }
+import ./steps {
+  hold_names, mark, marks_of_holds, rename, tab_placing_gpu_twin, tab_placing_web_twin, unheard,
+}
 
 with test_tabs
 
-fn mark(tab: BrowserTab, name: Str) {
-  tab.type("Keep apart from", name)
-  tab.press("enter")
-}
-
 test "a twin isn't offered the rack whose switch its original is plugged into" {
-  tab = open_tab("/")
-  tab.click("GPU")
-  tab.click("Hold D8 U9–14")
-  tab.click("Place a twin of gpu-43")
+  tab = tab_placing_gpu_twin()
   expect tab.texts(css(".headline")) == ["gpu-44 fits in 3 positions, in 1 rack"]
   expect tab.texts(css(".position")) == ["D2 U13–18"]
   expect tab.is_visible("They'll never depend on the same rack, for its slots or for its switch.")
@@ -65,7 +59,7 @@ test "a saved twin that would fail with its original is left out until it's disc
   tab = open_tab("/")
   tab.store(:local, "holds", twins_that_depend_on_d7)
   tab.reload()
-  expect tab.texts(css(".hold strong")) == ["gpu-43"]
+  expect hold_names(tab) == ["gpu-43"]
   expect tab.texts(css(".left-out li")) == ["gpu-44 at D7 U24–29"]
 
   tab.click("Place a twin of gpu-43")
@@ -75,20 +69,11 @@ test "a saved twin that would fail with its original is left out until it's disc
 
   tab.click("Discard these holds")
   tab.reload()
-  expect tab.texts(css(".hold strong")) == ["gpu-43", "gpu-44"] and tab.count(css(".left-out")) == 0
-}
-
-// gpu-43 is in D8 and plugged into D7, and the form is its twin's, which fits only in D2.
-fn tab_with_twin_in_form() -> BrowserTab {
-  tab = open_tab("/")
-  tab.click("GPU")
-  tab.click("Hold D8 U9–14")
-  tab.click("Place a twin of gpu-43")
-  tab
+  expect hold_names(tab) == ["gpu-43", "gpu-44"] and tab.count(css(".left-out")) == 0
 }
 
 test "a twin stays apart from its renamed original, and not from the next with the old name" {
-  tab = tab_with_twin_in_form()
+  tab = tab_placing_gpu_twin()
   tab.click("Hold D2 U13–18")
   rename(tab, "gpu-43", "ml-01")
   tab.reload()
@@ -103,7 +88,7 @@ test "a twin stays apart from its renamed original, and not from the next with t
 }
 
 test "the form's mark follows a hold that's renamed, in this tab or another" {
-  tab = tab_with_twin_in_form()
+  tab = tab_placing_gpu_twin()
   renamer = if each(false, true) { tab } else { open_tab("/") }
   rename(renamer, "gpu-43", "spare")
   rename(renamer, "spare", "ml-01")
@@ -114,7 +99,7 @@ test "the form's mark follows a hold that's renamed, in this tab or another" {
 }
 
 test "a name that was typed and not picked becomes a mark when its hold is renamed" {
-  tab = tab_with_twin_in_form()
+  tab = tab_placing_gpu_twin()
   tab.click("GPU")
   tab.type("Keep apart from", "GPU-43")
   tab.press_in("Rename gpu-43", "enter")
@@ -125,7 +110,7 @@ test "a name that was typed and not picked becomes a mark when its hold is renam
 }
 
 test "Undo brings a hold back apart from one that's been renamed since, in this tab or another" {
-  tab = tab_with_twin_in_form()
+  tab = tab_placing_gpu_twin()
   tab.click("Hold D2 U13–18")
   tab.click("Release gpu-44")
   rename(if each(false, true) { tab } else { open_tab("/") }, "gpu-43", "ml-01")
@@ -133,41 +118,34 @@ test "Undo brings a hold back apart from one that's been renamed since, in this 
   expect marks_of_holds(tab) == ["gpu-44|ml-01", "ml-01|"]
 }
 
-fn rename_unheard(tab: BrowserTab, from: Str, to: Str) {
-  unheard(tab, other => rename(other, from, to))
-}
-
 test "a tab that hasn't heard of a rename still holds a server apart from the renamed one" {
-  tab = tab_with_twin_in_form()
-  rename_unheard(tab, "gpu-43", "ml-01")
+  tab = tab_placing_gpu_twin()
+  unheard(tab, other => rename(other, "gpu-43", "ml-01"))
   tab.click("Hold D2 U13–18")
   expect marks_of_holds(tab) == ["gpu-44|ml-01", "ml-01|"]
   expect tab.texts(css(".chip small")) == ["in D8", "in D2"]
 }
 
 test "a tab that hasn't heard of a rename still holds an order apart from the renamed one" {
-  tab = open_tab("/")
-  tab.click("Web")
-  tab.click("Hold A2 U31")
-  tab.click("Place a twin of web-124")
+  tab = tab_placing_web_twin()
   tab.type("How many", "2")
-  rename_unheard(tab, "web-124", "www")
+  unheard(tab, other => rename(other, "web-124", "www"))
   tab.click("Hold order")
   expect marks_of_holds(tab) == ["web-125|www", "web-126|www; web-125", "www|"]
 }
 
 test "a tab that hasn't heard of a rename releases the hold that it showed" {
-  tab = tab_with_twin_in_form()
+  tab = tab_placing_gpu_twin()
   tab.click("Hold D2 U13–18")
-  rename_unheard(tab, "gpu-43", "ml-01")
-  rename_unheard(tab, "gpu-44", "gpu-43")
+  unheard(tab, other => rename(other, "gpu-43", "ml-01"))
+  unheard(tab, other => rename(other, "gpu-44", "gpu-43"))
   tab.click("Release gpu-43")
   expect tab.is_visible("Released ml-01.")
   expect tab.texts(css(".hold small")) == ["D2 U13–18 · 5,600 W", "Apart from ml-01"]
 }
 
 test "a hold can't take a name that a machine in its rack is still kept apart from" {
-  tab = tab_with_twin_in_form()
+  tab = tab_placing_gpu_twin()
   tab.click("Hold D2 U13–18")
   tab.click("Release gpu-43")
   tab.click("Web")
@@ -178,5 +156,5 @@ test "a hold can't take a name that a machine in its rack is still kept apart fr
   expect tab.texts(css(".rename .problem"))
     == ["gpu-43 is reserved, because gpu-44 is kept apart from it."]
   tab.reload()
-  expect tab.texts(css(".hold strong")) == ["gpu-44", "web-124"]
+  expect hold_names(tab) == ["gpu-44", "web-124"]
 }

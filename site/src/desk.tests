@@ -1,14 +1,15 @@
 import test_tabs { BrowserTab, css, open_tab }
-import ./steps { ask_for, limit_field, marks, planned, tab_with_twin_form, work_order_rows }
+import ./steps {
+  ask_for, hold_best, hold_names, hold_rows, limit_field, mark, marks, planned,
+  tab_placing_web_twin, unheard, work_order_rows,
+}
 
 with test_tabs
 
-fn hold_best(tab: BrowserTab) { tab.click(css(".best header button")) }
-
 test "each twin is kept apart from those before it, until a preset is chosen" {
-  tab = tab_with_twin_form()
+  tab = tab_placing_web_twin()
   for _ in 0..3 { hold_best(tab) }
-  expect tab.texts(css(".hold strong")) == ["web-124", "web-125", "web-126", "web-127"]
+  expect hold_names(tab) == ["web-124", "web-125", "web-126", "web-127"]
   expect tab.texts(css(".hold small"))[1..] == [
     "A7 U5 · 250 W", "Apart from web-124",
     "B2 U7 · 250 W", "Apart from web-124, web-125",
@@ -48,10 +49,7 @@ fn Interlude.play(self, tab: BrowserTab) {
   match self {
     :rename => tab.type("Name", "Edge-1")
     :change_figure => tab.type("Height", "2")
-    :mark_another => {
-      tab.type("Keep apart from", "db-01")
-      tab.press("enter")
-    }
+    :mark_another => { mark(tab, "db-01") }
     :remove_mark => tab.click("Remove: web-124")
     :release => tab.click("Release web-124")
     :undo_release => {
@@ -71,7 +69,7 @@ fn Interlude.play(self, tab: BrowserTab) {
 test "whatever is done to a twin's form, it marks each hold until it's replaced" {
   set_time_limit(120s)
   interlude = Interlude.all[each(0..Interlude.all.size)]
-  tab = tab_with_twin_form()
+  tab = tab_placing_web_twin()
   interlude.play(tab)
   tab.click(css(".best .side button"))
   tab.click("Hold here")
@@ -80,24 +78,21 @@ test "whatever is done to a twin's form, it marks each hold until it's replaced"
 }
 
 test "a twin that's refused isn't marked, and the next one is" {
-  tab = tab_with_twin_form()
-
-  // Another tab has taken A7 U5, and this one hasn't heard.
-  elsewhere = open_tab("/", browser: "elsewhere")
-  elsewhere.click("Web")
-  elsewhere.click("Hold A2 U31")
-  elsewhere.type("Name", "other")
-  elsewhere.click("Hold A7 U5")
-  tab.store(:local, "holds", elsewhere.stored(:local, "holds"), is_heard: false)
+  tab = tab_placing_web_twin()
+  unheard(tab, other => {
+    other.click("Web")
+    other.type("Name", "other")
+    other.click("Hold A7 U5")
+  })
 
   tab.click("Hold A7 U5")
-  expect tab.texts(css(".hold strong")) == ["web-124", "other"] and marks(tab) == ["web-124"]
+  expect hold_names(tab) == ["web-124", "other"] and marks(tab) == ["web-124"]
   hold_best(tab)
   expect marks(tab) == ["web-124", "web-125"]
 }
 
 test "a mark that a hold added can be removed, and stays removed" {
-  tab = tab_with_twin_form()
+  tab = tab_placing_web_twin()
   tab.click("Hold A7 U5")
   tab.click("Remove: web-125")
   tab.click("Hold A7 U11")
@@ -131,7 +126,7 @@ test "a mistyped rival stops Hold until it's mended" {
 
 test "Hold goes by what the field shows, however the text came to be there" {
   set_time_limit(120s)
-  tab = tab_with_twin_form()
+  tab = tab_placing_web_twin()
   tab.type("Keep apart from", each("  ", "db-4", "db-47, db-48", " WEB-124 "))
   match each("leave", "enter", "unmark") {
     "enter" => tab.press("enter")
@@ -154,7 +149,7 @@ test "a typed name stops Hold once that hold is released, but doesn't stop Undo"
   tab.click("Hold B6 U36–38")
   expect tab.count(css(".hold")) == 0 and tab.is_visible(refusal("db-49"))
   tab.click("Undo")
-  expect tab.texts(css(".hold strong")) == ["db-49"]
+  expect hold_names(tab) == ["db-49"]
 }
 
 test "a preset empties the text that wasn't picked" {
@@ -169,7 +164,7 @@ test "a preset empties the text that wasn't picked" {
 
 test "placing a twin empties the text that wasn't picked" {
   set_time_limit(120s)
-  tab = tab_with_twin_form()
+  tab = tab_placing_web_twin()
   tab.type("Keep apart from", each("db-47", "db47"))
   tab.click("Place a twin of web-124")
   expect tab.value("Keep apart from") == ""
@@ -198,7 +193,7 @@ test "an order skips names that are taken, and waits for a mistyped rival" {
 }
 
 test "an order of twins is kept apart, and all of it is marked once it's held" {
-  tab = tab_with_twin_form()
+  tab = tab_placing_web_twin()
   tab.type("How many", "3")
   expect tab.value(limit_field) == "1" and tab.is_disabled(limit_field)
   expect planned(tab) == ["web-125 at A7 U5", "web-126 at B2 U7", "web-127 at B5 U16"]
@@ -222,8 +217,7 @@ test "an order is held just as it's shown, with a rival that was typed and not p
   expect tab.value("Name") == "store-63" and marks(tab).is_empty()
 
   tab.reload()
-  expect tab.texts(css(".hold strong, .hold strong + small")).chunks(2).map(it => it.join(" at "))
-    == servers.map(it => "{it} · 700 W")
+  expect hold_rows(tab) == servers.map(it => "{it} · 700 W")
   expect work_order_rows(tab, ["Name", "Cables", "Keep apart from"]).sorted()
     == List.filled_by(8, at => "store-{55 + at}|{cables[2 * at]}; {cables[2 * at + 1]}|db-01")
 }
@@ -232,5 +226,5 @@ test "a double click holds one order" {
   tab = open_tab("/")
   ask_for(tab, "Web", 2)
   tab.double_click("Hold order")
-  expect tab.texts(css(".hold strong")) == ["web-124", "web-125"]
+  expect hold_names(tab) == ["web-124", "web-125"]
 }

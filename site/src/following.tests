@@ -1,8 +1,8 @@
 // Marks that are in a form, or awaiting Undo, follow a rename whatever is released in between.
-import test_tabs { css, open_tab }
+import test_tabs { css }
 import ./steps {
-  finalists, marks, marks_of_holds, release, rename, tab_with_pair, tab_with_twin_form, undo,
-  unheard,
+  finalists, marks, marks_of_holds, release, rename, share_holds, tab_out_of_touch_with,
+  tab_placing_web_twin, tab_with_pair, undo, unheard,
 }
 
 with test_tabs
@@ -22,16 +22,15 @@ test "Undo brings a twin back apart from its original, which came back first and
 }
 
 test "a twin's form follows its original, which came back and was renamed while the tab was away" {
-  tab = tab_with_twin_form()
-  other = open_tab("/", browser: "elsewhere")
-  other.store(:local, "holds", tab.stored(:local, "holds"))
+  tab = tab_placing_web_twin()
+  other = tab_out_of_touch_with(tab)
   release(other, "web-124")
-  tab.store(:local, "holds", other.stored(:local, "holds"))
+  share_holds(other, tab)
   undo(other, "web-124")
   rename(other, "web-124", "www-01")
 
   // The tab hears of both at once, as it does when Back returns to it.
-  tab.store(:local, "holds", other.stored(:local, "holds"))
+  share_holds(other, tab)
   expect marks(tab) == ["www-01"]
     and tab.has_text(css(".headline"), "web-125 fits in 286 positions")
   tab.click(css("#rack-1"))
@@ -39,7 +38,7 @@ test "a twin's form follows its original, which came back and was renamed while 
 }
 
 test "a server that's placed again unheard is kept apart from its namesake, which was renamed" {
-  tab = tab_with_twin_form()
+  tab = tab_placing_web_twin()
   before_release = tab.stored(:local, "holds")
   release(tab, "web-124")
   tab.type("Name", "web-124")

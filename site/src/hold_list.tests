@@ -1,6 +1,9 @@
 import csv
-import test_tabs { BrowserTab, css, open_tab, wait }
-import ./steps { ask_for, finalists, limit_field, planned, rename, work_order_rows }
+import test_tabs { css, open_tab, wait }
+import ./steps {
+  ask_for, finalists, hold_best, hold_names, limit_field, listed, planned, rename, stored_holds,
+  tab_placing_gpu_twin, tab_with_three_databases, tab_with_web_servers, unheard, work_order_rows,
+}
 
 with test_tabs
 
@@ -10,7 +13,7 @@ test "a hold takes its slots and ports from the next server, and outlasts a relo
   expect tab.texts(css(".hold small")) == ["D7 U39–41 · 900 W", "Apart from db-15"]
   expect tab.texts(css(".position")) == ["B6 U36–38", "D2 U37–39", "B3 U25–27"]
   tab.reload()
-  expect tab.texts(css(".hold strong")) == ["db-49"]
+  expect hold_names(tab) == ["db-49"]
   expect tab.texts(css(".headline")) == ["db-50 fits in 62 positions, in 7 racks"]
 }
 
@@ -29,17 +32,14 @@ test "a hold's draw counts against the feeds" {
 test "a double click holds one server, and releases one" {
   tab = open_tab("/")
   tab.double_click("Hold D7 U39–41")
-  expect tab.texts(css(".hold strong")) == ["db-49"]
+  expect hold_names(tab) == ["db-49"]
   tab.click("Hold B6 U36–38")
   tab.double_click("Release db-49")
-  expect tab.texts(css(".hold strong")) == ["db-50"]
+  expect hold_names(tab) == ["db-50"]
 }
 
 test "a twin is kept off its original's rack and switch" {
-  tab = open_tab("/")
-  tab.click("GPU")
-  tab.click("Hold D8 U9–14")
-  tab.click("Place a twin of gpu-43")
+  tab = tab_placing_gpu_twin()
 
   // gpu-43 is plugged into D7's switch, so the twin can't go in D7 either.
   expect tab.value("Name") == "gpu-44"
@@ -81,7 +81,7 @@ test "releasing gives the positions back, and can be undone" {
   tab.click("Release all")
   expect tab.texts(css(".headline")) == ["db-51 fits in 63 positions, in 7 racks"]
   tab.click("Undo")
-  expect tab.texts(css(".hold strong")) == ["db-49", "db-50"]
+  expect hold_names(tab) == ["db-49", "db-50"]
 }
 
 test "Undo is refused if the position has been taken since" {
@@ -90,7 +90,7 @@ test "Undo is refused if the position has been taken since" {
   tab.click("Release db-49")
   tab.click("Hold D7 U39–41")
   tab.click("Undo")
-  expect tab.texts(css(".hold strong")) == ["db-50"]
+  expect hold_names(tab) == ["db-50"]
   expect tab.is_visible("db-49 can't be held at D7 U39–41, because the hall has changed.")
 }
 
@@ -101,15 +101,15 @@ test "two tabs take turns at one hall" {
   expect second.texts(css(".position"))[0] == "B6 U36–38"
   second.click("Hold B6 U36–38")
   first.click("Release db-49")
-  expect first.texts(css(".hold strong")) == ["other"]
-  expect second.texts(css(".hold strong")) == ["other"]
+  expect hold_names(first) == ["other"]
+  expect hold_names(second) == ["other"]
 }
 
 test "saved holds that have been tampered with are left out, and the page says so" {
   tab = open_tab("/")
   tab.click("Hold D7 U39–41")
   expect tab.count(css(".hold-list .alert")) == 0
-  text = tab.stored(:local, "holds") else panic("the hold was saved")
+  text = stored_holds(tab)
   tab.store(:local, "holds", each(text.replace(`"draw":900`, `"draw":9251`), "nonsense"))
   tab.reload()
   expect tab.count(css(".hold")) == 0 and tab.count(css(".hold-list .alert")) == 1
@@ -136,27 +136,27 @@ test "a hold that can't be saved still counts, the page says so, and the next sa
   tab.set_storage_full(false)
   tab.click("Hold B6 U36–38")
   tab.reload()
-  expect tab.texts(css(".hold strong")) == ["db-49", "db-50"]
+  expect hold_names(tab) == ["db-49", "db-50"]
 }
 
 test "a saved hold that breaks a rule takes no other with it, then or at the next save" {
   tab = open_tab("/")
   tab.click("Hold D7 U39–41")
   tab.click("Hold B6 U36–38")
-  text = tab.stored(:local, "holds") else panic("the holds were saved")
+  text = stored_holds(tab)
   tab.store(:local, "holds", text.replace(`"slot":39`, `"slot":1`))
   tab.reload()
-  expect tab.texts(css(".hold strong")) == ["db-50"] and tab.count(css(".hold-list .alert")) == 1
+  expect hold_names(tab) == ["db-50"] and tab.count(css(".hold-list .alert")) == 1
   tab.click("Hold D7 U39–41")
   tab.reload()
-  expect tab.texts(css(".hold strong")) == ["db-50", "db-49"]
+  expect hold_names(tab) == ["db-50", "db-49"]
 }
 
 test "saved text that can't be read is set aside whole, and the next save doesn't erase it" {
   tab = open_tab("/")
   tab.click("Hold D7 U39–41")
   tab.click("Hold B6 U36–38")
-  text = tab.stored(:local, "holds") else panic("the holds were saved")
+  text = stored_holds(tab)
   damaged = text.replace(`"slot":39`, `"slot":43`)
   tab.store(:local, "holds", damaged)
   tab.reload()
@@ -168,35 +168,18 @@ test "saved text that can't be read is set aside whole, and the next save doesn'
 test "a saved hold that's left out is named, and the next save doesn't erase it" {
   tab = open_tab("/")
   tab.click("Hold D7 U39–41")
-  text = tab.stored(:local, "holds") else panic("the hold was saved")
+  text = stored_holds(tab)
   tab.store(:local, "holds", text.replace(`"slot":39`, `"slot":1`))
   tab.reload()
   tab.click("Web")
-  tab.click(css(".best header button"))
+  hold_best(tab)
   tab.reload()
-  expect tab.texts(css(".hold strong")) == ["web-124"]
+  expect hold_names(tab) == ["web-124"]
   expect tab.texts(css(".hold-list .alert li")) == ["db-49 at D7 U1–3"]
 
   tab.click("Discard these holds")
   tab.reload()
-  expect tab.texts(css(".hold strong")) == ["web-124"] and tab.count(css(".hold-list .alert")) == 0
-}
-
-// Each line of the list: a single hold's name, or an order's title and its servers.
-fn listed(tab: BrowserTab) -> List<Text> {
-  List.filled_by(tab.count(css(".hold-list > ul > li")), at => {
-    tab.texts(css(".hold-list > ul > li:nth-child({at + 1}) :is(h3, strong)")).join(" ")
-  })
-}
-
-fn tab_with_three_databases() -> BrowserTab {
-  tab = open_tab("/")
-  ask_for(tab, "Database", 3, limit: "1")
-  expect planned(tab) == ["db-49 at B5 U7–9", "db-50 at D7 U39–41", "db-51 at B6 U36–38"]
-  expect tab.texts(css(".cable-run"))[4..] == ["1 copper to B8, 2.6 m", "2 fiber to B8, 2.6 m"]
-  tab.click("Hold order")
-  expect tab.texts(css(".hold small")).last() == "Apart from db-49, db-50"
-  tab
+  expect hold_names(tab) == ["web-124"] and tab.count(css(".hold-list .alert")) == 0
 }
 
 test "an order is listed under its number, also after a reload" {
@@ -264,7 +247,7 @@ test "Undo brings an order back whatever is in the form" {
 test "a twin of an order's server is a single hold, and a server that comes back rejoins its order" {
   tab = tab_with_three_databases()
   tab.click("Place a twin of db-50")
-  tab.click(css(".best header button"))
+  hold_best(tab)
   tab.click("Release db-49")
   tab.click("Undo")
   expect listed(tab) == ["Order 1 db-50 db-51 db-49", "db-52"]
@@ -274,13 +257,13 @@ test "a twin of an order's server is a single hold, and a server that comes back
 
 test "Release order spares a hold that has taken one of its names in another tab" {
   tab = tab_with_three_databases()
-  elsewhere = open_tab("/", browser: "elsewhere")
-  elsewhere.store(:local, "holds", tab.stored(:local, "holds"))
-  elsewhere.click("Release db-50")
-  elsewhere.click("Web")
-  elsewhere.type("Name", "db-50")
-  elsewhere.click("Hold A2 U31")
-  tab.store(:local, "holds", elsewhere.stored(:local, "holds"), is_heard: false)
+  unheard(tab, other => {
+    other.click("Release db-50")
+    other.click("Web")
+    other.type("Name", "db-50")
+    other.click("Hold A2 U31")
+  })
+
   tab.click("Release order")
   expect listed(tab) == ["db-50"]
 }
@@ -315,14 +298,12 @@ test "a limit counts only the servers of one order" {
 }
 
 test "an Undo that's refused can't be tried again" {
-  tab = open_tab("/")
-  tab.click("Web")
-  tab.click("Hold A2 U31")
+  tab = tab_with_web_servers(["A2 U31"])
   tab.click("Release web-124")
   tab.click("Hold A2 U31")
   tab.click("Undo")
   expect tab.is_visible("web-124 can't be held at A2 U31, because the hall has changed.")
-  expect not tab.is_visible("Undo") and tab.texts(css(".hold strong")) == ["web-125"]
+  expect not tab.is_visible("Undo") and hold_names(tab) == ["web-125"]
 }
 
 test "Release order takes a server that came back unheard, and Release all leaves it" {
@@ -332,7 +313,7 @@ test "Release order takes a server that came back unheard, and Release all leave
   whole = tab.stored(:local, "holds")
   tab.click("Release web-125")
   wait(11s)  // That release's Undo has gone by now.
-  tab.store(:local, "holds", whole, is_heard: false)
+  unheard(tab, other => other.store(:local, "holds", whole))
   expect listed(tab) == ["Order 1 web-124 web-126"]
   if each(false, true) {
     tab.click("Release order")

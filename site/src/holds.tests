@@ -1,20 +1,19 @@
 import random
 import test_tabs { BrowserTab, css, open_tab, wait }
-import ./steps { ask_for, unheard, work_order_rows }
+import ./steps {
+  ask_for, hold_names, hold_rows, stored_holds, tab_with_web_servers, unheard, work_order_rows,
+}
 
 with test_tabs
 
-fn hold_rows(tab: BrowserTab) -> List<Text> {
-  tab.texts(css(".hold strong, .hold strong + small")).chunks(2).map(row => row.join(" at "))
-}
-
 // A tab that still shows an empty hall, though another has saved a hold for "other" at D7 U39–41.
 fn tab_that_missed_a_hold() -> BrowserTab {
-  elsewhere = open_tab("/", browser: "elsewhere")
-  elsewhere.type("Name", "other")
-  elsewhere.click("Hold D7 U39–41")
   tab = open_tab("/")
-  tab.store(:local, "holds", elsewhere.stored(:local, "holds"), is_heard: false)
+  unheard(tab, other => {
+    other.type("Name", "other")
+    other.click("Hold D7 U39–41")
+  })
+
   tab
 }
 
@@ -40,24 +39,15 @@ test "Release all leaves a hold that the tab hasn't shown yet" {
   tab = open_tab("/")
   tab.click("Hold D7 U39–41")
   tab.click("Hold B6 U36–38")
-  text = tab.stored(:local, "holds") else panic("the holds were saved")
-  tab.store(:local, "holds", text.replace("db-50", "other"), is_heard: false)
+  unheard(tab, other => other.store(:local, "holds", stored_holds(tab).replace("db-50", "other")))
   tab.click("Release all")
   expect hold_rows(tab) == ["other at B6 U36–38 · 900 W"]
 }
 
 const none_released = "Nothing was released, because what you chose had already gone."
 
-fn tab_with_two_web_servers() -> BrowserTab {
-  tab = open_tab("/")
-  tab.click("Web")
-  tab.click("Hold A2 U31")
-  tab.click("Hold A7 U5")
-  tab
-}
-
 test "Release takes the hold in its row, and not one that has been given its name" {
-  tab = tab_with_two_web_servers()
+  tab = tab_with_web_servers(["A2 U31", "A7 U5"])
   unheard(tab, other => {
     other.click("Release web-124")
     steps.rename(other, "web-125", "web-124")
@@ -75,7 +65,7 @@ test "Release takes the hold in its row, and not one that has been given its nam
 }
 
 test "Release spares a new hold that has the name, figures and position of one that has gone" {
-  tab = tab_with_two_web_servers()
+  tab = tab_with_web_servers(["A2 U31", "A7 U5"])
   unheard(tab, other => {
     other.click("Release all")
     other.click("Web")
@@ -97,17 +87,17 @@ test "Release order spares another order that got its number after the holds wer
   })
 
   tab.click("Release order")
-  expect tab.texts(css(".hold strong")) == ["gpu-43", "gpu-44"] and tab.is_visible(none_released)
+  expect hold_names(tab) == ["gpu-43", "gpu-44"] and tab.is_visible(none_released)
 }
 
 test "if another tab has taken one of an order's positions, none of it is held" {
-  elsewhere = open_tab("/", browser: "elsewhere")
-  elsewhere.click("GPU")
-  elsewhere.type("Name", "other")
-  elsewhere.click("Hold D2 U13–18")
   tab = open_tab("/")
   ask_for(tab, "GPU", 4)
-  tab.store(:local, "holds", elsewhere.stored(:local, "holds"), is_heard: false)
+  unheard(tab, other => {
+    other.click("GPU")
+    other.type("Name", "other")
+    other.click("Hold D2 U13–18")
+  })
 
   tab.click("Hold order")
   expect tab.is_visible(
@@ -119,12 +109,12 @@ test "if another tab has taken one of an order's positions, none of it is held" 
 }
 
 test "when two tabs hold orders at the same time, they get different numbers" {
-  elsewhere = open_tab("/", browser: "elsewhere")
-  ask_for(elsewhere, "Web", 2)
-  elsewhere.click("Hold order")
   tab = open_tab("/")
   ask_for(tab, "GPU", 2)
-  tab.store(:local, "holds", elsewhere.stored(:local, "holds"), is_heard: false)
+  unheard(tab, other => {
+    ask_for(other, "Web", 2)
+    other.click("Hold order")
+  })
 
   tab.click("Hold order")
   expect work_order_rows(tab, ["Name", "Order"])

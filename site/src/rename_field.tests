@@ -1,19 +1,10 @@
 import test_tabs { BrowserTab, css, open_tab, wait }
-import ./steps { ask_for, rename, work_order_rows }
+import ./steps { ask_for, hold_names, rename, tab_with_web_servers, unheard, work_order_rows }
 
 with test_tabs
 
 const field = "New name for web-124"
 const gone = "Nothing was renamed, because web-124 has been released or given another name."
-
-fn tab_with_web_servers(positions: [Str]) -> BrowserTab {
-  tab = open_tab("/")
-  tab.click("Web")
-  for position in positions { tab.click("Hold {position}") }
-  tab
-}
-
-fn names(tab: BrowserTab) -> List<Text> { tab.texts(css(".hold strong")) }
 
 fn details(tab: BrowserTab) -> List<Text> { tab.texts(css(".hold > small")) }
 
@@ -23,7 +14,9 @@ test "the list, the drawing and the work order give the new name, and the old on
   tab = tab_with_web_servers(["A2 U31"])
   rename(tab, "web-124", " WWW-Lon-01 ")
   if each(false, true) { tab.reload() }
-  expect names(tab) == ["www-lon-01"] and details(tab) == ["A2 U31 · 250 W"] and not is_open(tab)
+  expect hold_names(tab) == ["www-lon-01"]
+    and details(tab) == ["A2 U31 · 250 W"]
+    and not is_open(tab)
 
   tab.click("Download work order")
   expect tab.downloads()[0].text().lines()[1]
@@ -50,7 +43,7 @@ test "a renamed server keeps its place in its order, through a release and Undo"
   expect work_order_rows(tab, ["Name", "Order"]).has("nas-04|1")
 
   tab.click("Release order")
-  expect names(tab).is_empty()
+  expect hold_names(tab).is_empty()
   tab.click("Undo")
   expect tab.texts(css(".order strong")) == order
 }
@@ -83,14 +76,14 @@ test "a name that's refused changes nothing, and the field stays open and says w
   tab.type(field, "spare")
   if each(false, true) { tab.press("escape") } else { tab.click("Cancel") }
   expect not is_open(tab) and tab.is_focused("Rename web-124")
-  expect names(tab) == ["web-124", "web-125"] and tab.stored(:local, "holds") == saved
+  expect hold_names(tab) == ["web-124", "web-125"] and tab.stored(:local, "holds") == saved
 }
 
 test "renaming works whatever is in the form, whose Name stays as typed" {
   tab = tab_with_web_servers(["A2 U31"])
   tab.type("Height", "0")
   rename(tab, "web-124", "web-125")
-  expect names(tab) == ["web-125"]
+  expect hold_names(tab) == ["web-125"]
   tab.type("Height", "1")
   expect tab.value("Name") == "web-125" and tab.attribute("Name", "aria-invalid") == "true"
   expect tab.is_visible("There's already a machine called web-125.")
@@ -104,50 +97,45 @@ test "Undo is refused if a rename has taken the released name" {
   rename(tab, "web-124", "web-125")
   tab.click("Undo")
   expect tab.is_visible("web-125 can't be held at A7 U5, because the hall has changed.")
-  expect names(tab) == ["web-125"] and details(tab) == ["A2 U31 · 250 W"]
+  expect hold_names(tab) == ["web-125"] and details(tab) == ["A2 U31 · 250 W"]
 }
 
-// Starts to rename web-124 in one tab, and returns it with another whose changes it won't hear.
-fn tab_and_unheard_tab() -> (BrowserTab, BrowserTab) {
+// Types www-01 as web-124's new name, and saves it once another tab has taken these steps unheard.
+fn tab_that_renamed_after(steps: fn(BrowserTab)) -> BrowserTab {
   tab = tab_with_web_servers(["A2 U31"])
   tab.click("Rename web-124")
   tab.type(field, "www-01")
-  elsewhere = open_tab("/", browser: "elsewhere")
-  elsewhere.store(:local, "holds", tab.stored(:local, "holds"))
-  elsewhere.click("Web")
-  (tab, elsewhere)
-}
-
-fn save_after(tab: BrowserTab, elsewhere: BrowserTab) {
-  tab.store(:local, "holds", elsewhere.stored(:local, "holds"), is_heard: false)
+  unheard(tab, steps)
   tab.click("Save")
+  tab
 }
 
 test "nothing is renamed if another tab has released the hold unheard" {
-  (tab, elsewhere) = tab_and_unheard_tab()
-  elsewhere.click("Release web-124")
-  save_after(tab, elsewhere)
+  tab = tab_that_renamed_after(other => other.click("Release web-124"))
   expect tab.texts(css(".toast[data-kind=error]")).size == 1 and tab.is_visible(gone)
   tab.reload()
-  expect names(tab).is_empty()
+  expect hold_names(tab).is_empty()
 }
 
 test "nothing is renamed if another tab has renamed the hold and given its name to another" {
-  (tab, elsewhere) = tab_and_unheard_tab()
-  rename(elsewhere, "web-124", "other")
-  elsewhere.click("Web")
-  elsewhere.click("Hold A7 U5")
-  save_after(tab, elsewhere)
-  expect tab.is_visible(gone) and not is_open(tab) and names(tab) == ["other", "web-124"]
+  tab = tab_that_renamed_after(other => {
+    rename(other, "web-124", "other")
+    other.click("Web")
+    other.click("Hold A7 U5")
+  })
+
+  expect tab.is_visible(gone) and not is_open(tab) and hold_names(tab) == ["other", "web-124"]
 }
 
 test "when two tabs go for one name at the same time, the second is refused" {
-  (tab, elsewhere) = tab_and_unheard_tab()
-  elsewhere.type("Name", "www-01")
-  elsewhere.click("Hold A7 U5")
-  save_after(tab, elsewhere)
+  tab = tab_that_renamed_after(other => {
+    other.click("Web")
+    other.type("Name", "www-01")
+    other.click("Hold A7 U5")
+  })
+
   expect tab.texts(css(".rename .problem")) == ["There's already a machine called www-01."]
-  expect names(tab) == ["web-124", "www-01"]
+  expect hold_names(tab) == ["web-124", "www-01"]
 }
 
 test "a tab that hears that the hold has gone closes its field, and says so until it's read" {
@@ -164,7 +152,7 @@ test "the field opens with the name selected, and the keyboard is enough" {
   tab.press_in("Rename web-124", "enter")
   expect tab.value(field) == "web-124" and tab.is_focused(field)
   for key in ["n", "e", "w", "tab", "enter"] { tab.press(key) }
-  expect names(tab) == ["new"] and tab.is_focused("Rename new") and not tab.is_visible(gone)
+  expect hold_names(tab) == ["new"] and tab.is_focused("Rename new") and not tab.is_visible(gone)
 }
 
 test "the field and its reason fit a phone" {
@@ -176,7 +164,7 @@ test "the field and its reason fit a phone" {
   expect tab.count(css(".rename .problem")) == 1 and not tab.overflows_horizontally(css("html"))
   tab.type(field, "www-01")
   tab.tap("Save")
-  expect names(tab) == ["www-01"]
+  expect hold_names(tab) == ["www-01"]
 }
 
 test "a name in a reason is on one line too" {

@@ -1,7 +1,8 @@
 // A free name that a listed hold marks is kept for the server that had it.
 import test_tabs { BrowserTab, css, open_tab }
 import ./steps {
-  ask_for, finalists, marks, marks_of_holds, planned, rename, tab_with_pair, unheard,
+  ask_for, finalists, hold_names, marks, marks_of_holds, planned, rename, stored_holds,
+  tab_with_pair, tab_with_web_servers, unheard,
 }
 
 with test_tabs
@@ -77,7 +78,7 @@ test "nor is the first of an order, though the others are apart from it" {
 
 test "a hold that was saved apart from itself opens without that mark" {
   tab = tab_with_pair()
-  text = tab.stored(:local, "holds") else panic("the holds were saved")
+  text = stored_holds(tab)
   tab.store(:local, "holds", text.replace(`["web-124"]`, `["web-125","web-124"]`))
   tab.reload()
   expect marks_of_holds(tab) == ["web-124|", "web-125|web-124"] and tab.count(css(".left-out")) == 0
@@ -113,7 +114,7 @@ test "a suggested name that becomes reserved gives way to the next, and a typed 
     tab.click("Hold A2 U31")
   }
 
-  expect tab.texts(css(".hold strong")) == ["twin", if is_typed { "web-124" } else { "web-125" }]
+  expect hold_names(tab) == ["twin", if is_typed { "web-124" } else { "web-125" }]
 }
 
 test "an order isn't held if one of its later names has been reserved unheard" {
@@ -122,9 +123,9 @@ test "an order isn't held if one of its later names has been reserved unheard" {
   tab.type("Name", "ml-1")
   unheard(tab, other => reserve(other, "ml-2"))
   tab.click("Hold order")
-  expect tab.texts(css(".hold strong")) == ["twin"]
+  expect hold_names(tab) == ["twin"]
   tab.click("Hold order")
-  expect tab.texts(css(".hold strong")) == ["twin", "ml-1", "ml-3"]
+  expect hold_names(tab) == ["twin", "ml-1", "ml-3"]
 }
 
 test "the next name counts up the last digits, whatever they stand for" {
@@ -149,10 +150,7 @@ test "a server that's placed again has only the form's marks" {
 }
 
 test "a mark that's only in a form reserves nothing, and goes to whichever hold takes the name" {
-  tab = open_tab("/")
-  tab.click("Web")
-  tab.click("Hold A2 U31")
-  tab.click("Hold A7 U5")
+  tab = tab_with_web_servers(["A2 U31", "A7 U5"])
   tab.click("Place a twin of web-124")
   tab.click("Release web-124")
   expect tab.texts(css(".chip")) == ["web-124 not in the hall ×"]

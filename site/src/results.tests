@@ -1,5 +1,5 @@
 import test_tabs { css, open_tab }
-import ./steps { ask_for, limit_field, planned }
+import ./steps { ask_for, hold_names, limit_field, planned }
 
 with test_tabs
 
@@ -48,7 +48,7 @@ test "a plan that falls short says what's in the way, and offers to ask for fewe
   expect tab.count(css(".shortfall, .miss")) == 0
   expect tab.texts(css(".totals dd")) == ["Strands 20U", "3 of the 4 depend on D7"]
   tab.click("Hold order")
-  expect tab.texts(css(".hold strong")) == ["gpu-43", "gpu-44", "gpu-45", "gpu-46"]
+  expect hold_names(tab) == ["gpu-43", "gpu-44", "gpu-45", "gpu-46"]
 }
 
 test "the limit is named when it's what stops a plan" {

@@ -1,5 +1,5 @@
 import test_tabs { css, open_tab }
-import ./steps { ask_for, limit_field }
+import ./steps { ask_for, hold_best, hold_names, limit_field, mark }
 
 with test_tabs
 
@@ -49,8 +49,7 @@ test "a machine's name counts once it's typed in full, even if it isn't picked" 
 
 test "removing a chip gives its rack back" {
   tab = open_tab("/")
-  tab.type("Keep apart from", "db-47")
-  tab.press("enter")
+  mark(tab, "db-47")
   expect tab.texts(css(".position"))[0] == "B6 U36–38"
   tab.click("Remove: db-47")
   expect tab.texts(css(".position"))[0] == "D7 U39–41"
@@ -65,10 +64,7 @@ test "the search goes by what's left in the field after Escape" {
 
 test "every machine that's marked is kept away from, however many there are" {
   tab = open_tab("/")
-  for name in ["db-47", "db-18", "db-42"] {
-    tab.type("Keep apart from", name)
-    tab.press("enter")
-  }
+  for name in ["db-47", "db-18", "db-42"] { mark(tab, name) }
 
   // With db-15, they're in D7, B6, D2 and B5.
   expect tab.texts(css(".best dd")).last() == "db-15, db-18, db-42, db-47"
@@ -99,18 +95,16 @@ test "a server that's kept apart from a switch isn't plugged into it" {
 test "Enter marks the machine whose whole name was typed, and not a hold with a longer one" {
   tab = open_tab("/")
   tab.click("Web")
-  tab.click(css(".best header button"))
-  expect tab.texts(css(".hold strong")) == ["web-124"]
-  tab.type("Keep apart from", "web-12")
-  tab.press("enter")
+  hold_best(tab)
+  expect hold_names(tab) == ["web-124"]
+  mark(tab, "web-12")
   expect tab.texts(css(".chip")) == ["web-12 in A1 ×"]
 }
 
 test "entering a name twice marks no other machine" {
   tab = open_tab("/")
   tab.click("Web")
-  tab.type("Keep apart from", "web-10")
-  tab.press("enter")
+  mark(tab, "web-10")
   tab.type("Keep apart from", "web-10")
   expect tab.is_visible("web-10 is already marked.")
   tab.press("enter")

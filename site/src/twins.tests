@@ -2,8 +2,8 @@
 import random
 import test_tabs { BrowserTab, css, open_tab, wait }
 import ./steps {
-  finalists, marks, marks_of_holds, release, rename, tab_with_pair, tab_with_twin_form, undo,
-  unheard, work_order_rows,
+  finalists, hold_best, hold_names, marks, marks_of_holds, release, rename, share_holds,
+  tab_out_of_touch_with, tab_placing_web_twin, tab_with_pair, undo, unheard, work_order_rows,
 }
 
 with test_tabs
@@ -29,14 +29,14 @@ fn hold_twin_in_a7(tab: BrowserTab) {
 }
 
 test "a twin that another tab holds joins the form's marks" {
-  tab = tab_with_twin_form()
+  tab = tab_placing_web_twin()
   tab.type("Name", "web-126")
   hold_twin_in_a7(open_tab("/"))
   expect marks(tab) == ["web-124", "web-125"] and tab.value("Name") == "web-126"
 }
 
 test "Hold counts a twin that the tab hasn't heard of" {
-  tab = tab_with_twin_form()
+  tab = tab_placing_web_twin()
   tab.type("Name", "web-126")
   unheard(tab, other => hold_twin_in_a7(other))
   if each(false, true) {
@@ -51,12 +51,12 @@ test "Hold counts a twin that the tab hasn't heard of" {
 }
 
 test "so does Hold order" {
-  tab = tab_with_twin_form()
+  tab = tab_placing_web_twin()
   tab.type("Name", "web-126")
   tab.type("How many", "2")
   unheard(tab, other => hold_twin_in_a7(other))
   tab.click("Hold order")
-  expect tab.texts(css(".hold strong")) == ["web-124", "web-125"]
+  expect hold_names(tab) == ["web-124", "web-125"]
   tab.click("Hold order")
   expect marks_of_holds(tab)[2..]
     == ["web-126|web-124; web-125", "web-127|web-124; web-125; web-126"]
@@ -73,8 +73,8 @@ fn due_marks(model: [Held]) -> List<Text> {
 test "whatever another tab does, a twin is apart from all the others but those that were removed" {
   set_time_limit(120s)
   var dice = random.new(each(1, 2, 3)), model: List<Held> = [Held { name: "web-124" }]
-  (tab, other) = (tab_with_twin_form(), open_tab("/", browser: "elsewhere"))
-  other.store(:local, "holds", tab.stored(:local, "holds"))
+  tab = tab_placing_web_twin()
+  other = tab_out_of_touch_with(tab)
   for number in 0..14 {
     (at, name) = (dice.below(model.size), "new-{number}")
     deed = if number is 0 | 13 { Deed.hold_twin } else { Deed.all[dice.below(Deed.all.size)] }
@@ -91,11 +91,11 @@ test "whatever another tab does, a twin is apart from all the others but those t
       }
       :release_and_undo => {
         release(other, model[at].name)
-        tab.store(:local, "holds", other.stored(:local, "holds"))
+        share_holds(other, tab)
         undo(other, model[at].name)
       }
       :remove_mark => {
-        tab.store(:local, "holds", other.stored(:local, "holds"))
+        share_holds(other, tab)
         if marks(tab).has(model[at].name) { tab.click("Remove: {model[at].name}") }
         model[at].is_removed = true
       }
@@ -103,15 +103,15 @@ test "whatever another tab does, a twin is apart from all the others but those t
 
     wait(6s)  // The toasts have gone by now.
     if number < 13 and dice.below(2) == 0 {
-      tab.store(:local, "holds", other.stored(:local, "holds"))
+      share_holds(other, tab)
       expect marks(tab).sorted() == due_marks(model)
     }
   }
 
   // The first press is refused if a hold that the tab hasn't heard of is in the way.
-  tab.store(:local, "holds", other.stored(:local, "holds"), is_heard: false)
+  share_holds(other, tab, is_heard: false)
   for _ in 0..2 {
-    if not tab.is_visible("Release web-125") { tab.click(css(".best header button")) }
+    if not tab.is_visible("Release web-125") { hold_best(tab) }
     wait(1s)
   }
 

@@ -3,7 +3,7 @@ import json
 import random
 import test_tabs { BrowserTab, css, open_tab, wait }
 import ./saved { Saved }
-import ./steps { ask_for, rename }
+import ./steps { ask_for, hold_best, hold_names, rename }
 
 with test_tabs
 
@@ -52,7 +52,7 @@ test "an empty list says so too, and on a phone nothing covers Undo" {
 type Deed = hold | hold_order | rename | release | release_and_undo | release_all | reload
 
 fn Deed.play(self, tab: BrowserTab, new_name: Str) {
-  first = tab.texts(css(".hold strong")).first()
+  first = hold_names(tab).first()
   match (self, first) {
     (:reload, _) => tab.reload()
     (:rename, some(name)) => rename(tab, name, new_name)
@@ -65,7 +65,7 @@ fn Deed.play(self, tab: BrowserTab, new_name: Str) {
     else => {
       tab.type("Name", new_name)
       tab.type("How many", if self == :hold_order { "2" } else { "1" })
-      tab.click(if self == :hold_order { "Hold order" } else { css(".best header button") })
+      if self == :hold_order { tab.click("Hold order") } else { hold_best(tab) }
     }
   }
 }
@@ -82,8 +82,7 @@ test "whatever is done, the list warns just while its latest change didn't reach
     wait(1m)
     if tab.is_visible("Dismiss") { tab.click("Dismiss") }
     saved = json.decode<Saved>(tab.stored(:local, "holds") else "\{}")
-    is_as_stored =
-      tab.texts(css(".hold strong")).sorted() == saved.holds.map(it => it.server.name).sorted()
+    is_as_stored = hold_names(tab).sorted() == saved.holds.map(it => it.server.name).sorted()
     expect is_as_stored or is_warned(tab)
 
     // Undo can put back just what's stored, which leaves nothing to save.
@@ -99,7 +98,7 @@ test "a tab that has stopped saving goes on saying so, since another has saved m
   tab.set_storage_full(false)
   other.click("Web")
   other.click("Hold A2 U31")
-  expect tab.texts(css(".hold strong")) == ["db-49"] and is_warned(tab) and not is_warned(other)
+  expect hold_names(tab) == ["db-49"] and is_warned(tab) and not is_warned(other)
   tab.click("Hold B6 U36–38")
-  expect other.texts(css(".hold strong")) == ["web-124"] and is_warned(tab)
+  expect hold_names(other) == ["web-124"] and is_warned(tab)
 }
