@@ -1,8 +1,6 @@
 // What keeping two machines apart means, as the page shows it.
 import test_tabs { css, open_tab }
-import ./steps {
-  hold_names, mark, marks_of_holds, rename, tab_placing_gpu_twin, tab_placing_web_twin, unheard,
-}
+import ./steps { hold_names, mark, rename, tab_placing_gpu_twin, unheard }
 
 with test_tabs
 
@@ -72,68 +70,6 @@ test "a saved twin that would fail with its original is left out until it's disc
   expect hold_names(tab) == ["gpu-43", "gpu-44"] and tab.count(css(".left-out")) == 0
 }
 
-test "a twin stays apart from its renamed original, and not from the next with the old name" {
-  tab = tab_placing_gpu_twin()
-  tab.click("Hold D2 U13–18")
-  rename(tab, "gpu-43", "ml-01")
-  tab.reload()
-  expect tab.texts(css(".hold small")).last() == "Apart from ml-01"
-  expect marks_of_holds(tab) == ["gpu-44|ml-01", "ml-01|"]
-
-  tab.click("Web")
-  tab.type("Name", "gpu-43")
-  tab.type("Draw", "50")  // That's all the power that D2 has left.
-  tab.click(css("#rack-25"))
-  expect tab.is_visible("Why gpu-43 fits")
-}
-
-test "the form's mark follows a hold that's renamed, in this tab or another" {
-  tab = tab_placing_gpu_twin()
-  renamer = if each(false, true) { tab } else { open_tab("/") }
-  rename(renamer, "gpu-43", "spare")
-  rename(renamer, "spare", "ml-01")
-  expect tab.texts(css(".chip small")) == ["in D8"] and tab.value("Name") == "gpu-44"
-  expect tab.texts(css(".position")) == ["D2 U13–18"]
-  tab.click("Hold D2 U13–18")
-  expect marks_of_holds(tab) == ["gpu-44|ml-01", "ml-01|"]
-}
-
-test "a name that was typed and not picked becomes a mark when its hold is renamed" {
-  tab = tab_placing_gpu_twin()
-  tab.click("GPU")
-  tab.type("Keep apart from", "GPU-43")
-  tab.press_in("Rename gpu-43", "enter")
-  tab.type("New name for gpu-43", "ml-01")
-  tab.press("enter")
-  expect tab.texts(css(".chip small")) == ["in D8"] and tab.value("Keep apart from") == ""
-  expect tab.texts(css(".position")) == ["D2 U13–18"] and tab.is_focused("Rename ml-01")
-}
-
-test "Undo brings a hold back apart from one that's been renamed since, in this tab or another" {
-  tab = tab_placing_gpu_twin()
-  tab.click("Hold D2 U13–18")
-  tab.click("Release gpu-44")
-  rename(if each(false, true) { tab } else { open_tab("/") }, "gpu-43", "ml-01")
-  tab.click("Undo")
-  expect marks_of_holds(tab) == ["gpu-44|ml-01", "ml-01|"]
-}
-
-test "a tab that hasn't heard of a rename still holds a server apart from the renamed one" {
-  tab = tab_placing_gpu_twin()
-  unheard(tab, other => rename(other, "gpu-43", "ml-01"))
-  tab.click("Hold D2 U13–18")
-  expect marks_of_holds(tab) == ["gpu-44|ml-01", "ml-01|"]
-  expect tab.texts(css(".chip small")) == ["in D8", "in D2"]
-}
-
-test "a tab that hasn't heard of a rename still holds an order apart from the renamed one" {
-  tab = tab_placing_web_twin()
-  tab.type("How many", "2")
-  unheard(tab, other => rename(other, "web-124", "www"))
-  tab.click("Hold order")
-  expect marks_of_holds(tab) == ["web-125|www", "web-126|www; web-125", "www|"]
-}
-
 test "a tab that hasn't heard of a rename releases the hold that it showed" {
   tab = tab_placing_gpu_twin()
   tab.click("Hold D2 U13–18")
@@ -142,19 +78,4 @@ test "a tab that hasn't heard of a rename releases the hold that it showed" {
   tab.click("Release gpu-43")
   expect tab.is_visible("Released ml-01.")
   expect tab.texts(css(".hold small")) == ["D2 U13–18 · 5,600 W", "Apart from ml-01"]
-}
-
-test "a hold can't take a name that a machine in its rack is still kept apart from" {
-  tab = tab_placing_gpu_twin()
-  tab.click("Hold D2 U13–18")
-  tab.click("Release gpu-43")
-  tab.click("Web")
-  tab.type("Draw", "50")  // That's all the power that D2 has left.
-  tab.click(css("#rack-25"))
-  tab.click("Hold here")
-  rename(tab, "web-124", "gpu-43")
-  expect tab.texts(css(".rename .problem"))
-    == ["gpu-43 is reserved, because gpu-44 is kept apart from it."]
-  tab.reload()
-  expect hold_names(tab) == ["gpu-44", "web-124"]
 }

@@ -34,6 +34,11 @@ pub fn held(server: Server, rack: RackId, slot: Slot, cables: List<Cable> = []) 
   Machine { server, rack, slot, cables, kind: :held }
 }
 
+// A plain hold with these marks.
+pub fn marking(name: Str, marks: List<Text>, rack: RackId, slot: Slot = 1) -> Machine {
+  held(Server { ..plain(name), apart_from: marks }, rack, slot)
+}
+
 pub fn copper(switch: RackId) -> Cable { Cable { switch, medium: :copper } }
 
 pub fn fiber(switch: RackId) -> Cable { Cable { switch, medium: :fiber } }

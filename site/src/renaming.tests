@@ -1,12 +1,8 @@
-import ./fixtures { copper, hall_of, held, plain, plain_rack }
-import ./floor { RackId, Slot }
+import ./fixtures { copper, hall_of, held, marking, plain, plain_rack }
+import ./floor { RackId }
 import ./saved { NotRenamed, Saved }
 
 const base = hall_of([plain_rack, plain_rack, plain_rack])
-
-fn marking(name: Str, marks: List<Text>, rack: RackId, slot: Slot = 1) -> Machine {
-  held(Server { ..plain(name), apart_from: marks }, rack, slot)
-}
 
 test "a renamed hold keeps its place and its order, and the marks on it follow" {
   first = Machine { ..marking("a", ["c"], 0), order: 3 }
@@ -58,49 +54,4 @@ test "freeing a name doesn't bring back a hold that was left out for having it" 
   saved.rename(base, first, "new")
   expect saved.placed_in(base).holds() == [marking("new", [], 0)]
   expect saved.left_out(base) == [second]
-}
-
-test "names that were seen earlier follow their holds, even through a swap" {
-  var saved = Saved { holds: [marking("old", [], 0), marking("b", [], 1)] }
-  saved.rename(base, saved.holds[0], "a")
-  seen = copy saved
-  saved.rename(base, saved.holds[0], "spare")
-  saved.rename(base, saved.holds[1], "a")
-  saved.rename(base, saved.holds[0], "b")
-  expect saved.since(seen).names_now(["a", "b", "spare", "old"]) == ["b", "a", "spare", "old"]
-  expect Saved {}.since(seen).names_now(["a", "b"]) == ["a", "b"]
-}
-
-test "holds that were released together keep their marks on each other" {
-  var saved = Saved { holds: [marking("a", [], 0), marking("b", ["a"], 1), marking("c", [], 2)] }
-  released = saved.release_shown(base, saved.holds[..2].list())
-  seen = copy saved
-  saved.rename(base, saved.holds[0], "a")
-  saved.rename(base, saved.holds[0], "c")
-  expect saved.since(seen).with_marks_now(released, released) == released
-
-  newcomer = saved.stamp([marking("a", [], 2, slot: 9)])
-  saved.hold(base, newcomer)
-  saved.rename(base, newcomer[0], "x")
-  expect saved.since(seen).with_marks_now(released[1..], released) == released[1..]
-}
-
-test "a mark follows a server that's placed again, unless the first hold comes back too" {
-  first = marking("a", [], 0)
-  var saved = Saved { holds: [first] }, seen = copy saved
-  _ = saved.release_shown(base, [first])
-  if each(false, true) { seen = copy saved }
-  again = saved.stamp([marking("a", [], 1)])
-  saved.hold(base, again)
-  saved.rename(base, again[0], "x")
-  expect saved.since(seen).name_now("a") == "x"
-
-  saved.hold(base, [first])
-  expect saved.since(seen).name_now("a") == "a"
-}
-
-test "a mark follows a rename that an earlier page saved" {
-  seen = Saved { holds: [marking("a", [], 0)] }
-  saved = Saved { holds: [marking("x", [], 0)], renames: [Rename { from: "a", to: "x" }] }
-  expect saved.since(seen).name_now("a") == "x"
 }

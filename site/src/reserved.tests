@@ -2,7 +2,7 @@
 import test_tabs { BrowserTab, css, open_tab }
 import ./steps {
   ask_for, finalists, hold_names, marks, marks_of_holds, planned, rename, stored_holds,
-  tab_with_pair, tab_with_web_servers, unheard,
+  tab_placing_gpu_twin, tab_with_pair, tab_with_web_servers, unheard,
 }
 
 with test_tabs
@@ -158,4 +158,19 @@ test "a mark that's only in a form reserves nothing, and goes to whichever hold 
   expect tab.texts(css(".chip")) == ["web-124 in A7 ×"]
   rename(tab, "web-124", "mail-01")
   expect tab.texts(css(".chip")) == ["mail-01 in A7 ×"]
+}
+
+test "a hold can't take a name that a machine in its rack is still kept apart from" {
+  tab = tab_placing_gpu_twin()
+  tab.click("Hold D2 U13–18")
+  tab.click("Release gpu-43")
+  tab.click("Web")
+  tab.type("Draw", "50")  // That's all the power that D2 has left.
+  tab.click(css("#rack-25"))
+  tab.click("Hold here")
+  rename(tab, "web-124", "gpu-43")
+  expect tab.texts(css(".rename .problem"))
+    == ["gpu-43 is reserved, because gpu-44 is kept apart from it."]
+  tab.reload()
+  expect hold_names(tab) == ["gpu-44", "web-124"]
 }
