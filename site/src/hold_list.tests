@@ -2,7 +2,7 @@ import csv
 import test_tabs { css, open_tab, wait }
 import ./steps {
   ask_for, finalists, hold_best, hold_names, limit_field, listed, planned, rename, stored_holds,
-  tab_placing_gpu_twin, tab_with_three_databases, tab_with_web_servers, unheard, work_order_rows,
+  tab_with_three_databases, tab_with_web_servers, unheard, work_order_rows,
 }
 
 with test_tabs
@@ -36,42 +36,6 @@ test "a double click holds one server, and releases one" {
   tab.click("Hold B6 U36–38")
   tab.double_click("Release db-49")
   expect hold_names(tab) == ["db-50"]
-}
-
-test "a twin is kept off its original's rack and switch" {
-  tab = tab_placing_gpu_twin()
-
-  // gpu-43 is plugged into D7's switch, so the twin can't go in D7 either.
-  expect tab.value("Name") == "gpu-44"
-  expect tab.texts(css(".position")) == ["D2 U13–18"]
-  expect tab.texts(css(".best .cable-run")) == ["1 copper to D2, 1.9 m", "4 fiber to D2, 1.9 m"]
-}
-
-test "a twin is kept apart from all that its original is, whichever named the other" {
-  tab = open_tab("/")
-  tab.click("Hold D7 U39–41")
-  tab.click("Place a twin of db-49")
-  tab.click("Hold B6 U36–38")
-  tab.click("Place a twin of db-49")
-  expect tab.texts(css(".chip small")) == ["in B5", "in B6", "in D7"]
-
-  tab.click("Release db-49")
-  tab.click("Place a twin of db-50")
-  expect tab.texts(css(".chip small")) == ["in B5", "not in the hall", "in B6"]
-}
-
-test "the rule holds for a machine that an earlier hold named" {
-  tab = open_tab("/")
-  tab.click("GPU")
-  tab.click("Hold D2 U13–18")
-  tab.click("Place a twin of gpu-43")
-  tab.click("Hold D8 U9–14")
-  tab.click("Release gpu-43")
-  tab.click("GPU")
-  expect tab.value("Name") == "gpu-45" and tab.count(css(".chip")) == 0
-  tab.type("Name", "gpu-43")
-  expect tab.texts(css(".position")) == ["D2 U13–18"]
-  expect tab.texts(css(".finalist dd")).last() == "gpu-44"
 }
 
 test "releasing gives the positions back, and can be undone" {

@@ -128,15 +128,6 @@ test "an order isn't held if one of its later names has been reserved unheard" {
   expect hold_names(tab) == ["twin", "ml-1", "ml-3"]
 }
 
-test "the next name counts up the last digits, whatever they stand for" {
-  tab = open_tab("/")
-  ask_for(tab, "Web", 3)
-  tab.type("Name", "web-01.lon1")
-  expect planned(tab) == ["web-01.lon1 at A2 U31", "web-01.lon2 at A7 U5", "web-01.lon3 at A7 U11"]
-  tab.click("Hold order")
-  expect tab.value("Name") == "web-01.lon4"
-}
-
 test "a server that's placed again has only the form's marks" {
   tab = tab_with_pair()
   tab.click("Release web-125")

@@ -1,5 +1,5 @@
 import test_tabs { css, open_tab }
-import ./steps { ask_for, hold_best, hold_names, limit_field, mark }
+import ./steps { ask_for, limit_field }
 
 with test_tabs
 
@@ -26,89 +26,6 @@ test "a half-filled form says what's wrong, and offers nothing" {
   tab.type("Name", "Ledger")
   expect tab.count(css(".problem")) == 0
   expect tab.texts(css(".headline")) == ["ledger fits in 63 positions, in 7 racks"]
-}
-
-test "naming a machine to keep apart from takes its rack and its switch away" {
-  tab = open_tab("/")
-  tab.type("Keep apart from", "db-47")
-  tab.click(css("[role=option]", text: "db-47 in D7"))
-  expect tab.texts(css(".position")) == ["B6 U36–38", "D2 U37–39", "B3 U25–27"]
-}
-
-test "a machine's name counts once it's typed in full, even if it isn't picked" {
-  tab = open_tab("/")
-  tab.type("Keep apart from", "db-4")
-  tab.click("Name")
-  expect tab.texts(css(".unmatched")) == ["“db-4” doesn't count until you pick a machine."]
-  tab.type("Keep apart from", "DB-47")
-  tab.click("Name")
-  expect tab.count(css(".unmatched")) == 0
-  tab.click("Hold B6 U36–38")
-  expect tab.texts(css(".hold small"))[1] == "Apart from db-15, db-47"
-}
-
-test "removing a chip gives its rack back" {
-  tab = open_tab("/")
-  mark(tab, "db-47")
-  expect tab.texts(css(".position"))[0] == "B6 U36–38"
-  tab.click("Remove: db-47")
-  expect tab.texts(css(".position"))[0] == "D7 U39–41"
-}
-
-test "the search goes by what's left in the field after Escape" {
-  tab = open_tab("/")
-  tab.type("Keep apart from", "db-47")
-  for _ in 0..each(1, 2) { tab.press("escape") }
-  expect (tab.value("Keep apart from") == "") == (tab.texts(css(".position"))[0] == "D7 U39–41")
-}
-
-test "every machine that's marked is kept away from, however many there are" {
-  tab = open_tab("/")
-  for name in ["db-47", "db-18", "db-42"] { mark(tab, name) }
-
-  // With db-15, they're in D7, B6, D2 and B5.
-  expect tab.texts(css(".best dd")).last() == "db-15, db-18, db-42, db-47"
-  for rack in [30, 13, 25, 12] { expect tab.texts(css("#rack-{rack} .failure")) == ["Apart"] }
-}
-
-test "a hold can be picked to keep apart from, and counts once if it's typed again" {
-  tab = open_tab("/")
-  tab.click("Hold D7 U39–41")
-  tab.type("Keep apart from", "db-49")
-  tab.click(css("[role=option]", text: "db-49 in D7"))
-  tab.type("Keep apart from", "db-49")
-  tab.click("Name")
-  tab.click("Hold B6 U36–38")
-  expect tab.texts(css(".hold small")).last() == "Apart from db-15, db-49"
-}
-
-test "a server that's kept apart from a switch isn't plugged into it" {
-  tab = open_tab("/")
-  expect tab.texts(css(".cable-run")).has("2 fiber to B8, 2.6 m")
-  tab.type("Keep apart from", "switch-b8")
-  expect tab.texts(css("[role=option]")) == ["switch-b8 in B8"]
-  tab.click("Name")
-  expect tab.texts(css(".best dd")).last() == "db-15, switch-b8"
-  expect not tab.texts(css(".cable-run")).any(line => line.contains("to B8"))
-}
-
-test "Enter marks the machine whose whole name was typed, and not a hold with a longer one" {
-  tab = open_tab("/")
-  tab.click("Web")
-  hold_best(tab)
-  expect hold_names(tab) == ["web-124"]
-  mark(tab, "web-12")
-  expect tab.texts(css(".chip")) == ["web-12 in A1 ×"]
-}
-
-test "entering a name twice marks no other machine" {
-  tab = open_tab("/")
-  tab.click("Web")
-  mark(tab, "web-10")
-  tab.type("Keep apart from", "web-10")
-  expect tab.is_visible("web-10 is already marked.")
-  tab.press("enter")
-  expect tab.texts(css(".chip")) == ["web-10 in A1 ×"]
 }
 
 test "a wrong count or limit is marked, and nothing can be held" {

@@ -1,12 +1,135 @@
-// A twin's form is kept apart from twins that appear after it was filled.
+// Whom a twin's form marks: at first, after each hold, and as other twins appear.
 import random
 import test_tabs { BrowserTab, css, open_tab, wait }
 import ./steps {
-  finalists, hold_best, hold_names, marks, marks_of_holds, release, rename, share_holds,
-  tab_out_of_touch_with, tab_placing_web_twin, tab_with_pair, undo, unheard, work_order_rows,
+  finalists, hold_best, hold_names, limit_field, mark, marks, marks_of_holds, planned, release,
+  rename, share_holds, tab_out_of_touch_with, tab_placing_web_twin, tab_with_pair, undo, unheard,
+  work_order_rows,
 }
 
 with test_tabs
+
+test "a twin is kept apart from all that its original is, whichever named the other" {
+  tab = open_tab("/")
+  tab.click("Hold D7 U39–41")
+  tab.click("Place a twin of db-49")
+  tab.click("Hold B6 U36–38")
+  tab.click("Place a twin of db-49")
+  expect tab.texts(css(".chip small")) == ["in B5", "in B6", "in D7"]
+
+  tab.click("Release db-49")
+  tab.click("Place a twin of db-50")
+  expect tab.texts(css(".chip small")) == ["in B5", "not in the hall", "in B6"]
+}
+
+test "each twin is kept apart from those before it, until a preset is chosen" {
+  tab = tab_placing_web_twin()
+  for _ in 0..3 { hold_best(tab) }
+  expect hold_names(tab) == ["web-124", "web-125", "web-126", "web-127"]
+  expect tab.texts(css(".hold small"))[1..] == [
+    "A7 U5 · 250 W", "Apart from web-124",
+    "B2 U7 · 250 W", "Apart from web-124, web-125",
+    "B5 U16 · 250 W", "Apart from web-124, web-125, web-126",
+  ]
+  expect tab.value("Name") == "web-128"
+  expect marks(tab) == ["web-124", "web-125", "web-126", "web-127"]
+
+  tab.click("Web")
+  hold_best(tab)
+  expect tab.count(css(".hold")) == 5 and marks(tab).is_empty()
+}
+
+test "without a twin, holding marks nothing" {
+  tab = open_tab("/")
+  tab.click("Web")
+  for _ in 0..3 { hold_best(tab) }
+  expect tab.texts(css(".hold small")) == ["A2 U31 · 250 W", "A7 U5 · 250 W", "A7 U11 · 250 W"]
+  expect marks(tab).is_empty()
+}
+
+// All that can be done to a twin's form, with the marks that it should have two holds later.
+table Interlude | marks: Str {
+  rename        | "web-124 edge-1 edge-2"
+  change_figure | "web-124 web-125 web-126"
+  mark_another  | "web-124 db-01 web-125 web-126"
+  remove_mark   | "web-125 web-126"
+  release       | "web-124 web-125 web-126"
+  undo_release  | "web-124 web-125 web-126"
+  reuse_name    | "web-124 web-125"
+  start_again   | "web-124 web-125 web-126"
+  choose_preset | ""
+  reload        | "db-15"
+}
+
+fn Interlude.play(self, tab: BrowserTab) {
+  match self {
+    :rename => tab.type("Name", "Edge-1")
+    :change_figure => tab.type("Height", "2")
+    :mark_another => { mark(tab, "db-01") }
+    :remove_mark => tab.click("Remove: web-124")
+    :release => tab.click("Release web-124")
+    :undo_release => {
+      tab.click("Release web-124")
+      tab.click("Undo")
+    }
+    :reuse_name => {
+      tab.click("Release web-124")
+      tab.type("Name", "web-124")
+    }
+    :start_again => tab.click("Place a twin of web-124")
+    :choose_preset => tab.click("Web")
+    :reload => tab.reload()
+  }
+}
+
+test "whatever is done to a twin's form, it marks each hold until it's replaced" {
+  set_time_limit(120s)
+  interlude = Interlude.all[each(0..Interlude.all.size)]
+  tab = tab_placing_web_twin()
+  interlude.play(tab)
+  tab.click(css(".best .side button"))
+  tab.click("Hold here")
+  hold_best(tab)
+  expect marks(tab).join(" ") == interlude.marks
+}
+
+test "a twin that's refused isn't marked, and the next one is" {
+  tab = tab_placing_web_twin()
+  unheard(tab, other => {
+    other.click("Web")
+    other.type("Name", "other")
+    other.click("Hold A7 U5")
+  })
+
+  tab.click("Hold A7 U5")
+  expect hold_names(tab) == ["web-124", "other"] and marks(tab) == ["web-124"]
+  hold_best(tab)
+  expect marks(tab) == ["web-124", "web-125"]
+}
+
+test "a mark that a hold added can be removed, and stays removed" {
+  tab = tab_placing_web_twin()
+  tab.click("Hold A7 U5")
+  tab.click("Remove: web-125")
+  tab.click("Hold A7 U11")
+  expect marks(tab) == ["web-124", "web-126"]
+}
+
+test "an order of twins is kept apart, and all of it is marked once it's held" {
+  tab = tab_placing_web_twin()
+  tab.type("How many", "3")
+  expect tab.value(limit_field) == "1" and tab.is_disabled(limit_field)
+  expect planned(tab) == ["web-125 at A7 U5", "web-126 at B2 U7", "web-127 at B5 U16"]
+  expect tab.texts(css(".marks")).last() == "web-124, web-125, web-126"
+
+  tab.click("Hold order")
+  expect tab.texts(css(".hold small")).last() == "Apart from web-124, web-125, web-126"
+  expect tab.value("Name") == "web-128"
+  expect marks(tab) == ["web-124", "web-125", "web-126", "web-127"]
+
+  tab.click("Web")
+  expect (tab.value("How many"), tab.value(limit_field)) == ("1", "")
+}
 
 test "a twin that Undo brings back joins the form's marks, and can be removed from them" {
   tab = tab_with_pair()
