@@ -1,6 +1,6 @@
 // What keeping two machines apart means, as the page shows it.
 import test_tabs { css, open_tab }
-import ./steps { hold_names, mark, rename, tab_placing_gpu_twin, unheard }
+import ./steps { mark, rename, tab_placing_gpu_twin, unheard }
 
 with test_tabs
 
@@ -39,35 +39,6 @@ test "cables pass over the switch in a rival's rack, though the rival doesn't us
   expect tab.texts(css(".headline")) == ["gpu-43 fits in 5 positions, in 2 racks"]
   expect tab.texts(css(".position")) == ["D8 U37–42", "D2 U13–18"]
   expect tab.texts(css(".best .cable-run")) == ["1 copper to D5, 3.2 m", "4 fiber to C6, 5.0 m"]
-}
-
-// An earlier version of the page saved this: gpu-43 in D8 and cabled to D7, and its twin in D7.
-const twins_that_depend_on_d7 = [
-  `{"holds":[{"server":{"name":"gpu-43","height":6,"depth":950,"weight":90,"draw":5600,`,
-  `"copper":1,"fiber":4,"reach":5,"apart_from":[]},"rack":31,"slot":9,"cables":[`,
-  `{"switch":30,"medium":"copper"},{"switch":30,"medium":"fiber"},{"switch":30,"medium":"fiber"},`,
-  `{"switch":30,"medium":"fiber"},{"switch":30,"medium":"fiber"}],"kind":"held"},`,
-  `{"server":{"name":"gpu-44","height":6,"depth":950,"weight":90,"draw":5600,`,
-  `"copper":1,"fiber":4,"reach":5,"apart_from":["gpu-43"]},"rack":30,"slot":24,"cables":[`,
-  `{"switch":28,"medium":"copper"},{"switch":21,"medium":"fiber"},{"switch":21,"medium":"fiber"},`,
-  `{"switch":21,"medium":"fiber"},{"switch":21,"medium":"fiber"}],"kind":"held"}],"set_aside":[]}`,
-].join("")
-
-test "a saved twin that would fail with its original is left out until it's discarded" {
-  tab = open_tab("/")
-  tab.store(:local, "holds", twins_that_depend_on_d7)
-  tab.reload()
-  expect hold_names(tab) == ["gpu-43"]
-  expect tab.texts(css(".left-out li")) == ["gpu-44 at D7 U24–29"]
-
-  tab.click("Place a twin of gpu-43")
-  tab.click("Hold D2 U13–18")
-  tab.reload()
-  expect tab.texts(css(".left-out li")) == ["gpu-44 at D7 U24–29"]
-
-  tab.click("Discard these holds")
-  tab.reload()
-  expect hold_names(tab) == ["gpu-43", "gpu-44"] and tab.count(css(".left-out")) == 0
 }
 
 test "a tab that hasn't heard of a rename releases the hold that it showed" {

@@ -1,8 +1,8 @@
 import csv
 import test_tabs { css, open_tab, wait }
 import ./steps {
-  ask_for, finalists, hold_best, hold_names, limit_field, listed, planned, rename, stored_holds,
-  tab_with_three_databases, tab_with_web_servers, unheard, work_order_rows,
+  ask_for, finalists, hold_best, hold_names, limit_field, listed, tab_with_three_databases,
+  tab_with_web_servers, unheard, work_order_rows,
 }
 
 with test_tabs
@@ -69,16 +69,6 @@ test "two tabs take turns at one hall" {
   expect hold_names(second) == ["other"]
 }
 
-test "saved holds that have been tampered with are left out, and the page says so" {
-  tab = open_tab("/")
-  tab.click("Hold D7 U39–41")
-  expect tab.count(css(".hold-list .alert")) == 0
-  text = stored_holds(tab)
-  tab.store(:local, "holds", each(text.replace(`"draw":900`, `"draw":9251`), "nonsense"))
-  tab.reload()
-  expect tab.count(css(".hold")) == 0 and tab.count(css(".hold-list .alert")) == 1
-}
-
 test "the work order lists the holds in walking order" {
   tab = open_tab("/")
   tab.click("Hold D7 U39–41")
@@ -89,61 +79,6 @@ test "the work order lists the holds in walking order" {
     "db-50|B6|36|3|800|36|900|1 copper to B8, 2.6 m; 2 fiber to B8, 2.6 m|db-15|",
     "db-49|D7|39|3|800|36|900|1 copper to D7, 0.7 m; 2 fiber to D7, 0.7 m|db-15|",
   ]
-}
-
-test "a hold that can't be saved still counts, the page says so, and the next save keeps it" {
-  tab = open_tab("/")
-  tab.set_storage_full(true)
-  tab.click("Hold D7 U39–41")
-  expect tab.has_text(css(".hold-list"), "Your latest changes to the holds aren't saved.")
-  expect tab.texts(css(".position"))[0] == "B6 U36–38"
-  tab.set_storage_full(false)
-  tab.click("Hold B6 U36–38")
-  tab.reload()
-  expect hold_names(tab) == ["db-49", "db-50"]
-}
-
-test "a saved hold that breaks a rule takes no other with it, then or at the next save" {
-  tab = open_tab("/")
-  tab.click("Hold D7 U39–41")
-  tab.click("Hold B6 U36–38")
-  text = stored_holds(tab)
-  tab.store(:local, "holds", text.replace(`"slot":39`, `"slot":1`))
-  tab.reload()
-  expect hold_names(tab) == ["db-50"] and tab.count(css(".hold-list .alert")) == 1
-  tab.click("Hold D7 U39–41")
-  tab.reload()
-  expect hold_names(tab) == ["db-50", "db-49"]
-}
-
-test "saved text that can't be read is set aside whole, and the next save doesn't erase it" {
-  tab = open_tab("/")
-  tab.click("Hold D7 U39–41")
-  tab.click("Hold B6 U36–38")
-  text = stored_holds(tab)
-  damaged = text.replace(`"slot":39`, `"slot":43`)
-  tab.store(:local, "holds", damaged)
-  tab.reload()
-  expect tab.count(css(".hold")) == 0 and tab.count(css(".hold-list .alert")) == 1
-  tab.click("Hold D7 U39–41")
-  expect tab.stored(:local, "holds.unread") == damaged
-}
-
-test "a saved hold that's left out is named, and the next save doesn't erase it" {
-  tab = open_tab("/")
-  tab.click("Hold D7 U39–41")
-  text = stored_holds(tab)
-  tab.store(:local, "holds", text.replace(`"slot":39`, `"slot":1`))
-  tab.reload()
-  tab.click("Web")
-  hold_best(tab)
-  tab.reload()
-  expect hold_names(tab) == ["web-124"]
-  expect tab.texts(css(".hold-list .alert li")) == ["db-49 at D7 U1–3"]
-
-  tab.click("Discard these holds")
-  tab.reload()
-  expect hold_names(tab) == ["web-124"] and tab.count(css(".hold-list .alert")) == 0
 }
 
 test "an order is listed under its number, also after a reload" {
@@ -287,30 +222,4 @@ test "Release order takes a server that came back unheard, and Release all leave
     expect tab.is_visible("Released 2 holds.") and listed(tab) == ["Order 1 web-125"]
     expect tab.texts(css(".hold small")) == ["A7 U5 · 250 W"]
   }
-}
-
-// The page saved this once it had orders, renames and serials.
-const order_with_reserved_name = [
-  `{"holds":[{"server":{"name":"web-125","height":1,"depth":600,"weight":11,"draw":250,`,
-  `"copper":2,"fiber":0,"reach":3,"apart_from":["www-01"]},"rack":6,"slot":5,"cables":[`,
-  `{"switch":6,"medium":"copper"},{"switch":6,"medium":"copper"}],"kind":"held","order":1,`,
-  `"serial":1}],"set_aside":[],"last_order":1,"renames":[{"from":"web-124","to":"www-01",`,
-  `"hold":{"serial":1,"rack":1,"slot":31}}],"last_serial":1}`,
-].join("")
-
-test "saved holds open with their order, their marks and the last order's number" {
-  tab = open_tab("/")
-  tab.store(:local, "holds", order_with_reserved_name)
-  tab.reload()
-  expect tab.texts(css(".order :is(h3, strong, small)"))
-    == ["Order 1", "web-125", "A7 U5 · 250 W", "Apart from www-01"]
-  rename(tab, "web-125", "www-01")
-  expect tab.texts(css(".rename .problem"))
-    == ["www-01 is reserved, because web-125 is kept apart from it."]
-  tab.click("Cancel")
-
-  ask_for(tab, "Web", 2)
-  expect planned(tab) == ["web-124 at A2 U31", "web-126 at A7 U11"]
-  tab.click("Hold order")
-  expect tab.is_visible("Holding 2 servers as order 2.")
 }

@@ -11,6 +11,18 @@ const warning = "Your latest changes to the holds aren't saved. A reload will lo
 
 fn is_warned(tab: BrowserTab) -> Bool { tab.has_text(css(".hold-list"), warning) }
 
+test "a hold that can't be saved still counts, the page says so, and the next save keeps it" {
+  tab = open_tab("/")
+  tab.set_storage_full(true)
+  tab.click("Hold D7 U39–41")
+  expect tab.has_text(css(".hold-list"), "Your latest changes to the holds aren't saved.")
+  expect tab.texts(css(".position"))[0] == "B6 U36–38"
+  tab.set_storage_full(false)
+  tab.click("Hold B6 U36–38")
+  tab.reload()
+  expect hold_names(tab) == ["db-49", "db-50"]
+}
+
 test "the list says that its changes aren't saved, until they are" {
   set_time_limit(120s)
   tab = open_tab("/")
