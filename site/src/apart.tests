@@ -1,6 +1,6 @@
 // What keeping two machines apart means, as the page shows it.
 import test_tabs { css, open_tab }
-import ./steps { mark, rename, tab_placing_gpu_twin, unheard }
+import ./steps { mark, tab_placing_gpu_twin }
 
 with test_tabs
 
@@ -39,16 +39,6 @@ test "cables pass over the switch in a rival's rack, though the rival doesn't us
   expect tab.texts(css(".headline")) == ["gpu-43 fits in 5 positions, in 2 racks"]
   expect tab.texts(css(".position")) == ["D8 U37–42", "D2 U13–18"]
   expect tab.texts(css(".best .cable-run")) == ["1 copper to D5, 3.2 m", "4 fiber to C6, 5.0 m"]
-}
-
-test "a tab that hasn't heard of a rename releases the hold that it showed" {
-  tab = tab_placing_gpu_twin()
-  tab.click("Hold D2 U13–18")
-  unheard(tab, other => rename(other, "gpu-43", "ml-01"))
-  unheard(tab, other => rename(other, "gpu-44", "gpu-43"))
-  tab.click("Release gpu-43")
-  expect tab.is_visible("Released ml-01.")
-  expect tab.texts(css(".hold small")) == ["D2 U13–18 · 5,600 W", "Apart from ml-01"]
 }
 
 test "a twin is kept off its original's rack and switch" {

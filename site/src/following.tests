@@ -5,8 +5,8 @@ import ./fixtures { hall_of, marking, plain_rack }
 import ./renaming { Rename }
 import ./saved { Saved }
 import ./steps {
-  finalists, marks, marks_of_holds, release, rename, share_holds, tab_out_of_touch_with,
-  tab_placing_gpu_twin, tab_placing_web_twin, tab_with_pair, undo, unheard,
+  finalists, hold_details, marks, marks_of_holds, release, rename, share_holds,
+  tab_out_of_touch_with, tab_placing_gpu_twin, tab_placing_web_twin, tab_with_pair, undo, unheard,
 }
 
 with test_tabs
@@ -81,7 +81,7 @@ test "Undo brings a twin back apart from its original, which came back first and
   rename(tab, "web-124", "www-01")
   undo(tab, "web-125")
   if each(false, true) { tab.reload() }
-  expect tab.texts(css(".hold > small")).last() == "Apart from www-01"
+  expect hold_details(tab).last() == "Apart from www-01"
   expect marks_of_holds(tab) == ["web-125|www-01", "www-01|"]
   tab.click("Place a twin of www-01")
   expect finalists(tab) == ["B2 U7", "B5 U16", "B8 U3"]

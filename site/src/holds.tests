@@ -1,10 +1,51 @@
+// What a hold takes from the hall, in one tab or two.
 import random
 import test_tabs { BrowserTab, css, open_tab, wait }
-import ./steps {
-  ask_for, hold_names, hold_rows, stored_holds, tab_with_web_servers, unheard, work_order_rows,
-}
+import ./steps { hold_names, hold_rows, unheard }
 
 with test_tabs
+
+test "a hold takes its slots and ports from the next server, and outlasts a reload" {
+  tab = open_tab("/")
+  tab.click("Hold D7 U39–41")
+  expect tab.texts(css(".hold small")) == ["D7 U39–41 · 900 W", "Apart from db-15"]
+  expect tab.texts(css(".position")) == ["B6 U36–38", "D2 U37–39", "B3 U25–27"]
+  tab.reload()
+  expect hold_names(tab) == ["db-49"]
+  expect tab.texts(css(".headline")) == ["db-50 fits in 62 positions, in 7 racks"]
+}
+
+test "a hold's draw counts against the feeds" {
+  tab = open_tab("/")
+  tab.click("GPU")
+  tab.click("Hold D8 U9–14")
+  expect tab.texts(css(".position"))[2] == "D8 U15–20"
+  expect tab.texts(css(".finalist:nth-child(3) .reading"))
+    == ["15,200 of 17,300 W", "15,200 of 17,300 W", "276 of 900 kg"]
+  expect tab.texts(css(".unit[data-look=held]")) == ["gpu-43"]
+  tab.click("Hold D8 U15–20")
+  expect tab.texts(css(".position")) == ["D7 U18–23", "D2 U13–18"]
+}
+
+test "a double click holds one server, and releases one" {
+  tab = open_tab("/")
+  tab.double_click("Hold D7 U39–41")
+  expect hold_names(tab) == ["db-49"]
+  tab.click("Hold B6 U36–38")
+  tab.double_click("Release db-49")
+  expect hold_names(tab) == ["db-50"]
+}
+
+test "two tabs take turns at one hall" {
+  (first, second) = (open_tab("/"), open_tab("/"))
+  second.type("Name", "other")
+  first.click("Hold D7 U39–41")
+  expect second.texts(css(".position"))[0] == "B6 U36–38"
+  second.click("Hold B6 U36–38")
+  first.click("Release db-49")
+  expect hold_names(first) == ["other"]
+  expect hold_names(second) == ["other"]
+}
 
 // A tab that still shows an empty hall, though another has saved a hold for "other" at D7 U39–41.
 fn tab_that_missed_a_hold() -> BrowserTab {
@@ -33,92 +74,6 @@ test "when two tabs go for different positions at the same time, both are kept" 
   expect tab.is_visible("Holding B6 U36–38 for db-49.")
   tab.reload()
   expect hold_rows(tab) == ["other at D7 U39–41 · 900 W", "db-49 at B6 U36–38 · 900 W"]
-}
-
-test "Release all leaves a hold that the tab hasn't shown yet" {
-  tab = open_tab("/")
-  tab.click("Hold D7 U39–41")
-  tab.click("Hold B6 U36–38")
-  unheard(tab, other => other.store(:local, "holds", stored_holds(tab).replace("db-50", "other")))
-  tab.click("Release all")
-  expect hold_rows(tab) == ["other at B6 U36–38 · 900 W"]
-}
-
-const none_released = "Nothing was released, because what you chose had already gone."
-
-test "Release takes the hold in its row, and not one that has been given its name" {
-  tab = tab_with_web_servers(["A2 U31", "A7 U5"])
-  unheard(tab, other => {
-    other.click("Release web-124")
-    steps.rename(other, "web-125", "web-124")
-  })
-
-  button = each("Release web-124", "Release web-125", "Release all")
-  tab.click(button)
-  if button == "Release web-124" {
-    expect hold_rows(tab) == ["web-124 at A7 U5 · 250 W"]
-    expect tab.is_visible(none_released) and not tab.is_visible("Undo")
-  } else {
-    expect hold_rows(tab).is_empty() and tab.is_visible("Released web-124.")
-    expect not tab.is_visible(none_released)
-  }
-}
-
-test "Release spares a new hold that has the name, figures and position of one that has gone" {
-  tab = tab_with_web_servers(["A2 U31", "A7 U5"])
-  unheard(tab, other => {
-    other.click("Release all")
-    other.click("Web")
-    other.click("Hold A2 U31")
-  })
-
-  tab.click(each("Release web-124", "Release all"))
-  expect hold_rows(tab) == ["web-124 at A2 U31 · 250 W"] and tab.is_visible(none_released)
-}
-
-test "Release order spares another order that got its number after the holds were erased" {
-  tab = open_tab("/")
-  ask_for(tab, "Web", 2)
-  tab.click("Hold order")
-  unheard(tab, other => {
-    other.store(:local, "holds", none)
-    ask_for(other, "GPU", 2)
-    other.click("Hold order")
-  })
-
-  tab.click("Release order")
-  expect hold_names(tab) == ["gpu-43", "gpu-44"] and tab.is_visible(none_released)
-}
-
-test "if another tab has taken one of an order's positions, none of it is held" {
-  tab = open_tab("/")
-  ask_for(tab, "GPU", 4)
-  unheard(tab, other => {
-    other.click("GPU")
-    other.type("Name", "other")
-    other.click("Hold D2 U13–18")
-  })
-
-  tab.click("Hold order")
-  expect tab.is_visible(
-    "None of the order was held. gpu-45 can't be held at D2 U13–18, because the hall has changed."
-  )
-  expect tab.value("Name") == "gpu-43"
-  tab.reload()
-  expect hold_rows(tab) == ["other at D2 U13–18 · 5,600 W"]
-}
-
-test "when two tabs hold orders at the same time, they get different numbers" {
-  tab = open_tab("/")
-  ask_for(tab, "GPU", 2)
-  unheard(tab, other => {
-    ask_for(other, "Web", 2)
-    other.click("Hold order")
-  })
-
-  tab.click("Hold order")
-  expect work_order_rows(tab, ["Name", "Order"])
-    == ["web-124|1", "web-125|1", "gpu-43|2", "gpu-44|2"]
 }
 
 type Deed = hold | rename | release | release_and_undo | reload

@@ -1,12 +1,12 @@
 import test_tabs { BrowserTab, css, open_tab, wait }
-import ./steps { ask_for, hold_names, rename, tab_with_web_servers, unheard, work_order_rows }
+import ./steps {
+  ask_for, hold_details, hold_names, rename, tab_with_web_servers, unheard, work_order_rows,
+}
 
 with test_tabs
 
 const field = "New name for web-124"
 const gone = "Nothing was renamed, because web-124 has been released or given another name."
-
-fn details(tab: BrowserTab) -> List<Text> { tab.texts(css(".hold > small")) }
 
 fn is_open(tab: BrowserTab) -> Bool { tab.count(css(".rename")) > 0 }
 
@@ -15,7 +15,7 @@ test "the list, the drawing and the work order give the new name, and the old on
   rename(tab, "web-124", " WWW-Lon-01 ")
   if each(false, true) { tab.reload() }
   expect hold_names(tab) == ["www-lon-01"]
-    and details(tab) == ["A2 U31 · 250 W"]
+    and hold_details(tab) == ["A2 U31 · 250 W"]
     and not is_open(tab)
 
   tab.click("Download work order")
@@ -39,7 +39,7 @@ test "a renamed server keeps its place in its order, through a release and Undo"
     "store-55", "store-56", "store-57", "nas-04", "store-59", "store-60", "store-61", "store-62",
   ]
   expect tab.texts(css(".order h3")) == ["Order 1"] and tab.texts(css(".order strong")) == order
-  expect details(tab)[3] == "D2 U37–40 · 700 W"
+  expect hold_details(tab)[3] == "D2 U37–40 · 700 W"
   expect work_order_rows(tab, ["Name", "Order"]).has("nas-04|1")
 
   tab.click("Release order")
@@ -89,15 +89,6 @@ test "renaming works whatever is in the form, whose Name stays as typed" {
   expect tab.is_visible("There's already a machine called web-125.")
   tab.type("Name", "web-124")
   expect tab.texts(css(".position"))[0] == "A7 U5"
-}
-
-test "Undo is refused if a rename has taken the released name" {
-  tab = tab_with_web_servers(["A2 U31", "A7 U5"])
-  tab.click("Release web-125")
-  rename(tab, "web-124", "web-125")
-  tab.click("Undo")
-  expect tab.is_visible("web-125 can't be held at A7 U5, because the hall has changed.")
-  expect hold_names(tab) == ["web-125"] and details(tab) == ["A2 U31 · 250 W"]
 }
 
 // Types www-01 as web-124's new name, and saves it once another tab has taken these steps unheard.

@@ -1,8 +1,8 @@
 // A free name that a listed hold marks is kept for the server that had it.
 import test_tabs { BrowserTab, css, open_tab }
 import ./steps {
-  ask_for, finalists, hold_names, marks, marks_of_holds, planned, rename, stored_holds,
-  tab_placing_gpu_twin, tab_with_pair, tab_with_web_servers, unheard,
+  ask_for, finalists, hold_details, hold_names, marks, marks_of_holds, planned, rename,
+  stored_holds, tab_placing_gpu_twin, tab_with_pair, tab_with_web_servers, unheard,
 }
 
 with test_tabs
@@ -60,7 +60,7 @@ test "a server that's placed again as its twin's twin isn't apart from itself" {
   tab.click("Place a twin of web-125")
   tab.type("Name", "web-124")
   tab.click("Hold A2 U31")
-  expect tab.texts(css(".hold > small"))
+  expect hold_details(tab)
     == ["A7 U5 · 250 W", "Apart from web-124", "A2 U31 · 250 W", "Apart from web-125"]
   expect marks_of_holds(tab) == ["web-124|web-125", "web-125|web-124"]
 }

@@ -106,6 +106,9 @@ pub fn planned(tab: BrowserTab) -> List<Text> {
 
 pub fn hold_names(tab: BrowserTab) -> List<Text> { tab.texts(css(".hold strong")) }
 
+// The lines under each hold's name: its position and draw, and then any marks.
+pub fn hold_details(tab: BrowserTab) -> List<Text> { tab.texts(css(".hold > small")) }
+
 // Each hold's name, position and draw.
 pub fn hold_rows(tab: BrowserTab) -> List<Text> {
   tab.texts(css(".hold strong, .hold strong + small")).chunks(2).map(row => row.join(" at "))
