@@ -32,6 +32,17 @@ fn Ports.are_enough_for(self, server: Server) -> Bool {
   @copper >= server.copper and @fiber >= server.fiber
 }
 
+// How the server's rivals rule a rack out, if they do. Only the most direct way is given.
+pub type RivalVerdict =
+  | clear
+  | inside(rivals: List<Text>)
+  | plugged_in(rivals: List<Text>)
+  // The first use a switch that the server needs, and the others only stand in that switch's rack.
+  | at_switches(users: List<Text>, neighbors: List<Text>)
+
+// How an order's limit rules a rack out, if it does. It's `unreached` until it has closed any rack.
+pub type LimitVerdict = unreached | clear | rack_closed | switches_closed(List<RackId>)
+
 pub data Diagnosis {
   rack: RackId,
   server: Server,
@@ -40,34 +51,18 @@ pub data Diagnosis {
   // Ports are counted from this slot.
   highest_slot: Int,
   ports: Ports,
-  // The same, without the ports in any rack that a rival depends on.
-  open_ports: Ports,
-  // These rivals are in this rack, or are plugged into its switch.
-  rivals_inside: List<Text>,
-  rivals_plugged_in: List<Text>,
-  // These use a switch with ports that the server is short of, or only stand in that switch's rack.
-  rivals_on_switches: List<Text>,
-  rivals_under_switches: List<Text>,
-  // Whether an order's limit has closed this rack, and whether it has closed any.
-  is_closed: Bool,
-  has_limit: Bool,
-  // The open ports, without those in any rack that's closed.
-  unclosed_ports: Ports,
-  // These are closed, and have open ports that the server is short of.
-  closed_switches: List<RackId>,
+  rivals: RivalVerdict,
+  limit: LimitVerdict,
 }
 
 // Each rack's diagnosis, in the racks' order. `closed` has those that are at an order's limit.
 pub fn diagnose(hall: Hall, server: Server, closed: [RackId] = []) -> List<Diagnosis> {
   free = wiring.free_ports(hall)
   open = wiring.open_ports(hall, server)
-  unclosed = open.filter(port => not closed.has(port.switch))
   rivals = hall.rivals_of(server)
   List.filled_by(rack_count, rack => {
     room = Room(hall, rack)
     reach = Reach(server, rack, highest_slot(room, server))
-    wanted = wanted_switches(free, open, server, reach)
-    users = rivals.filter(it => wanted.any(switch => it.uses_switch(switch)))
     Diagnosis {
       rack,
       server,
@@ -75,25 +70,49 @@ pub fn diagnose(hall: Hall, server: Server, closed: [RackId] = []) -> List<Diagn
       depth: hall.racks[rack].depth,
       highest_slot: reach.slot,
       ports: Ports(free, reach),
-      open_ports: Ports(open, reach),
-      rivals_inside: names(rivals.filter(it => it.rack == rack)),
-      rivals_plugged_in: names(rivals.filter(it => it.cables.any(cable => cable.switch == rack))),
-      rivals_on_switches: names(users),
-      rivals_under_switches: names(rivals.filter(it => wanted.has(it.rack) and not users.has(it))),
-      is_closed: closed.has(rack),
-      has_limit: not closed.is_empty(),
-      unclosed_ports: Ports(unclosed, reach),
-      closed_switches: wanted_switches(open, unclosed, server, reach).filter(it => closed.has(it)),
+      rivals: judge_rivals(rivals, free, open, server, reach),
+      limit: judge_limit(closed, open, server, reach),
     }
   })
 }
 
+// `open` has the `free` ports that aren't in a rack that a rival depends on.
+fn judge_rivals(
+  rivals: [Machine],
+  free: [Cable],
+  open: [Cable],
+  server: Server,
+  reach: Reach,
+) -> RivalVerdict {
+  inside = rivals.filter(it => it.rack == reach.rack)
+  if not inside.is_empty() { return :inside(names(inside)) }
+  plugged_in = rivals.filter(it => it.cables.any(cable => cable.switch == reach.rack))
+  if not plugged_in.is_empty() { return :plugged_in(names(plugged_in)) }
+
+  needed = needed_switches(free, open, server, reach) else return :clear
+  users = rivals.filter(it => needed.any(switch => it.uses_switch(switch)))
+  neighbors = rivals.filter(it => needed.has(it.rack) and not users.has(it))
+  :at_switches(names(users), names(neighbors))
+}
+
 fn names(machines: [Machine]) -> List<Text> { machines.map(it => it.server.name) }
 
-// The switches in reach that have a free port of a medium for which too few ports are open.
-fn wanted_switches(free: [Cable], open: [Cable], server: Server, reach: Reach) -> List<RackId> {
-  scarce = Medium.all.filter(it => reach.ports_among(open, it).size < server.cables_needed(it))
-  ports = scarce.flat_map(medium => reach.ports_among(free, medium))
+// The limit is blamed only for ports that the rivals have left `open`.
+fn judge_limit(closed: [RackId], open: [Cable], server: Server, reach: Reach) -> LimitVerdict {
+  if closed.is_empty() { return :unreached }
+  if closed.has(reach.rack) { return :rack_closed }
+
+  allowed = open.filter(port => not closed.has(port.switch))
+  needed = needed_switches(open, allowed, server, reach) else return :clear
+  :switches_closed(needed.filter(it => closed.has(it)))
+}
+
+// A rule cuts the ports down from `before` to `after`. If that's what leaves the server short,
+// these are the switches in reach that had a port of a medium that it's short of.
+fn needed_switches(before: [Cable], after: [Cable], server: Server, reach: Reach) -> List<RackId>? {
+  scarce = Medium.all.filter(it => reach.ports_among(after, it).size < server.cables_needed(it))
+  if scarce.is_empty() or not Ports(before, reach).are_enough_for(server) { return none }
+  ports = scarce.flat_map(medium => reach.ports_among(before, medium))
   Set.of(ports.map(port => port.switch)).keys()
 }
 
@@ -111,21 +130,14 @@ pub fn Diagnosis.passes(self, check: Check) -> Bool {
     :weight => @room.weight >= @server.weight
     :power => @room.power >= @server.draw
     :ports => @ports.are_enough_for(@server)
-    :apart =>
-      @rivals_inside.is_empty() and @rivals_plugged_in.is_empty() and not @needs_rivals_switch()
-    :limit => not @is_closed and not @needs_closed_switch()
+    :apart => @rivals is :clear
+    :limit => @limit is :unreached | :clear
   }
 }
 
 // The limit is left out until it has closed a rack.
-pub fn Diagnosis.checks(self) -> List<Check> { Check.all.filter(it => it != :limit or @has_limit) }
-
-fn Diagnosis.needs_closed_switch(self) -> Bool {
-  @open_ports.are_enough_for(@server) and not @unclosed_ports.are_enough_for(@server)
-}
-
-fn Diagnosis.needs_rivals_switch(self) -> Bool {
-  @ports.are_enough_for(@server) and not @open_ports.are_enough_for(@server)
+pub fn Diagnosis.checks(self) -> List<Check> {
+  Check.all.filter(it => it != :limit or @limit is not :unreached)
 }
 
 pub fn Diagnosis.failures(self) -> List<Check> { Check.all.filter(check => not @passes(check)) }
@@ -172,8 +184,8 @@ pub fn Diagnosis.explain(self, check: Check) -> Text {
       "The rack can bear {@room.weight} kg more, and it weighs {@server.weight.with_commas()} kg."
     :power => "With a feed down, {@room.power.with_commas()} W is spare, and it draws {@server.draw.with_commas()} W."
     :ports => @explain_ports()
-    :apart => @explain_apart()
-    :limit => @explain_limit()
+    :apart => @rivals.explain()
+    :limit => @limit.explain()
   }
 }
 
@@ -183,39 +195,33 @@ fn Diagnosis.explain_ports(self) -> Text {
   "{free} ports are free within {@server.reach} m of U{@highest_slot}, and it needs {needed}."
 }
 
-fn Diagnosis.explain_apart(self) -> Text {
-  if not @rivals_inside.is_empty() {
-    return "It would share this rack with {@rivals_inside.join(" and ")}."
-  }
+fn RivalVerdict.explain(self) -> Text {
+  match self {
+    :clear => "Nothing that it's kept apart from is in the way."
+    :inside(rivals) => "It would share this rack with {rivals.join(" and ")}."
+    :plugged_in(rivals) => {
+      verb = if rivals.size == 1 { "is" } else { "are" }
+      "{rivals.join(" and ")} {verb} plugged into this rack's switch."
+    }
+    :at_switches(users, neighbors) => {
+      var ways = List<Text>()
+      if not users.is_empty() { ways.push("share a switch with {users.join(" or ")}") }
+      if not neighbors.is_empty() {
+        ways.push("use a switch in the same rack as {neighbors.join(" or ")}")
+      }
 
-  if not @rivals_plugged_in.is_empty() {
-    verb = if @rivals_plugged_in.size == 1 { "is" } else { "are" }
-    return "{@rivals_plugged_in.join(" and ")} {verb} plugged into this rack's switch."
+      "It would {ways.join(", or ")}."
+    }
   }
-
-  if @needs_rivals_switch() { return @explain_rivals_switch() }
-  "Nothing that it's kept apart from is in the way."
 }
 
-fn Diagnosis.explain_rivals_switch(self) -> Text {
-  var ways = List<Text>()
-  if not @rivals_on_switches.is_empty() {
-    ways.push("share a switch with {@rivals_on_switches.join(" or ")}")
+fn LimitVerdict.explain(self) -> Text {
+  match self {
+    :unreached | :clear => "The order's limit isn't in the way."
+    :rack_closed => "As many of the order as its limit allows already depend on this rack."
+    :switches_closed(racks) => {
+      switches = racks.map(it => rack_name(it)).join(" or ")
+      "It would need the switch in {switches}, where the order has reached its limit."
+    }
   }
-
-  if not @rivals_under_switches.is_empty() {
-    ways.push("use a switch in the same rack as {@rivals_under_switches.join(" or ")}")
-  }
-
-  "It would {ways.join(", or ")}."
-}
-
-fn Diagnosis.explain_limit(self) -> Text {
-  if @is_closed {
-    return "As many of the order as its limit allows already depend on this rack."
-  }
-
-  if not @needs_closed_switch() { return "The order's limit isn't in the way." }
-  switches = @closed_switches.map(it => rack_name(it)).join(" or ")
-  "It would need the switch in {switches}, where the order has reached its limit."
 }

@@ -60,7 +60,7 @@ pub fn Hall.spare_power(self, rack: RackId) -> Int {
 pub fn Hall.spare_weight(self, rack: RackId) -> Int { @racks[rack].weight_limit - @weight(rack) }
 
 // How many more cables like this one its switch can take.
-pub fn Hall.free_ports(self, cable: Cable) -> Int {
+pub fn Hall.free_port_count(self, cable: Cable) -> Int {
   used = @machines.sum(it => it.cables.count(other => other == cable))
   @racks[cable.switch].ports(cable.medium) - used
 }
@@ -89,7 +89,7 @@ fn Hall.can_plug_in(self, machine: Machine) -> Bool {
     and cables.count(cable => cable.medium == :fiber) == server.fiber
     and cables.all(cable => {
       cable_length(machine.rack, machine.slot, cable.switch) <= server.reach * 1000
-        and cables.count(other => other == cable) <= @free_ports(cable)
+        and cables.count(other => other == cable) <= @free_port_count(cable)
         and not @has_rival_depending_on(cable.switch, server)
     })
 }

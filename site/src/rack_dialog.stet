@@ -105,7 +105,7 @@ view PositionPicker(offers: [Offer], offer: Offer) {
 
 fn describe_switch(rack: RackId) -> Text {
   if not holds.hall.racks[rack].has_switch() { return "It has no switch of its own." }
-  copper = holds.hall.free_ports(Cable { switch: rack, medium: :copper })
-  fiber = holds.hall.free_ports(Cable { switch: rack, medium: :fiber })
+  copper = holds.hall.free_port_count(Cable { switch: rack, medium: :copper })
+  fiber = holds.hall.free_port_count(Cable { switch: rack, medium: :fiber })
   "Its switch has {copper} copper and {fiber} fiber ports free."
 }

@@ -8,8 +8,8 @@ test "the hall has what its plans show" {
   expect sample_hall.holds().is_empty()
   expect sample_hall.machines_in(31).map(it => (it.server.name, Int(it.slot)))
     == [("gpu-41", 1), ("gpu-42", 5)]
-  expect sample_hall.free_ports(Cable { switch: 9, medium: :copper }) == 5
-  expect sample_hall.free_ports(Cable { switch: 9, medium: :fiber }) == 7
+  expect sample_hall.free_port_count(Cable { switch: 9, medium: :copper }) == 5
+  expect sample_hall.free_port_count(Cable { switch: 9, medium: :fiber }) == 7
 }
 
 test "most of its free space is stranded" {

@@ -12,7 +12,7 @@ pub fn free_ports(hall: Hall) -> List<Cable> {
   for switch in 0..rack_count {
     for medium in Medium.all {
       port = Cable { switch, medium }
-      ports.append(List.filled(hall.free_ports(port), port))
+      ports.append(List.filled(hall.free_port_count(port), port))
     }
   }
 
@@ -60,7 +60,7 @@ fn ports_like(hall: Hall, server: Server, port: Cable) -> List<Cable> {
       == if cable == port { usable(hall, server, [], cable) } else { 0 }
   }
 
-  free = hall.free_ports(port)
+  free = hall.free_port_count(port)
   if free <= 0 or hall.has_rival_depending_on(port.switch, server) { return [] }
   List.filled(free, port)
 }
