@@ -7,6 +7,7 @@ h2 { font-size: 1.15rem; margin: 0; }
 .fields.three { grid-template-columns: repeat(3, minmax(0, 1fr)); gap: 0.5rem; }
 .field { display: grid; grid-template-columns: minmax(0, 1fr); gap: 0.3rem; align-content: start; }
 .input input { min-width: 0; width: 100%; font-variant-numeric: tabular-nums; }
+.unitless { display: contents; }
 .problem { color: var(--bad); }
 
 /* These two share their rows, so that the fields are level even if the longer label wraps. */

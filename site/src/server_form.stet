@@ -23,17 +23,14 @@ pub view ServerForm() {
       }
     </div>
     <NameField/>
-    <div class="fields order">
-      <CountField/>
-      <LimitField/>
-    </div>
+    <OrderFields/>
     <div class="fields">
-      for field in [Field.height, :depth, :weight, :draw] { <NumberField field={field}/> }
+      for field in [Field.height, :depth, :weight, :draw] { <FigureField field={field}/> }
     </div>
     <fieldset>
       <legend>"Network cables"</legend>
       <div class="fields three">
-        for field in [Field.copper, :fiber, :reach] { <NumberField field={field}/> }
+        for field in [Field.copper, :fiber, :reach] { <FigureField field={field}/> }
       </div>
     </fieldset>
     <ApartField key={desk.times_filled}/>
@@ -59,73 +56,79 @@ view NameField() {
   </div>
 }
 
-view CountField() {
-  live is_wrong = desk.draft.count() is none
+view OrderFields() {
+  live is_twin = desk.draft.is_twin()
 
-  <div class="field">
-    <label for="count">"How many"</label>
-    <input
+  <div class="fields order">
+    <NumberField
       id="count"
-      inputmode="numeric"
-      autocomplete="off"
-      aria-invalid={@is_wrong}
-      aria-describedby="count-problem"
-      value={desk.draft.how_many}
-      on.input={desk.set_how_many(value)}
+      label="How many"
+      typed={desk.draft.how_many}
+      is_wrong={desk.draft.count() is none}
+      advice="{ask_for_number(1, max_count)}."
+      on.type={desk.set_how_many(value)}
     />
-    if @is_wrong {
-      <small id="count-problem" class="problem">"Use a whole number from 1 to {max_count}."</small>
-    }
-  </div>
-}
-
-view LimitField() {
-  live is_wrong = desk.draft.is_limit_wrong()
-
-  <div class="field">
-    <label for="limit">"Most lost with one rack"</label>
-    <input
+    <NumberField
       id="limit"
-      inputmode="numeric"
-      autocomplete="off"
+      label="Most lost with one rack"
       placeholder="No limit"
-      disabled={desk.draft.is_twin()}
-      aria-invalid={@is_wrong}
-      aria-describedby="limit-note"
-      value={if desk.draft.is_twin() { "1" } else { desk.draft.most_lost }}
-      on.input={desk.set_most_lost(value)}
+      disabled={@is_twin}
+      typed={if @is_twin { "1" } else { desk.draft.most_lost }}
+      is_wrong={desk.draft.is_limit_wrong()}
+      advice="{ask_for_number(1, max_count)}, or leave it blank."
+      hint={if @is_twin { "Twins are all kept apart." } else { none }}
+      on.type={desk.set_most_lost(value)}
     />
-    if @is_wrong {
-      <small id="limit-note" class="problem">
-        "Use a whole number from 1 to {max_count}, or leave it blank."
-      </small>
-    } else if desk.draft.is_twin() {
-      <small id="limit-note" class="muted">"Twins are all kept apart."</small>
-    }
   </div>
 }
 
-view NumberField(field: Field) {
-  live is_wrong = desk.draft.number(field) is none
+view FigureField(field: Field) {
+  <NumberField
+    id="field-{field.name}"
+    label={field.label}
+    unit={field.unit}
+    typed={desk.draft.numbers[Int(field)]}
+    is_wrong={desk.draft.number(field) is none}
+    advice="{ask_for_number(field.least, field.most)}."
+    on.type={desk.set_number(field, value)}
+  />
+}
 
+fn ask_for_number(least: Int, most: Int) -> Text {
+  "Use a whole number from {least} to {most.with_commas()}"
+}
+
+// The advice shows while the field is wrong, and any hint shows otherwise.
+view NumberField(
+  id: HtmlName,
+  label: Str,
+  typed: Str,
+  is_wrong: Bool,
+  advice: Str,
+  unit: Str? = none,
+  hint: Str? = none,
+  on.type: Text,
+  ...input,
+) {
   <div class="field">
-    <label for="field-{field.name}">{field.label}</label>
-    <div class="input">
+    <label for={id}>{label}</label>
+    <div class={if unit is none { "unitless" } else { "input" }}>
       <input
-        id="field-{field.name}"
+        id={id}
         inputmode="numeric"
         autocomplete="off"
-        aria-invalid={@is_wrong}
-        aria-describedby="unit-{field.name} problem-{field.name}"
-        value={desk.draft.numbers[Int(field)]}
-        on.input={desk.set_number(field, value)}
+        aria-invalid={is_wrong}
+        aria-describedby="unit-{id} note-{id}"
+        value={typed}
+        on.input={on.type(value)}
+        ...
       />
-      <span id="unit-{field.name}">{field.unit}</span>
+      if unit is some(symbol) { <span id="unit-{id}">{symbol}</span> }
     </div>
-    if @is_wrong {
-      <small id="problem-{field.name}" class="problem">
-        "Use a whole number from {field.least} to {field.most.with_commas()}."
-      </small>
+    if is_wrong {
+      <small id="note-{id}" class="problem">{advice}</small>
+    } else if hint is some(message) {
+      <small id="note-{id}" class="muted">{message}</small>
     }
   </div>
 }
