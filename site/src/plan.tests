@@ -48,8 +48,8 @@ fn needs(machine: Machine, rack: Int) -> Bool {
   ([machine.rack] + machine.cables.map(it => it.switch)).any(it => it == rack)
 }
 
-// The ticket's words, with a search that knows nothing of limits. It's shown a hall in which each
-// rack that's to be passed over has no free port, and its offers in such racks are ignored.
+// README.md's rules for an order, with a search that knows nothing of limits. It's shown a hall in
+// which each rack that's to be passed over has no free port, and its offers there are ignored.
 fn slow_plan(hall: Hall, order: Order) -> List<Machine> {
   var placed = List<Machine>(), server = copy order.first
   while placed.size < order.count {

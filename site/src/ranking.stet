@@ -63,7 +63,6 @@ pub fn ranked_offers(hall: Hall, server: Server, closed: [RackId] = []) -> List<
 
   claim every offer in result { wiring.has_nearest_ports(hall, closed, offer.machine) }
   claim every offer in result { offer.is_true_of(hall) }
-  claim every at in 1..result.size { result[at - 1].strands <= result[at].strands }
   claim is_ranked(result)
 
   // No position is listed twice.
