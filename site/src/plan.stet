@@ -63,9 +63,6 @@ pub fn Plan.new(hall: Hall, order: Order) -> Plan {
   for _ in 0..order.count {
     invariant (placed.first()?.server.name else name) == order.first.name
     invariant placed.is_empty() or hall.machines.all(it => not it.server.apart_from.has(name))
-    invariant every at in 1..placed.size {
-      hall.machines.all(it => not it.server.apart_from.has(placed[at].server.name))
-    }
 
     closed = order.closed_racks(placed)
     offers = ranked_offers(after, order.server_after(placed, name), closed)

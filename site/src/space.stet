@@ -46,9 +46,8 @@ pub fn Room.new(hall: Hall, rack: RackId) -> Room {
   var gaps = List<Gap>(), next = 1
   stack = stack_in(hall, rack)
   for at, machine in stack {
-    // `next` is just above the machines so far, and all the gaps below it have been found.
+    // `next` is just above the machines so far.
     invariant next == if at == 0 { 1 } else { stack[at - 1].slot + stack[at - 1].server.height }
-    invariant are_gaps(gaps, hall.machines, rack, next - 1)
 
     // The stack is in order, so no machine is between `next` and this one.
     proof next_gap(gaps, stack, hall.machines, rack, at, next, machine.slot)

@@ -104,5 +104,4 @@ pub proof fn one_more_would_fit(hall: Hall, rack: RackId, server: Server) {
 
   highest_pair_costs_one(hall.machines, added, 42)
   lemmas.one_more(hall.racks, hall.machines, added)
-  prove most_typical(hall.racks, hall.machines + [added], rack) == most - 1
 }

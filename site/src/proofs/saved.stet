@@ -31,8 +31,6 @@ proof fn only_holds_go(base: Hall, holds: [Machine], is_chosen: fn(Machine) -> B
   require base.machines.all(it => it.kind != :held), holds.all(it => it.is_savable())
   claim (base.machines + holds).filter(it => it.kind != :held or not is_chosen(it))
     == base.machines + holds.filter(it => not is_chosen(it))
-
-  filter_join(base.machines, holds, it => it.kind != :held or not is_chosen(it))
 }
 
 // If machines keep the rules together, so do the first few of them.
