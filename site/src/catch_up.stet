@@ -70,7 +70,8 @@ fn refuse_reserved_names(offered: [Machine], form: Draft, hall: Hall) {
   }
 }
 
-// The form may have gained marks since it was offered these machines, such as one for a new twin.
+// A machine may have marks that the form lacks, such as a typed rival or an order's earlier
+// servers. And the form may have gained some since it was offered them, such as one for a new twin.
 fn with_missed_marks(offered: [Machine], form: Draft, since: Since, hall: Hall) -> List<Machine> {
   since.with_marks_now(offered, offered, gained: caught_up_marks(form.marks, since, hall).names)
 }

@@ -30,9 +30,8 @@ pub type Serial = Int where it >= 0
 
 // A name can pass from one hold to another, so there are two ways to tell which hold is which.
 // - To trace a hold through renames, releases and Undo, use its `id`, which none of those changes.
-// - To act on a hold that a tab showed, use `is_same_as`. The id isn't enough for that, since
-//   serials start again if the saved holds are erased, and a new hold can then have an old one's
-//   id.
+// - To act on a hold that a tab showed, use `is_same_as`. The id isn't enough, since serials start
+//   again if the saved holds are erased, and a new hold can then have an old one's id.
 pub data HoldId { serial: Serial, rack: RackId, slot: Slot }
 pub HoldId is Json
 
